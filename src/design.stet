@@ -1,0 +1,75 @@
+// What the engineer describes: the skeleton, the devices and the chains that they're on. Records
+// refer to limbs by name, just as they do in the robot's file.
+import json { Json }
+import unicode
+
+// A form lists groups with commas between them, so a name can't have one.
+pub type Name = Text
+  where is_name(it),
+    "can't be blank, begin or end with a space, or have a comma or a control character"
+
+// These ranges are far beyond any robot. They're here so that no total can overflow.
+pub type Millimeters = Int where 0 <= it <= 1_000_000
+pub type Quantity = Int where 0 <= it <= 1_000_000
+pub type Positive = Int where 1 <= it <= 1_000_000
+pub type BitsPerByte = Int where 8 <= it <= 64
+pub type Amps = Decimal(3)
+pub type Current = Amps where 0 <= it <= 1_000_000
+
+// A point on a limb, measured from the end at which that limb is attached.
+pub data Place { limb: Name, mm: Millimeters }
+
+// `place` is on the limb that this joint's own limb hangs from.
+pub data Joint { name: Name, place: Place, max_wires: Quantity? = none }
+
+// The root of the skeleton is the one limb that has no joint.
+pub data Limb { name: Name, length_mm: Millimeters, joint: Joint? = none }
+
+// `bytes` is all that the device sends and receives in one update. It must update together with
+// every device that shares one of its `groups`.
+pub data Device {
+  name: Name,
+  place: Place,
+  bytes: Quantity,
+  amps: Current,
+  groups: List<Name> = [],
+}
+
+// A chain's cable and protocol. Each device's message costs `overhead_bits` on top of its bytes,
+// and is followed by a pause of `gap_us`.
+pub data Bus {
+  kbit_per_s: Positive,
+  bits_per_byte: BitsPerByte = 8,
+  overhead_bits: Quantity = 0,
+  gap_us: Quantity = 0,
+  wires: Positive,
+  max_amps: Current? = none,
+  min_hz: Quantity? = none,
+}
+
+// The cable starts at the controller, and visits the devices in this order.
+pub data Chain { name: Name, controller: Place, bus: Bus, devices: List<Device> = [] }
+
+pub data Design { limbs: List<Limb>, chains: List<Chain> }
+pub Design is Json { is_saved = true }
+
+// Why a description or a change was refused, in words for the engineer.
+pub data Problem { message: Text }
+
+pub fn is_name(text: Str) -> Bool {
+  not text.is_empty()
+    and unicode.trim(text) == text
+    and text.chars.all(char => char != ',' and not char.is_unsafe_to_print())
+}
+
+// A misspelled field is refused, since skipping it could drop a limit or a group unnoticed.
+pub fn Design.from_json(source: [u8]) -> Design {
+  json.decode_strict<Design>(source) catch e { fail Problem { message: "{e}" } }
+}
+
+const humanoid_json: [u8] = embed "../examples/humanoid.json"
+
+// The robot that a new file starts with.
+pub fn Design.humanoid() -> Design {
+  Design.from_json(humanoid_json) catch problem { panic("{problem.message}") }
+}
