@@ -1,0 +1,188 @@
+// The limbs as a tree, and the way that a cable takes along them.
+import ./design { Limb, Millimeters, Place, Problem }
+
+// A Place whose limb has been looked up. `bone` is a position in `Skeleton.bones`.
+pub data Spot { bone: Size, mm: Millimeters }
+
+// A limb in the tree. `mount` is where its joint sits, and is none for the root. A joint is known
+// by the position of the bone that hangs from it.
+pub data Bone { limb: Limb, mount: Spot?, depth: Size }
+
+// Each bone comes straight before those that hang from it, as in an outline.
+pub type Skeleton { pub readonly bones: List<Bone>, positions: Map<Text, Size> }
+  where every at, bone in bones {
+    if bone.mount is some(mount) { mount.bone < at } else { at == 0 }
+  }
+
+// `joints` are in the order that the cable meets them.
+pub data Route { joints: List<Size>, length_mm: Int }
+
+// Fails unless the limbs make one tree, with each joint on the limb that it names.
+pub fn Skeleton.new(limbs: [Limb]) -> Skeleton {
+  roots = limbs.filter(limb => limb.joint is none)
+  [root] = roots else fail Problem {
+    message: "one limb, the root, must have no joint, but {roots.size} have none",
+  }
+
+  var lengths = Map<Text, Millimeters>(), children = Map<Text, List<Limb>>()
+  for limb in limbs {
+    if lengths.has(limb.name) { fail Problem { message: "two limbs are named {limb.name}" } }
+    lengths[limb.name] = limb.length_mm
+  }
+
+  for limb in limbs {
+    joint = limb.joint else continue
+    check_place(joint.name, joint.place, lengths.get(joint.place.limb))
+    children.get_or_insert(joint.place.limb, []).push(limb)
+  }
+
+  var bones = List<Bone>(), positions = Map<Text, Size>()
+  var waiting: List<Bone> = [Bone { limb: root, mount: none, depth: 0 }]
+  while waiting.pop() is some(bone) {
+    for child in reverse children.get_or_insert(bone.limb.name, []) {
+      joint = child.joint else panic("a child has a joint")
+      mount = Spot { bone: bones.size, mm: joint.place.mm }
+      waiting.push(Bone { limb: child, mount, depth: bone.depth + 1 })
+    }
+
+    positions[bone.limb.name] = bones.size
+    bones.push(bone)
+  }
+
+  if limbs.first_where(limb => not positions.has(limb.name)) is some(stray) {
+    fail Problem { message: "{stray.name} hangs from a loop of limbs, and not from {root.name}" }
+  }
+
+  Skeleton { bones, positions }
+}
+
+fn check_place(owner: Str, place: Place, limb_length: Millimeters?) {
+  length = limb_length
+    else fail Problem { message: "{owner} is on {place.limb}, but no limb has that name" }
+
+  if place.mm > length {
+    fail Problem {
+      message: "{owner} is {place.mm} mm along {place.limb}, which is only {length} mm long",
+    }
+  }
+}
+
+// Fails unless the place is on the robot. `owner` names what's there, for the message.
+pub fn Skeleton.locate(self, owner: Str, place: Place) -> Spot {
+  bone = @positions.get(place.limb)
+  check_place(owner, place, bone.map(at => @bones[at].limb.length_mm))
+  Spot { bone: bone else panic("the place was checked"), mm: place.mm }
+}
+
+pub fn Skeleton.joint_name(self, joint: Size) -> Str {
+  @bones[joint].limb.joint?.name else panic("the root has no joint")
+}
+
+// Whether taking this joint apart would leave the bone off the robot.
+pub spec fn Skeleton.hangs_from(self, bone: Int, joint: Int) -> Bool {
+  decreases bone
+  claim if result { joint <= bone }
+
+  if not 0 <= bone < @bones.size { return false }
+  mount = @bones[bone].mount else return false
+  bone == joint or @hangs_from(mount.bone, joint)
+}
+
+// Whether two spots are on opposite sides of a joint.
+pub spec fn Skeleton.separates(self, joint: Int, a: Spot, b: Spot) -> Bool {
+  @hangs_from(a.bone, joint) != @hangs_from(b.bone, joint)
+}
+
+// How far the way from the root to a spot runs along one bone.
+spec fn Skeleton.run_along(self, bone: Int, spot: Spot) -> Int {
+  decreases spot.bone
+  claim if spot.bone < bone { result == 0 }
+
+  if spot.bone == bone { return spot.mm }
+  if spot.bone >= @bones.size { return 0 }
+  mount = @bones[spot.bone].mount else return 0
+  @run_along(bone, mount)
+}
+
+// The length of one bone that lies on the way from the root to one spot, but not to the other.
+spec fn Skeleton.stretch(self, bone: Int, a: Spot, b: Spot) -> Int {
+  (@run_along(bone, a) - @run_along(bone, b)).abs()
+}
+
+pub spec fn Skeleton.distance(self, a: Spot, b: Spot) -> Int {
+  range_list(0, @bones.size).sum(bone => @stretch(bone, a, b))
+}
+
+// Returns the only way between two spots that stays on the limbs and never turns back.
+pub fn Skeleton.route(self, from: Spot, to: Spot) -> Route {
+  require from.bone < @bones.size and to.bone < @bones.size
+  claim every joint: Size {
+    result.joints.count_of(joint) == Int(@separates(joint, from, to))
+  }
+
+  claim result.length_mm == @distance(from, to)
+
+  // Both ends climb toward the root until they meet. A later bone is never above an earlier one,
+  // so the later end is the one that has to climb.
+  var start = from, end = to, length_mm = 0
+  var climbed = List<Size>(), descended = List<Size>()
+  while start.bone != end.bone {
+    invariant start.bone < @bones.size and end.bone < @bones.size
+    invariant every joint: Size {
+      climbed.count_of(joint) + descended.count_of(joint) + Int(@separates(joint, start, end))
+        == Int(@separates(joint, from, to))
+    }
+
+    invariant length_mm + @distance(start, end) == @distance(from, to)
+
+    if start.bone > end.bone {
+      proof climbing_shortens(self, start, end)
+      climbed.push(start.bone)
+      length_mm += start.mm
+      start = @bones[start.bone].mount else panic("only the first bone is the root")
+    } else {
+      proof climbing_shortens(self, end, start)
+      descended.push(end.bone)
+      length_mm += end.mm
+      end = @bones[end.bone].mount else panic("only the first bone is the root")
+    }
+  }
+
+  proof distance_on_one_bone(self, start, end)
+  Route { joints: climbed + descended.reversed(), length_mm: length_mm + (start.mm - end.mm).abs() }
+}
+
+proof fn climbing_shortens(skeleton: Skeleton, later: Spot, earlier: Spot) {
+  require earlier.bone < later.bone < skeleton.bones.size
+  claim if skeleton.bones[later.bone].mount is some(mount) {
+    skeleton.distance(later, earlier) == later.mm + skeleton.distance(mount, earlier)
+      and skeleton.distance(earlier, later) == later.mm + skeleton.distance(earlier, mount)
+  }
+
+  mount = skeleton.bones[later.bone].mount else return
+  bones = range_list(0, skeleton.bones.size)
+  sum_differs_at(
+    bones,
+    later.bone,
+    bone => skeleton.stretch(bone, later, earlier),
+    bone => skeleton.stretch(bone, mount, earlier),
+  )
+  sum_differs_at(
+    bones,
+    later.bone,
+    bone => skeleton.stretch(bone, earlier, later),
+    bone => skeleton.stretch(bone, earlier, mount),
+  )
+}
+
+proof fn distance_on_one_bone(skeleton: Skeleton, a: Spot, b: Spot) {
+  require a.bone == b.bone < skeleton.bones.size
+  claim skeleton.distance(a, b) == (a.mm - b.mm).abs()
+
+  sum_differs_at(
+    range_list(0, skeleton.bones.size),
+    a.bone,
+    bone => skeleton.stretch(bone, a, b),
+    _ => 0,
+  )
+}
