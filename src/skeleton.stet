@@ -13,6 +13,7 @@ pub type Skeleton { pub readonly bones: List<Bone>, positions: Map<Text, Size> }
   where every at, bone in bones {
     if bone.mount is some(mount) { mount.bone < at } else { at == 0 }
   }
+  claim every name, at in @positions { at < @bones.size and @bones[at].limb.name == name }
 
 // `joints` are in the order that the cable meets them.
 pub data Route { joints: List<Size>, length_mm: Int }
@@ -39,6 +40,8 @@ pub fn Skeleton.new(limbs: [Limb]) -> Skeleton {
   var bones = List<Bone>(), positions = Map<Text, Size>()
   var waiting: List<Bone> = [Bone { limb: root, mount: none, depth: 0 }]
   while waiting.pop() is some(bone) {
+    invariant every name, at in positions { at < bones.size and bones[at].limb.name == name }
+
     for child in reverse children.get_or_insert(bone.limb.name, []) {
       joint = child.joint else panic("a child has a joint")
       mount = Spot { bone: bones.size, mm: joint.place.mm }
@@ -67,8 +70,14 @@ fn check_place(owner: Str, place: Place, limb_length: Millimeters?) {
   }
 }
 
+pub spec fn Skeleton.is_at(self, spot: Spot, place: Place) -> Bool {
+  spot.bone < @bones.size and @bones[spot.bone].limb.name == place.limb and spot.mm == place.mm
+}
+
 // Fails unless the place is on the robot. `owner` names what's there, for the message.
 pub fn Skeleton.locate(self, owner: Str, place: Place) -> Spot {
+  claim if succeeds { @is_at(result, place) }
+
   bone = @positions.get(place.limb)
   check_place(owner, place, bone.map(at => @bones[at].limb.length_mm))
   Spot { bone: bone else panic("the place was checked"), mm: place.mm }

@@ -1,0 +1,105 @@
+// One chain's cable, laid along the skeleton.
+import ./bus { Timing }
+import ./design { Amps, Chain }
+import ./skeleton { Route, Skeleton, Spot }
+
+// The stretch of cable that leads to one device, from the device before it or from the controller.
+pub data Link { from: Spot, to: Spot, route: Route, amps: Amps }
+
+// `passes` says how many times the cable goes through each joint.
+pub data Cable { links: List<Link>, passes: List<Int>, timing: Timing? }
+
+// Whether the links join the controller to each device in turn.
+pub spec fn visits_in_order(links: [Link], skeleton: Skeleton, chain: Chain) -> Bool {
+  links.size <= chain.devices.size and every at, link in links {
+    skeleton.is_at(link.to, chain.devices[at].place)
+      and if at == 0 {
+        skeleton.is_at(link.from, chain.controller)
+      } else {
+        link.from == links[at - 1].to
+      }
+  }
+}
+
+// The number of links whose ends are on opposite sides of a joint.
+pub spec fn crossings(links: [Link], skeleton: Skeleton, joint: Int) -> Int {
+  links.count(link => skeleton.separates(joint, link.from, link.to))
+}
+
+// Whether this is the right cable for the chain.
+pub spec fn Cable.is_laid_for(self, skeleton: Skeleton, chain: Chain) -> Bool {
+  @links.size == chain.devices.size
+    and visits_in_order(@links, skeleton, chain)
+    and (every link in @links {
+      link.route.length_mm == skeleton.distance(link.from, link.to)
+    })
+    and (every at, link in @links {
+      link.amps.units == chain.devices[at..].sum(device => device.amps.units)
+    })
+    and @passes.size == skeleton.bones.size
+    and every joint, count in @passes { count == crossings(@links, skeleton, joint) }
+}
+
+// Fails if the controller or a device isn't on the robot.
+pub fn Cable.lay(skeleton: Skeleton, chain: Chain) -> Cable {
+  claim if succeeds { result.is_laid_for(skeleton, chain) }
+
+  currents = bus.link_currents(chain.devices)
+  var from = skeleton.locate("the controller of {chain.name}", chain.controller)
+  var links = List<Link>(), passes = List.filled(skeleton.bones.size, 0)
+  for at, device in chain.devices {
+    invariant links.size == at and visits_in_order(links, skeleton, chain)
+    invariant if at == 0 {
+      skeleton.is_at(from, chain.controller)
+    } else {
+      from == links[at - 1].to
+    }
+
+    invariant every link in links {
+      link.route.length_mm == skeleton.distance(link.from, link.to)
+    }
+
+    invariant every done, link in links { link.amps == currents[done] }
+    invariant passes.size == skeleton.bones.size
+    invariant every joint, count in passes { count == crossings(links, skeleton, joint) }
+
+    to = skeleton.locate(device.name, device.place)
+    route = skeleton.route(from, to)
+    count_passes(edit passes, route.joints)
+    links.push(Link { from, to, route, amps: currents[at] })
+    from = to
+  }
+
+  Cable { links, passes, timing: bus.timing(chain.bus, chain.devices) }
+}
+
+fn count_passes(edit passes: [Int], joints: [Size]) {
+  claim every joint, count in passes { count == (old passes)[joint] + joints.count_of(joint) }
+
+  for at, joint in joints {
+    invariant every other, count in passes {
+      count == (old passes)[other] + joints[..at].count_of(other)
+    }
+
+    passes[joint] += 1
+  }
+}
+
+pub fn Cable.length_mm(self) -> Int { @links.sum(link => link.route.length_mm) }
+
+// No device is reached by magic: a cable goes through every joint between its start and any of its
+// devices. And it can't come back for free: if it ends on the side where it began, each pass out
+// has a pass back.
+pub proof fn no_pass_is_missed(links: [Link], skeleton: Skeleton, joint: Int) {
+  require links.size > 0, every at in 1..links.size { links[at].from == links[at - 1].to }
+  decreases links.size
+
+  spec passes = crossings(links, skeleton, joint)
+  claim every link in links {
+    if skeleton.separates(joint, links[0].from, link.to) { passes >= 1 }
+  }
+
+  claim passes % 2 == Int(skeleton.separates(joint, links[0].from, links[links.size - 1].to))
+
+  if links.size > 1 { no_pass_is_missed(links[..links.size - 1], skeleton, joint) }
+}

@@ -1,0 +1,99 @@
+import ./design { Place }
+import ./robots { Sketch }
+
+fn wires(harness: Harness, joint: Str) -> Int {
+  at = harness.skeleton.bones.find_where(bone => bone.limb.joint?.name == joint)
+    else panic("no such joint")
+  harness.wires_through(at)
+}
+
+fn refusal(change: fn(edit Design)) -> Text {
+  var changed = Design.humanoid()
+  change(edit changed)
+  _ = Harness.new(changed) catch problem { return problem.message }
+  "accepted"
+}
+
+test "a cable that doubles back through a joint counts twice" {
+  harness = Harness.new(Design.humanoid())
+
+  // The arms' cable goes out to the left hand and back, and then ends at the right hand.
+  expect wires(harness, "l-wrist") == 8 and wires(harness, "r-wrist") == 4
+
+  // The right leg's goes down to the ankle's motor, up to the knee's, and down again.
+  expect wires(harness, "r-knee") == 12
+}
+
+test "the wires of different chains add up" {
+  harness = Harness.new(Design.humanoid())
+  expect wires(harness, "waist") == 12 and wires(harness, "l-hip") == 8
+}
+
+test "a cable's length is that of its links" {
+  left_leg = Harness.new(Design.humanoid()).cables[0]
+  expect left_leg.links.map(link => link.route.length_mm) == [280, 60, 80, 260, 350]
+  expect left_leg.length_mm() == 1030
+}
+
+test "a design that couldn't be built is refused" {
+  expect refusal(robot => robot.chains = []) == "a robot needs at least one chain"
+  expect refusal(robot => robot.chains[1].name = "arms") == "two chains are named arms"
+  expect refusal(robot => robot.chains[0].devices[0].name = "imu") == "two devices are named imu"
+  expect refusal(robot => robot.limbs[2].joint = robot.limbs[1].joint)
+    == "two joints are named waist"
+  expect refusal(robot => robot.chains[2].controller.limb = "tail")
+    == "the controller of arms is on tail, but no limb has that name"
+  expect refusal(robot => robot.chains[3].devices[0].place.mm = 401)
+    == "imu is 401 mm along torso, which is only 400 mm long"
+}
+
+// The model knows nothing of trees. It spreads out from one place, a millimeter or a joint at a
+// time, and returns the length and the joints of the way by which it reaches the other.
+fn explore(limbs: [design.Limb], from: Place, to: Place) -> (Int, List<Text>) {
+  var ways = Map<Place, (Int, List<Text>)>(), waiting: List<Place> = [from]
+  ways[from] = (0, [])
+  while waiting.pop() is some(here) {
+    (mm, joints) = copy ways[here]
+    var steps = List<(Place, Int, List<Text>)>()
+    for limb in limbs {
+      if limb.name == here.limb {
+        if here.mm > 0 { steps.push((Place { ..here, mm: here.mm - 1 }, 1, [])) }
+        if here.mm < limb.length_mm { steps.push((Place { ..here, mm: here.mm + 1 }, 1, [])) }
+      }
+
+      joint = limb.joint else continue
+      top = Place { limb: limb.name, mm: 0 }
+      if here == top { steps.push((joint.place, 0, [joint.name])) }
+      if here == joint.place { steps.push((top, 0, [joint.name])) }
+    }
+
+    for (next, further, crossed) in steps {
+      if ways.has(next) { continue }
+      ways[next] = (mm + further, joints + crossed)
+      waiting.push(next)
+    }
+  }
+
+  ways[to]
+}
+
+test "routes and wire counts agree with a search of the skeleton" (sketch: Sketch) {
+  robot = sketch.build()
+  harness = Harness.new(robot)
+  var counts = Map<Text, Int>()
+  for number, chain in robot.chains {
+    stops = [chain.controller] + chain.devices.map(device => device.place)
+    expect harness.cables[number].links.size == chain.devices.size
+    for at, link in harness.cables[number].links {
+      (mm, joints) = explore(robot.limbs, stops[at], stops[at + 1])
+      expect link.route.length_mm == mm
+      expect link.route.joints.map(joint => Text(harness.skeleton.joint_name(joint))) == joints
+      for joint in joints { counts.get_or_insert(joint, 0) += chain.bus.wires }
+    }
+  }
+
+  for limb in robot.limbs {
+    joint = limb.joint else continue
+    expect wires(harness, joint.name) == (counts.get(joint.name) else 0)
+  }
+}
