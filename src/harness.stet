@@ -1,6 +1,7 @@
 // A design that has been checked, with all of its cables laid.
 import ./cable { Cable }
-import ./design { Design, Problem }
+import ./design { Design, Device, Name, Problem }
+import ./groups
 import ./skeleton { Skeleton }
 
 // `cables` has one for each of the design's chains.
@@ -8,9 +9,13 @@ pub type Harness {
   pub readonly design: Design,
   pub readonly skeleton: Skeleton,
   pub readonly cables: List<Cable>,
+  pub readonly split_groups: Set<Name>,
 }
   claim @cables.size == @design.chains.size > 0
   claim every at, laid in @cables { laid.is_laid_for(@skeleton, @design.chains[at]) }
+  claim every group: Name {
+    @split_groups.has(group) == groups.is_split(@design.chains, group)
+  }
 
 // Fails if the design doesn't describe a robot that could be built.
 pub fn Harness.new(take design: Design) -> Harness {
@@ -24,7 +29,8 @@ pub fn Harness.new(take design: Design) -> Harness {
   skeleton = Skeleton.new(design.limbs)
   var cables = List<Cable>()
   for chain in design.chains { cables.push(Cable.lay(skeleton, chain)) }
-  Harness { design, skeleton, cables }
+  split_groups = groups.split_groups(design.chains)
+  Harness { design, skeleton, cables, split_groups }
 }
 
 fn check_unique(kind: Str, names: [Text]) {
@@ -45,4 +51,26 @@ pub fn Harness.wires_through(self, joint: Size) -> Int {
   var wires = 0
   for at, laid in @cables { wires += @design.chains[at].bus.wires * laid.passes[joint] }
   wires
+}
+
+// Whether the device is apart from one that it must update together with.
+pub fn Harness.is_flagged(self, device: Device) -> Bool {
+  claim result == device.groups.any(group => groups.is_split(@design.chains, group))
+
+  device.groups.any(group => @split_groups.has(group))
+}
+
+// Two devices that share a group are never on different chains without a flag.
+pub proof fn partners_apart_are_flagged(
+  harness: Harness,
+  a: Size,
+  b: Size,
+  one: Device,
+  other: Device,
+  group: Name,
+) {
+  require a != b, a < harness.design.chains.size, b < harness.design.chains.size
+  require harness.design.chains[a].devices.has(one), harness.design.chains[b].devices.has(other)
+  require one.groups.has(group), other.groups.has(group)
+  claim harness.is_flagged(one) and harness.is_flagged(other)
 }

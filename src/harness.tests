@@ -97,3 +97,15 @@ test "routes and wire counts agree with a search of the skeleton" (sketch: Sketc
     expect wires(harness, joint.name) == (counts.get(joint.name) else 0)
   }
 }
+
+test "a device is flagged just when a partner is on another chain" (sketch: Sketch) {
+  harness = Harness.new(sketch.build())
+  chains = harness.design.chains
+  for number, chain in chains {
+    for device in chain.devices {
+      elsewhere = (chains[..number] + chains[number + 1..]).flat_map(other => other.devices)
+      expect harness.is_flagged(device)
+        == elsewhere.any(other => other.groups.any(group => device.groups.has(group)))
+    }
+  }
+}

@@ -1,0 +1,55 @@
+// Devices that must update together.
+import ./design { Chain, Device, Name }
+
+pub spec fn has_member(devices: [Device], group: Name) -> Bool {
+  devices.any(device => device.groups.has(group))
+}
+
+// Whether the group has members on more than one chain.
+pub spec fn is_split(chains: [Chain], group: Name) -> Bool {
+  chains.count(chain => has_member(chain.devices, group)) > 1
+}
+
+// Returns the groups that any of these devices is in.
+pub fn groups_of(devices: [Device]) -> Set<Name> {
+  claim every group: Name { result.has(group) == has_member(devices, group) }
+
+  var groups = Set<Name>()
+  for at, device in devices {
+    invariant every group: Name { groups.has(group) == has_member(devices[..at], group) }
+
+    groups.extend(device.groups)
+  }
+
+  groups
+}
+
+pub fn split_groups(chains: [Chain]) -> Set<Name> {
+  claim every group: Name { result.has(group) == is_split(chains, group) }
+
+  var seen = Set<Name>(), split = Set<Name>()
+  for at, chain in chains {
+    invariant every group: Name {
+      seen.has(group) == (chains[..at].count(each => has_member(each.devices, group)) > 0)
+        and split.has(group) == is_split(chains[..at], group)
+    }
+
+    groups = groups_of(chain.devices)
+    split.add_all(groups.intersection(seen))
+    seen.add_all(groups)
+  }
+
+  split
+}
+
+// Returns the names of each group's devices.
+pub fn members(chains: [Chain]) -> Map<Name, List<Name>> {
+  var names = Map<Name, List<Name>>()
+  for chain in chains {
+    for device in chain.devices {
+      for group in Set.of(device.groups) { names.get_or_insert(group, []).push(device.name) }
+    }
+  }
+
+  names
+}

@@ -1,0 +1,75 @@
+// What's wrong with a harness that could be built, but wouldn't do what the engineer asked.
+import ./design { Amps, Bus }
+import ./bus { Timing }
+import ./groups
+import ./harness { Harness }
+import ./units
+
+pub fn is_too_slow(bus: Bus, timing: Timing?) -> Bool {
+  bus.min_hz is some(wanted) and timing is some(pace) and pace.hz < wanted
+}
+
+pub fn is_overloaded(bus: Bus, current: Amps) -> Bool {
+  bus.max_amps is some(limit) and current > limit
+}
+
+pub fn is_crowded(harness: Harness, joint: Size) -> Bool {
+  harness.skeleton.bones[joint].limb.joint?.max_wires is some(limit)
+    and harness.wires_through(joint) > limit
+}
+
+// Returns a sentence for each thing that's wrong.
+pub fn find(harness: Harness) -> List<Text> {
+  about_groups(harness) + about_chains(harness) + about_joints(harness)
+}
+
+fn about_groups(harness: Harness) -> List<Text> {
+  var found = List<Text>()
+  for group, members in groups.members(harness.design.chains) {
+    if harness.split_groups.has(group) {
+      homes = harness.design.chains.filter(chain => groups.groups_of(chain.devices).has(group))
+      found.push("Group {group} is split among chains: {homes.map(chain => chain.name).join(", ")}")
+    }
+
+    // A misspelled group would otherwise hide a split.
+    if members is [only] {
+      found.push("Group {group} has only {only} in it. Is it misspelled?")
+    }
+  }
+
+  found
+}
+
+fn about_chains(harness: Harness) -> List<Text> {
+  var found = List<Text>()
+  for at, chain in harness.design.chains {
+    cable = harness.cables[at]
+    if is_too_slow(chain.bus, cable.timing) and chain.bus.min_hz is some(wanted) {
+      found.push("Chain {chain.name} updates at {units.rate(cable.timing)}, and needs {wanted} Hz")
+    }
+
+    // No link carries more than the first.
+    first = cable.links.first() else continue
+    if is_overloaded(chain.bus, first.amps) and chain.bus.max_amps is some(limit) {
+      found.push(
+        "Chain {chain.name} draws {units.amps(first.amps)}, and is rated for {units.amps(limit)}"
+      )
+    }
+  }
+
+  found
+}
+
+fn about_joints(harness: Harness) -> List<Text> {
+  var found = List<Text>()
+  for at, bone in harness.skeleton.bones {
+    joint = bone.limb.joint else continue
+    if is_crowded(harness, at) and joint.max_wires is some(limit) {
+      found.push(
+        "Joint {joint.name} has {harness.wires_through(at).with_noun("wire", "wires")}, and room for {limit}"
+      )
+    }
+  }
+
+  found
+}
