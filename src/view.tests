@@ -1,8 +1,61 @@
-// A Session runs the view with no terminal.
+// A Session runs the view with no terminal. The keys h, j, k and l are the arrows.
+import extra/tui
 import ./design { Design }
 
-test "the screen lists each chain's devices" {
-  var app = App.new(Design.humanoid()), session = ui.Session.new((80, 24))
-  frame = session.render((edit provider) => with ui.View = edit provider { show(edit app) })
-  expect frame.text().contains("trunk: imu waist neck-pan neck-tilt l-sole")
+type Desk { app: App, session: ui.Session }
+
+fn Desk.new(take robot: Design = Design.humanoid(), size: (Int, Int) = (80, 24)) -> Desk {
+  Desk { app: App.new(robot), session: ui.Session.new(size) }
+}
+
+fn Desk.frame(edit self, keys: Str) -> tui.Frame {
+  @session.send_keys(keys, uses_alt: false)
+  edit state = @app
+  @session.render((edit provider) => with ui.View = edit provider { show(edit state) })
+}
+
+// Types the keys, and returns what's on the screen.
+fn Desk.press(edit self, keys: Str) -> Text { @frame(keys).text() }
+
+// Types the keys, and returns what's selected.
+fn Desk.selected(edit self, keys: Str) -> Text {
+  ui.highlighted_text(@frame(keys)).replace("\n", " ").trim()
+}
+
+fn screen_after(keys: Str) -> Text {
+  var desk = Desk.new()
+  desk.press(keys)
+}
+
+test "a lane shows its rate, the current in each link, and its devices" {
+  expect screen_after("").contains("""
+    ▸ left leg   ▰▰▰▰▰▰▰▰▰▰▰▰ 1666 Hz needs 1000 · 4 wires · 1030 mm
+      ■─16A─●───14A────●────11A────●────7A─────●─2.5A──●
+      ctrl  l-hip-yaw! l-hip-roll! l-hip-lift! l-knee! l-ankle!
+    """)
+}
+
+test "the arrows visit links and devices, and stop at the edges" {
+  var desk = Desk.new()
+  expect desk.selected("\x1b[D\x1b[A") == "■ ctrl"
+  expect desk.selected("\x1b[C") == "─16A─"
+  expect desk.selected("\x1b[C\x1b[B") == "● r-hip-yaw"
+  expect desk.selected("l".repeat(20)) == "● r-sole"
+  expect desk.selected("jjjj") == "● l-sole!"
+}
+
+test "a slow chain and an overloaded link are marked" {
+  var robot = Design.humanoid()
+  robot.chains[0].bus.min_hz = 2000
+  robot.chains[0].bus.max_amps = 14
+  var desk = Desk.new(robot)
+  screen = desk.press("")
+  expect screen.contains("1666 Hz ! needs 2000") and screen.contains("■─16A!─●───14A──")
+}
+
+test "a small screen scrolls to keep the selection in view" {
+  var desk = Desk.new(size: (32, 8))
+  expect desk.press("").contains("↓ 2 more") and desk.press("").contains("›")
+  expect desk.selected("jjj" + "l".repeat(10)) == "● l-sole!"
+  expect desk.press("").contains("↑ 2 more") and desk.press("").contains("‹")
 }

@@ -1,0 +1,49 @@
+// What's selected in the lanes, and how the arrows move it.
+import ./design { Chain }
+
+// Link n leads to device n. Selecting the controller stands for the whole chain.
+pub type Item = controller | link(Size) | device(Size)
+
+pub data Cursor { chain: Size = 0, item: Item = :controller }
+
+pub table Direction | across: Int | along: Int {
+  up                | -1          | 0
+  down              | 1           | 0
+  left              | 0           | -1
+  right             | 0           | 1
+}
+
+// A lane reads controller, link, device, link, device, and this counts along it.
+fn Item.position(self) -> Int {
+  match self {
+    :controller => 0
+    :link(at) => 2 * at + 1
+    :device(at) => 2 * at + 2
+  }
+}
+
+fn item_at(position: Size) -> Item {
+  if position == 0 { return :controller }
+  if position % 2 == 1 { :link(position / 2) } else { :device(position / 2 - 1) }
+}
+
+// Returns the nearest cursor that's on these chains, and on the same kind of item if it can be.
+pub fn Cursor.within(self, chains: [Chain]) -> Cursor {
+  require not chains.is_empty()
+
+  chain = min(@chain, chains.size - 1)
+  last = Size.of(chains[chain].devices.size - 1) else return Cursor { chain }
+  item: Item = match @item {
+    :controller => :controller
+    :link(at) => :link(min(at, last))
+    :device(at) => :device(min(at, last))
+  }
+
+  Cursor { chain, item }
+}
+
+// At an edge, the cursor stays where it is.
+pub fn Cursor.moved(self, direction: Direction, chains: [Chain]) -> Cursor {
+  position = (@item.position() + direction.along).clamp(0, 2 * chains[@chain].devices.size)
+  Cursor { chain: max(@chain + direction.across, 0), item: item_at(position) }.within(chains)
+}

@@ -1,0 +1,173 @@
+// The chains, drawn as lanes. A lane is a heading, a cable with the current in each link, and the
+// names of its stops. Stop 0 is the controller, and stop n + 1 is device n.
+import extra/term_ui as ui
+import extra/tui { Frame, Run }
+import ./app { App }
+import ./cable { Cable }
+import ./cursor { Item }
+import ./design { Chain }
+import ./styles
+import ./units
+import ./warnings
+
+pub const rows_per_lane = 3
+const bar_width = 12
+
+// The room at each end of a lane, for the mark that says there's more.
+const margin = 2
+
+// `selected` is none unless the cursor is in this lane.
+type Lane { app: read App, number: Size, chain: read Chain, cable: read Cable, selected: Item? }
+
+pub fn show(app: App, rows: Size) {
+  ui.canvas(height: :fixed(rows), (edit frame) => {
+    count = app.harness.cables.size
+    pitch = if frame.rows >= count * (rows_per_lane + 1) {
+      rows_per_lane + 1
+    } else {
+      rows_per_lane
+    }
+
+    shown = min(max(frame.rows / pitch, 1), count)
+    first = (app.cursor.chain - shown / 2).clamp(0, count - shown)
+    for number in first..first + shown {
+      lane = Lane {
+        app,
+        number,
+        chain: app.harness.design.chains[number],
+        cable: app.harness.cables[number],
+        selected: if number == app.cursor.chain { app.cursor.item } else { none },
+      }
+
+      top = (number - first) * pitch
+      frame.put_row(0, top, lane.heading())
+      lane.draw_cable(edit frame, top + 1)
+    }
+
+    if first > 0 { put_right(edit frame, 0, " ↑ {first} more") }
+    below = count - first - shown
+    if below > 0 {
+      put_right(edit frame, (shown - 1) * pitch, " ↓ {below} more")
+    }
+  })
+}
+
+fn put_right(edit frame: Frame, row: Int, text: Str) {
+  frame.put(frame.columns - tui.display_width(text), row, text, styles.strong)
+}
+
+fn Lane.heading(self) -> List<Run> {
+  color = styles.of_chain(@number)
+  is_too_slow = warnings.is_too_slow(@chain.bus, @cable.timing)
+  need = if @chain.bus.min_hz is some(hz) { " needs {hz}" } else { "" }
+  name_width = @app.harness.design.chains.map(chain => tui.display_width(chain.name)).max() else 0
+  [
+    Run { text: if @selected is none { "  " } else { "▸ " }, style: styles.strong },
+    Run { text: @chain.name, style: tui.Style { ..color, bold: true } },
+    Run { text: " ".repeat(name_width - tui.display_width(@chain.name) + 2) },
+    Run { text: @speed_bar(), style: color },
+    Run {
+      text: " {units.rate(@cable.timing).pad_start(7)}{if is_too_slow { " !" } else { "" }}",
+      style: if is_too_slow { styles.caution } else { styles.strong },
+    },
+    Run {
+      text: "{need} · {@chain.bus.wires.with_noun("wire", "wires")} · {units.millimeters(@cable.length_mm())}",
+      style: styles.muted,
+    },
+  ]
+}
+
+// The fastest chain has a full bar.
+fn Lane.speed_bar(self) -> Text {
+  fastest = @app.harness.cables.filter_map(cable => cable.timing?.hz).max() else 0
+  filled = if @cable.timing is some(pace) and fastest > 0 {
+    (pace.hz * bar_width).ceil_div(fastest)
+  } else {
+    0
+  }
+
+  "▰".repeat(filled) + "▱".repeat(bar_width - filled)
+}
+
+fn Lane.draw_cable(self, edit frame: Frame, row: Int) {
+  first = @first_stop(frame.columns - 2 * margin)
+  if first > 0 { frame.put(0, row, "‹", styles.strong) }
+
+  var column = margin
+  for stop in first..=@cable.links.size {
+    (mark, name) = @stop_runs(stop)
+    width = @stop_width(stop)
+    frame.put_row(column, row, [mark])
+    frame.put_row(column, row + 1, [name])
+    if stop < @cable.links.size { frame.put_row(column + 1, row, [@link_run(stop, width - 1)]) }
+
+    column += width
+    if column > frame.columns { return put_right(edit frame, row, " ›") }
+  }
+}
+
+// Scrolls just far enough to show the selection, and the stop after it.
+fn Lane.first_stop(self, columns: Int) -> Size {
+  focus = match @selected {
+    some(:link(at)) => at
+    some(:device(at)) => at + 1
+    else => return 0
+  }
+
+  var first = focus, used = @stop_width(focus)
+  if focus < @cable.links.size { used += @stop_width(focus + 1) }
+  while first > 0 and used + @stop_width(first - 1) <= columns {
+    first -= 1
+    used += @stop_width(first)
+  }
+
+  first
+}
+
+// A stop has room for its name, and for the link that leaves it.
+fn Lane.stop_width(self, stop: Size) -> Size {
+  name_width = tui.display_width(@stop_runs(stop).1.text)
+  if stop == @cable.links.size { return name_width }
+  max(name_width + 1, @link_label(stop).size + 3)
+}
+
+// Returns a stop's mark on the cable, and its name.
+fn Lane.stop_runs(self, stop: Size) -> (Run, Run) {
+  color = styles.of_chain(@number)
+  at = Size.of(stop - 1) else {
+    is_selected = @selected == :controller
+    return (
+      Run { text: "■", style: styles.selected_if(is_selected, color) },
+      Run { text: "ctrl", style: styles.selected_if(is_selected, styles.muted) },
+    )
+  }
+
+  device = @chain.devices[at]
+  is_selected = @selected == :device(at)
+  is_flagged = @app.harness.is_flagged(device)
+  name = if is_flagged { "{device.name}!" } else { device.name }
+  name_style = if is_flagged { styles.caution } else { styles.plain }
+  (
+    Run { text: "●", style: styles.selected_if(is_selected, color) },
+    Run { text: name, style: styles.selected_if(is_selected, name_style) },
+  )
+}
+
+fn Lane.is_overloaded(self, link: Size) -> Bool {
+  warnings.is_overloaded(@chain.bus, @cable.links[link].amps)
+}
+
+fn Lane.link_label(self, link: Size) -> Text {
+  current = units.amps(@cable.links[link].amps).replace(" ", "")
+  if @is_overloaded(link) { "{current}!" } else { current }
+}
+
+fn Lane.link_run(self, link: Size, width: Size) -> Run {
+  label = @link_label(link)
+  spare = width - label.size
+  style = if @is_overloaded(link) { styles.caution } else { styles.of_chain(@number) }
+  Run {
+    text: "─".repeat(spare / 2) + label + "─".repeat(spare - spare / 2),
+    style: styles.selected_if(@selected == :link(link), style),
+  }
+}
