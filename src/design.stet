@@ -62,6 +62,11 @@ pub fn is_name(text: Str) -> Bool {
     and text.chars.all(char => char != ',' and not char.is_unsafe_to_print())
 }
 
+// Returns the name of what's at the near end of a link. Link n leads to device n.
+pub fn Chain.source_of(self, link: Size) -> Str {
+  if link == 0 { "controller" } else { @devices[link - 1].name }
+}
+
 // A misspelled field is refused, since skipping it could drop a limit or a group unnoticed.
 pub fn Design.from_json(source: [u8]) -> Design {
   json.decode_strict<Design>(source) catch e { fail Problem { message: "{e}" } }

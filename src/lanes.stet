@@ -146,12 +146,19 @@ fn Lane.stop_runs(self, stop: Size) -> (Run, Run) {
   is_selected = @selected == :device(at)
   is_flagged = @app.harness.is_flagged(device)
   name = if is_flagged { "{device.name}!" } else { device.name }
+  if @is_cut_off(at) {
+    return (Run { text: "○", style: styles.broken }, Run { text: name, style: styles.silenced })
+  }
+
   name_style = if is_flagged { styles.caution } else { styles.plain }
   (
     Run { text: "●", style: styles.selected_if(is_selected, color) },
     Run { text: name, style: styles.selected_if(is_selected, name_style) },
   )
 }
+
+// Whether a device, and the link that leads to it, would be lost with the selected link.
+fn Lane.is_cut_off(self, at: Size) -> Bool { @selected is some(:link(broken)) and at >= broken }
 
 fn Lane.is_overloaded(self, link: Size) -> Bool {
   warnings.is_overloaded(@chain.bus, @cable.links[link].amps)
@@ -165,9 +172,18 @@ fn Lane.link_label(self, link: Size) -> Text {
 fn Lane.link_run(self, link: Size, width: Size) -> Run {
   label = @link_label(link)
   spare = width - label.size
-  style = if @is_overloaded(link) { styles.caution } else { styles.of_chain(@number) }
-  Run {
-    text: "─".repeat(spare / 2) + label + "─".repeat(spare - spare / 2),
-    style: styles.selected_if(@selected == :link(link), style),
+  (before, after) = (spare / 2, spare - spare / 2)
+  if @selected == :link(link) {
+    return Run {
+      text: "─".repeat(before) + label + "╳" + "╌".repeat(after - 1),
+      style: styles.selected_if(true, styles.broken),
+    }
   }
+
+  if @is_cut_off(link) {
+    return Run { text: "╌".repeat(before) + label + "╌".repeat(after), style: styles.muted }
+  }
+
+  style = if @is_overloaded(link) { styles.caution } else { styles.of_chain(@number) }
+  Run { text: "─".repeat(before) + label + "─".repeat(after), style }
 }

@@ -7,6 +7,7 @@ pub const muted = Style { dim: true }
 pub const good = Style { color: :green }
 pub const caution = Style { color: :yellow, bold: true }
 pub const broken = Style { color: :red, bold: true }
+pub const silenced = Style { color: :red, strike: true }
 
 // Red and yellow are kept for trouble.
 const chain_colors: [Color; 6] = [

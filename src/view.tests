@@ -38,7 +38,7 @@ test "a lane shows its rate, the current in each link, and its devices" {
 test "the arrows visit links and devices, and stop at the edges" {
   var desk = Desk.new()
   expect desk.selected("\x1b[D\x1b[A") == "■ ctrl"
-  expect desk.selected("\x1b[C") == "─16A─"
+  expect desk.selected("\x1b[C") == "─16A╳"
   expect desk.selected("\x1b[C\x1b[B") == "● r-hip-yaw"
   expect desk.selected("l".repeat(20)) == "● r-sole"
   expect desk.selected("jjjj") == "● l-sole!"
@@ -58,4 +58,41 @@ test "a small screen scrolls to keep the selection in view" {
   expect desk.press("").contains("↓ 2 more") and desk.press("").contains("›")
   expect desk.selected("jjj" + "l".repeat(10)) == "● l-sole!"
   expect desk.press("").contains("↑ 2 more") and desk.press("").contains("‹")
+}
+
+test "selecting a link shows what its failure cuts off, and nothing else" {
+  screen = screen_after("lllll")
+  expect screen.contains("■─16A─●───14A────●────11A╳╌╌╌○╌╌╌╌7A╌╌╌╌╌○╌2.5A╌╌○")
+  expect screen.count("○") == 3
+  expect screen.contains("l-hip-roll → l-hip-lift") and screen.contains("80 mm, carrying 11 A")
+  expect screen.contains("If it breaks, 3 of 5 go silent:")
+  expect screen.contains("│ l-hip-lift, l-knee, l-ankle  ")
+    and screen.contains("Groups hit: left step")
+}
+
+test "the first link cuts off the whole chain, and a selected device cuts off nothing" {
+  expect screen_after("l").count("○") == 5 and screen_after("l").contains("controller → l-hip-yaw")
+  expect screen_after("ll").count("○") == 0
+}
+
+test "the joints show their wires, and which of them the selected link goes through" {
+  screen = screen_after("l")
+  expect screen.contains("▸waist      12/16") and screen.contains("Through waist")
+  expect screen.contains(" r-knee     12/8!") and screen.contains(" r-ankle     4/4 ")
+}
+
+test "joints that don't fit are counted" {
+  var desk = Desk.new(size: (44, 22))
+  expect desk.press("").contains("and 8 more")
+}
+
+test "a device says where the rest of its group is" {
+  expect screen_after("ll").contains("! Group left step is split:")
+  expect screen_after("ll").contains("trunk: l-sole")
+  expect screen_after("jll").contains("right step is all on this")
+}
+
+test "a chain says how its rate comes about" {
+  expect screen_after("").contains("1666 Hz, or 600 µs an update")
+  expect screen_after("").contains("Draws 16 A, rated for 20 A")
 }

@@ -1,0 +1,87 @@
+// The panel that describes what's selected. For a link, that includes what its failure cuts off.
+import extra/term_ui as ui
+import extra/tui { Style }
+import ./app { App }
+import ./bus
+import ./design { Chain, Device, Place }
+import ./groups
+import ./harness { Harness }
+import ./styles
+import ./units
+
+pub fn show(app: App) {
+  match app.cursor.item {
+    :controller => panel("Chain {app.chain().name}", () => about_chain(app))
+    :link(at) => panel("Link {at + 1} of {app.chain().name}", () => about_link(app, at))
+    :device(at) => panel(
+      "Device {app.chain().devices[at].name}",
+      () => about_device(app.harness, app.chain().devices[at]),
+    )
+  }
+}
+
+fn panel(title: Str, children: fn()) {
+  ui.panel(title, width: :fill, height: :fill, padding: (1, 0), children: children)
+}
+
+fn describe(place: Place) -> Text { "{units.millimeters(place.mm)} along {place.limb}" }
+
+fn about_chain(app: App) {
+  chain = app.chain()
+  cable = app.harness.cables[app.cursor.chain]
+  if cable.timing is some(pace) {
+    ui.text("{units.rate(pace)}, or {pace.cycle_us} µs an update", style: styles.strong)
+  }
+
+  bytes = chain.devices.sum(device => device.bytes)
+  ui.text(
+    "{chain.devices.size.with_noun("device", "devices")}, {bytes.with_noun("byte", "bytes")}, {chain.bus.kbit_per_s} kbit/s"
+  )
+  ui.text(
+    "{chain.bus.bits_per_byte} bits a byte, and {chain.bus.overhead_bits} bits + {chain.bus.gap_us} µs more for each message"
+  )
+  rating = if chain.bus.max_amps is some(limit) { ", rated for {units.amps(limit)}" } else { "" }
+  ui.text("Draws {units.amps(cable.links.first()?.amps else 0)}{rating}")
+  ui.text("Starts {describe(chain.controller)}")
+}
+
+fn about_link(app: App, at: Size) {
+  chain = app.chain()
+  link = app.harness.cables[app.cursor.chain].links[at]
+  silenced = bus.beyond(chain.devices, at)
+  ui.text("{chain.source_of(at)} → {chain.devices[at].name}")
+  ui.text("{units.millimeters(link.route.length_mm)}, carrying {units.amps(link.amps)}")
+  ui.text("If it breaks, {silenced.size} of {chain.devices.size} go silent:", style: styles.broken)
+  ui.text(silenced.map(device => device.name).join(", "), style: Style { color: :red })
+
+  harmed = groups.groups_of(silenced)
+  if harmed.size > 0 { ui.text("Groups hit: {harmed.keys().join(", ")}") }
+
+  joints = link.route.joints.map(joint => app.harness.skeleton.joint_name(joint))
+  ui.text(
+    "Through {if joints.is_empty() { "no joint" } else { joints.join(", ") }}",
+    style: styles.muted,
+  )
+}
+
+fn about_device(harness: Harness, device: Device) {
+  ui.text(describe(device.place))
+  ui.text("{device.bytes.with_noun("byte", "bytes")} an update, {units.amps(device.amps)}")
+  for group in device.groups {
+    if not harness.split_groups.has(group) {
+      ui.text("Group {group} is all on this chain", style: styles.good)
+      continue
+    }
+
+    ui.text("! Group {group} is split:", style: styles.caution)
+    for chain in harness.design.chains {
+      names = chain.devices.filter_map(member => if member.groups.has(group) {
+        member.name
+      } else {
+        none
+      })
+
+      if not names.is_empty() { ui.label("{chain.name}: {names.join(", ")}") }
+    }
+  }
+}

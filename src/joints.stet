@@ -1,0 +1,58 @@
+// The panel that counts the wires through each joint.
+import extra/term_ui as ui
+import extra/tui { Frame }
+import ./app { App }
+import ./harness { Harness }
+import ./styles
+import ./warnings
+
+// Such as "4/8", with a mark if that's too many.
+pub fn tally(harness: Harness, joint: Size) -> Text {
+  room = if harness.skeleton.bones[joint].limb.joint?.max_wires is some(limit) {
+    "/{limit}"
+  } else {
+    ""
+  }
+
+  mark = if warnings.is_crowded(harness, joint) { "!" } else { "" }
+  "{"{harness.wires_through(joint)}".pad_start(2)}{room}{mark}"
+}
+
+pub fn show(app: App) {
+  ui.panel("Wires through each joint", width: :fill, height: :fill, () => {
+    ui.canvas((edit frame) => draw(app, edit frame))
+  })
+}
+
+// The joints go down one column after another. Those on the selected link are marked.
+fn draw(app: App, edit frame: Frame) {
+  skeleton = app.harness.skeleton
+  tallies = List.filled_by(skeleton.bones.size - 1, at => tally(app.harness, at + 1))
+  var name_width = 0, tally_width = 0
+  for at, text in tallies {
+    name_width = max(name_width, tui.display_width(skeleton.joint_name(at + 1)))
+    tally_width = max(tally_width, text.size)
+  }
+
+  width = name_width + tally_width + 3
+  cells = max(frame.columns / width, 1) * frame.rows
+  on_link: Set<Size> = if app.cursor.item is :link(at) {
+    Set.of(app.harness.cables[app.cursor.chain].links[at].route.joints)
+  } else {
+    Set()
+  }
+
+  for at, text in tallies.first_items(cells) {
+    (column, row) = (at / frame.rows * width, at % frame.rows)
+    if at == cells - 1 and tallies.size > cells {
+      return frame.put(column + 1, row, "and {tallies.size - at} more", styles.muted)
+    }
+
+    joint = at + 1
+    usual = if on_link.has(joint) { styles.strong } else { styles.plain }
+    style = if warnings.is_crowded(app.harness, joint) { styles.caution } else { usual }
+    if on_link.has(joint) { frame.put(column, row, "▸", styles.broken) }
+    frame.put(column + 1, row, skeleton.joint_name(joint), style)
+    frame.put(column + name_width + 2, row, text, style)
+  }
+}
