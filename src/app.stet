@@ -3,15 +3,82 @@
 import ./cursor { Cursor, Direction }
 import ./design { Chain, Design }
 import ./harness { Harness }
+import ./warnings
+
+// What undo goes back to.
+type Version { harness: Frozen<Harness>, cursor: Cursor }
 
 // The state is copied for each key, so its large parts are Frozen.
-pub type App { pub readonly harness: Frozen<Harness>, pub readonly cursor: Cursor = Cursor {} }
+pub type App {
+  pub readonly harness: Frozen<Harness>,
+  pub readonly warnings: Frozen<List<Text>>,
+  pub readonly cursor: Cursor = Cursor {},
+  pub notice: Text = "",
+  past: List<Version> = [],
+  undone: List<Version> = [],
+  // While a device is being carried, this is how things were when it was picked up.
+  before_carrying: Version? = none,
+}
 
 // Fails if the design doesn't describe a robot that could be built.
-pub fn App.new(take design: Design) -> App { App { harness: Frozen.of(Harness.new(design)) } }
+pub fn App.new(take design: Design) -> App {
+  harness = Frozen.of(Harness.new(design))
+  App { harness, warnings: Frozen.of(warnings.find(harness.value)) }
+}
 
 pub fn App.chain(self) -> read Chain { @harness.design.chains[@cursor.chain] }
 
 pub fn App.go(edit self, direction: Direction) {
   @cursor = @cursor.moved(direction, @harness.design.chains)
+}
+
+fn App.version(self) -> Version { Version { harness: @harness, cursor: @cursor } }
+
+fn App.switch_to(edit self, version: Version) {
+  @harness = version.harness
+  @warnings = Frozen.of(warnings.find(version.harness.value))
+  @cursor = version.cursor.within(version.harness.design.chains)
+}
+
+// Makes an undo step of all that has changed since `before`, if anything has.
+fn App.remember(edit self, take before: Version) {
+  if before.harness.design == @harness.design { return }
+  @past.push(before)
+  @undone.clear()
+}
+
+pub fn App.undo(edit self) {
+  earlier = @past.pop() else return @notice.add("Nothing to undo.")
+  @undone.push(@version())
+  @switch_to(earlier)
+}
+
+pub fn App.redo(edit self) {
+  later = @undone.pop() else return @notice.add("Nothing to redo.")
+  @past.push(@version())
+  @switch_to(later)
+}
+
+pub fn App.is_carrying(self) -> Bool { @before_carrying is not none }
+
+pub fn App.pick_up(edit self) {
+  if @cursor.slot() is none { return @notice.add("Select a device to move.") }
+  @before_carrying = @version()
+}
+
+pub fn App.carry(edit self, direction: Direction) {
+  from = @cursor.slot() else panic("the cursor stays on a device that's being carried")
+  to = cursor.destination(from, direction, @harness.design.chains) else return
+  var moved = copy @harness.design
+  moved.move_device(from, to)
+  harness = Harness.new(moved) catch _ { panic("a move changes no name or place") }
+  @switch_to(Version { harness: Frozen.of(harness), cursor: Cursor.on_device(to) })
+}
+
+pub fn App.put_down(edit self) {
+  if @before_carrying.take() is some(before) { @remember(before) }
+}
+
+pub fn App.put_back(edit self) {
+  if @before_carrying.take() is some(before) { @switch_to(before) }
 }

@@ -1,5 +1,5 @@
 // What's selected in the lanes, and how the arrows move it.
-import ./design { Chain }
+import ./design { Chain, Slot }
 
 // Link n leads to device n. Selecting the controller stands for the whole chain.
 pub type Item = controller | link(Size) | device(Size)
@@ -46,4 +46,23 @@ pub fn Cursor.within(self, chains: [Chain]) -> Cursor {
 pub fn Cursor.moved(self, direction: Direction, chains: [Chain]) -> Cursor {
   position = (@item.position() + direction.along).clamp(0, 2 * chains[@chain].devices.size)
   Cursor { chain: max(@chain + direction.across, 0), item: item_at(position) }.within(chains)
+}
+
+pub fn Cursor.on_device(slot: Slot) -> Cursor {
+  Cursor { chain: slot.chain, item: :device(slot.at) }
+}
+
+pub fn Cursor.slot(self) -> Slot? {
+  :device(at) = @item else return none
+  Slot { chain: @chain, at }
+}
+
+// Returns where an arrow takes a device that's being carried, or none at an edge.
+pub fn destination(from: Slot, direction: Direction, chains: [Chain]) -> Slot? {
+  chain = try Size.of(from.chain + direction.across)
+  size = (try chains.get(chain)).devices.size
+  if chain != from.chain { return Slot { chain, at: min(from.at, size) } }
+
+  at = from.at + direction.along
+  if 0 <= at < size { Slot { chain, at } } else { none }
 }

@@ -53,6 +53,9 @@ pub data Chain { name: Name, controller: Place, bus: Bus, devices: List<Device> 
 pub data Design { limbs: List<Limb>, chains: List<Chain> }
 pub Design is Json { is_saved = true }
 
+// A device's position: which chain it's on, and how many devices come before it there.
+pub data Slot { chain: Size, at: Size }
+
 // Why a description or a change was refused, in words for the engineer.
 pub data Problem { message: Text }
 
@@ -65,6 +68,36 @@ pub fn is_name(text: Str) -> Bool {
 // Returns the name of what's at the near end of a link. Link n leads to device n.
 pub fn Chain.source_of(self, link: Size) -> Str {
   if link == 0 { "controller" } else { @devices[link - 1].name }
+}
+
+spec fn copies(chains: [Chain], device: Device) -> Int {
+  chains.sum(chain => chain.devices.count_of(device))
+}
+
+// A chain's devices, leaving out the one in this slot.
+spec fn others(chains: [Chain], chain: Int, slot: Slot) -> [Device] {
+  if chain == slot.chain { chains[chain].devices.without(slot.at) } else { chains[chain].devices }
+}
+
+// `to` is the slot that the device has afterward.
+pub fn Design.move_device(edit self, from: Slot, to: Slot) {
+  require from.chain < @chains.size and from.at < @chains[from.chain].devices.size
+  require to.chain < @chains.size
+  require to.at + Int(to.chain == from.chain) <= @chains[to.chain].devices.size
+
+  // No device is lost, doubled or changed.
+  claim every device: Device { copies(@chains, device) == copies(old @chains, device) }
+
+  // It lands where it was sent, and all else stays as it was, and in the same order.
+  claim @limbs == old @limbs and @chains.size == (old @chains).size
+  claim @chains[to.chain].devices[to.at] == (old @chains)[from.chain].devices[from.at]
+  claim every at, chain in @chains {
+    others(@chains, at, to) == others(old @chains, at, from)
+      and chain == Chain { ..(old @chains)[at], devices: chain.devices }
+  }
+
+  device = @chains[from.chain].devices.remove(from.at)
+  @chains[to.chain].devices.insert(to.at, device)
 }
 
 // A misspelled field is refused, since skipping it could drop a limit or a group unnoticed.

@@ -150,9 +150,10 @@ fn Lane.stop_runs(self, stop: Size) -> (Run, Run) {
     return (Run { text: "○", style: styles.broken }, Run { text: name, style: styles.silenced })
   }
 
+  mark = if is_selected and @app.is_carrying() { "◆" } else { "●" }
   name_style = if is_flagged { styles.caution } else { styles.plain }
   (
-    Run { text: "●", style: styles.selected_if(is_selected, color) },
+    Run { text: mark, style: styles.selected_if(is_selected, color) },
     Run { text: name, style: styles.selected_if(is_selected, name_style) },
   )
 }

@@ -5,15 +5,45 @@ import ./cursor { Direction }
 import ./details
 import ./joints
 import ./lanes
+import ./styles
 
 const least_panel_rows = 9
 
 // This runs again after every key, so it changes the state only inside a handler.
 pub fn show(edit app: App) {
+  ui.intercept_keys(_ => {
+    app.notice.clear()
+    false
+  })
+
   ui.with_size((_, rows) => lanes_and_panels(app, rows))
-  if pressed_direction() is some(direction) { app.go(direction) }
-  if ui.is_pressed(:char('q'), help: "quit") { ui.quit() }
+  status_line(app)
+  if app.is_carrying() { carrying_keys(edit app) } else { browsing_keys(edit app) }
   ui.key_help()
+}
+
+fn browsing_keys(edit app: App) {
+  if pressed_direction() is some(direction) { app.go(direction) }
+  if ui.is_pressed(:char(' '), help: "move") { app.pick_up() }
+  if ui.is_pressed(:char('u'), help: "undo") { app.undo() }
+  if ui.is_pressed(:char('U')) { app.redo() }
+  if ui.is_pressed(:char('q'), help: "quit") { ui.quit() }
+}
+
+fn carrying_keys(edit app: App) {
+  if pressed_direction() is some(direction) { app.carry(direction) }
+  if ui.is_pressed(:char(' '), help: "put it down") or ui.is_pressed(:enter) { app.put_down() }
+  if ui.is_pressed(:escape, help: "put it back") { app.put_back() }
+}
+
+// Shows the answer to the last key if it had one, and otherwise the first warning.
+fn status_line(app: App) {
+  if not app.notice.is_empty() { return ui.label(app.notice, style: styles.strong) }
+  first = app.warnings.value.first() else return ui.label("No warnings", style: styles.good)
+  ui.label(
+    "! {app.warnings.value.size.with_noun("warning", "warnings")}: {first}",
+    style: styles.caution,
+  )
 }
 
 // The lanes take the rows that they need, if that leaves enough for the panels. On a very short

@@ -82,7 +82,7 @@ test "the joints show their wires, and which of them the selected link goes thro
 }
 
 test "joints that don't fit are counted" {
-  var desk = Desk.new(size: (44, 22))
+  var desk = Desk.new(size: (44, 23))
   expect desk.press("").contains("and 8 more")
 }
 
@@ -95,4 +95,25 @@ test "a device says where the rest of its group is" {
 test "a chain says how its rate comes about" {
   expect screen_after("").contains("1666 Hz, or 600 µs an update")
   expect screen_after("").contains("Draws 16 A, rated for 20 A")
+}
+
+test "the sample's warnings can be mended by moving two devices" {
+  var desk = Desk.new()
+  expect desk.press("").contains("! 2 warnings: Group left step is split")
+  expect desk.selected("jjj" + "l".repeat(10) + " kkk") == "◆ l-sole"
+
+  // The figures follow the device as it's carried.
+  screen = desk.press("l")
+  expect screen.contains("l-knee  l-ankle l-sole") and screen.contains("■─16.05A─●")
+  expect screen.contains("! 1 warning: Joint r-knee has 12 wires")
+
+  expect desk.press(" jhh h\r").contains("No warnings")
+  expect desk.press("").contains("r-knee      4/8")
+}
+
+test "Esc puts a device back" { expect screen_after("ll jjl\x1b") == screen_after("ll") }
+
+test "a notice lasts until the next key" {
+  expect screen_after(" ").contains("Select a device to move")
+  expect not screen_after(" l").contains("Select a device to move")
 }
