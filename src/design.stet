@@ -51,7 +51,12 @@ pub data Bus {
 pub data Chain { name: Name, controller: Place, bus: Bus, devices: List<Device> = [] }
 
 pub data Design { limbs: List<Limb>, chains: List<Chain> }
+
 pub Design is Json { is_saved = true }
+Limb is Json
+Place is Json
+Bus is Json
+Device is Json
 
 // A device's position: which chain it's on, and how many devices come before it there.
 pub data Slot { chain: Size, at: Size }
@@ -103,6 +108,28 @@ pub fn Design.move_device(edit self, from: Slot, to: Slot) {
 // A misspelled field is refused, since skipping it could drop a limit or a group unnoticed.
 pub fn Design.from_json(source: [u8]) -> Design {
   json.decode_strict<Design>(source) catch e { fail Problem { message: "{e}" } }
+}
+
+// Each limb and device gets one line, so that the file is easy to edit and to compare.
+pub fn Design.to_json(self) -> Text {
+  limbs = json_lines(@limbs.map(limb => json.encode(limb)), "  ")
+  chains = json_lines(@chains.map(chain => chain.to_json()), "  ")
+  "\{\n  \"limbs\": {limbs},\n  \"chains\": {chains}\n}\n"
+}
+
+fn Chain.to_json(self) -> Text {
+  """
+    \{
+          "name": {json.quote(@name)},
+          "controller": {json.encode(@controller)},
+          "bus": {json.encode(@bus)},
+          "devices": {json_lines(@devices.map(device => json.encode(device)), "      ")}
+        }
+    """
+}
+
+fn json_lines(items: [Text], indent: Str) -> Text {
+  "[{items.map(item => "\n{indent}  {item}").join(",")}\n{indent}]"
 }
 
 const humanoid_json: [u8] = embed "../examples/humanoid.json"

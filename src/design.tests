@@ -34,3 +34,14 @@ test "a name is safe to show, and to list with commas" {
 test "the sample humanoid can be read" {
   expect Design.humanoid().chains.sum(chain => chain.devices.size) == 22
 }
+
+test "any design reads back as it was written" (robot: Design) {
+  expect Design.from_json(robot.to_json()) == robot
+}
+
+test "each device is written on a line of its own" {
+  expect Design.from_json(small)
+    .to_json()
+    .lines()
+    .has(`        {"name":"imu","place":{"limb":"body","mm":5},"bytes":6,"amps":0.250,"groups":[]}`)
+}

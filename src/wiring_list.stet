@@ -1,0 +1,47 @@
+// The wiring list: a row of CSV for each link that has to be made.
+import csv
+import ./bus
+import ./harness { Harness }
+
+const heading: List<Text> = [
+  "Chain",
+  "Link",
+  "From",
+  "To",
+  "Length (mm)",
+  "Wires",
+  "Current (A)",
+  "Through joints",
+  "Devices silenced if broken",
+  "Chain rate (Hz)",
+  "Split groups",
+]
+
+pub fn to_csv(harness: Harness) -> Text {
+  var out = csv.Writer.for_people(',')
+  out.write_row(heading)
+  for number, chain in harness.design.chains {
+    cable = harness.cables[number]
+    for at, link in cable.links {
+      device = chain.devices[at]
+      out.write_row([
+        chain.name,
+        "{at + 1}",
+        chain.source_of(at),
+        device.name,
+        "{link.route.length_mm}",
+        "{chain.bus.wires}",
+        link.amps.text(),
+        link.route.joints.map(joint => harness.skeleton.joint_name(joint)).join(", "),
+        "{bus.beyond(chain.devices, at).size}",
+        if cable.timing is some(pace) { "{pace.hz}" } else { "" },
+        device.groups.filter(group => harness.split_groups.has(group)).join(", "),
+      ])
+    }
+  }
+
+  out.take_text()
+}
+
+// Whether a file holds a wiring list, and so can be replaced by a newer one.
+pub fn is_wiring_list(contents: [u8]) -> Bool { contents.starts_with(heading.join(",")) }
