@@ -1,5 +1,6 @@
 // The state of the interface, and what the engineer can do to it. It knows nothing about the
 // screen.
+import file_changes { Snapshot }
 import ./cursor { Cursor, Direction }
 import ./design { Chain, Design }
 import ./harness { Harness }
@@ -8,12 +9,18 @@ import ./warnings
 // What undo goes back to.
 type Version { harness: Frozen<Harness>, cursor: Cursor }
 
+pub type Dialog = quit | overwrite
+
 // The state is copied for each key, so its large parts are Frozen.
 pub type App {
   pub readonly harness: Frozen<Harness>,
   pub readonly warnings: Frozen<List<Text>>,
   pub readonly cursor: Cursor = Cursor {},
   pub notice: Text = "",
+  pub dialog: Dialog? = none,
+  // What the robot's file held when it was last read or written.
+  pub on_disk: Frozen<Snapshot> = Frozen.of(Snapshot { bytes: none }),
+  saved: Frozen<Harness>,
   past: List<Version> = [],
   undone: List<Version> = [],
   // While a device is being carried, this is how things were when it was picked up.
@@ -23,10 +30,14 @@ pub type App {
 // Fails if the design doesn't describe a robot that could be built.
 pub fn App.new(take design: Design) -> App {
   harness = Frozen.of(Harness.new(design))
-  App { harness, warnings: Frozen.of(warnings.find(harness.value)) }
+  App { harness, saved: harness, warnings: Frozen.of(warnings.find(harness.value)) }
 }
 
 pub fn App.chain(self) -> read Chain { @harness.design.chains[@cursor.chain] }
+
+pub fn App.has_unsaved_changes(self) -> Bool { @harness.design != @saved.design }
+
+pub fn App.mark_saved(edit self) { @saved = @harness }
 
 pub fn App.go(edit self, direction: Direction) {
   @cursor = @cursor.moved(direction, @harness.design.chains)

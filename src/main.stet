@@ -1,4 +1,4 @@
-// wiring ROBOT
+// wiring ROBOT [--list FILE]
 //
 // Loads a robot's description, and shows its wiring on the terminal until the engineer quits.
 import cli
@@ -8,32 +8,29 @@ import system
 import terminal
 import extra/term_ui as ui
 import ./app { App }
-import ./design { Design, Problem }
+import ./saving
+import ./storage { Files }
 import ./view
 
 // Plans the chains of cable that join a robot's motors and sensors. ROBOT is a JSON file. If it
 // doesn't exist yet, you start with a sample humanoid.
-data Options { robot: cli.File }
+data Options {
+  robot: cli.File,
+  list: cli.File?,  // where to save the wiring list, in place of NAME-wiring.csv in this folder
+}
 
-Options is cli.Cli { robot as "ROBOT" }
+Options is cli.Cli { robot as "ROBOT", list as "--list FILE" }
 
 // How long the program has to finish after a signal such as SIGTERM.
 const time_to_stop = 5s
 
-fn load(path: Path) -> Design {
-  source = io.read(path) catch e {
-    if e.reason is :missing { return Design.humanoid() }
-    fail Problem { message: "{e.reason}" }
-  }
-
-  Design.from_json(source)
-}
-
 // Takes over the terminal, runs the view until it ends, and then puts the terminal back.
-fn run_on_screen(edit app: App) -> ui.Ending {
+fn run_on_screen(edit app: App, files: Files) -> ui.Ending {
+  // No key uses Alt, and with the mouse off, text can be selected as usual.
+  options = ui.Options { uses_alt: false, uses_mouse: false }
   (ending, received) = terminal.full_screen(time_to_stop, screen => with ScreenIo = screen.io() {
-    ui.run(edit app, (edit draft, edit provider) => with ui.View = edit provider {
-      view.show(edit draft)
+    ui.run(edit app, options, (edit draft, edit provider) => with ui.View = edit provider {
+      view.show(edit draft, files)
     })
   })
 
@@ -42,19 +39,36 @@ fn run_on_screen(edit app: App) -> ui.Ending {
   ending
 }
 
+// The engineer wasn't asked whether to save, so the changes go in a file of their own.
+fn rescue(app: App, files: Files) {
+  if not app.has_unsaved_changes() { return }
+  name = files.save_copy(app.harness.design) catch e {
+    Console.print(app.harness.design.to_json())
+    return Log.line("wiring: your changes couldn't be saved, so they're printed above: {e}")
+  }
+
+  Log.line("wiring: your unsaved changes are in {name}")
+}
+
 fn main() -> u8 {
   options = cli.read<Options>("wiring") catch e { return cli.report(e) }
-  path = options.robot.path()
-  var app = App.new(load(path)) catch problem {
+  stem = storage.stem_of(options.robot.text())
+  list: Path = if options.list is some(file) { file.path() } else { "./{stem}-wiring.csv" }
+  files = Files { robot: options.robot.path(), list, stem }
+  var app = saving.open(files) catch problem {
     return io.report(1, "wiring: {options.robot}: {system.unquoted_line(problem.message)}")
   }
 
-  ending = run_on_screen(edit app) catch e {
+  ending = run_on_screen(edit app, files) catch e {
+    rescue(app, files)
     return io.report(1, "wiring: can't use the terminal: {e}")
   }
 
   match ending {
     :quit => 0
-    :interrupted => 130  // as a shell reports Ctrl-C
+    :interrupted => {
+      rescue(app, files)
+      130  // as a shell reports Ctrl-C
+    }
   }
 }

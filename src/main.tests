@@ -2,6 +2,9 @@
 import sockets { FakeSignals }
 import system { FakeDisk, FakeEnv, FakeLog, FakeStdin, FakeStdout }
 import unix { FakeTerminal }
+import ./design { Design }
+import ./harness { Harness }
+import ./wiring_list
 
 with Env = FakeEnv { vars: Map(), arguments: ["robot.json"] },
   Fs, Disk, FileInfo, FileControl = FakeDisk.new(),
@@ -42,4 +45,57 @@ test "a file that isn't a robot is refused, and left alone" {
   Fs.files["robot.json"] = copy `{"limbs": []}`.bytes
   expect main() == 1 and Fs.files["robot.json"] == `{"limbs": []}`
   expect Log.lines == [`wiring: robot.json: "chains": is needed`]
+}
+
+// Swaps the left leg's first two devices.
+const a_move = "ll l "
+
+fn after_the_move() -> Design {
+  var robot = Design.humanoid()
+  robot.chains[0].devices.swap(0, 1)
+  robot
+}
+
+fn run_with_keys(keys: Str) -> u8 {
+  run_as_written()
+  Stdin.after(1s, keys)
+  main()
+}
+
+test "a save writes the robot and its list, and the next run carries on from them" {
+  expect run_with_keys("{a_move}sq") == 0
+  expect Design.from_json(Fs.files["robot.json"]) == after_the_move()
+  expect Fs.files["robot-wiring.csv"] == wiring_list.to_csv(Harness.new(after_the_move()))
+
+  expect run_with_keys("{a_move}qs") == 0
+  expect Design.from_json(Fs.files["robot.json"]) == Design.humanoid()
+}
+
+test "discarding writes nothing" {
+  expect run_with_keys("{a_move}qd") == 0 and Fs.files.is_empty()
+}
+
+test "the list can go elsewhere, but not over the robot" {
+  Env.arguments = ["robot.json", "--list", each("links.csv", "robot.json")]
+  expect run_with_keys("sq") == 0
+  expect Design.from_json(Fs.files["robot.json"]) == Design.humanoid()
+  expect Fs.files.has("links.csv") == (Env.arguments[2] == "links.csv")
+}
+
+test "Ctrl-C keeps unsaved changes in a file that's new" {
+  Fs.files["robot-unsaved-1.json"] = copy "earlier".bytes
+  expect run_with_keys("{a_move}\x03") == 130
+  expect Design.from_json(Fs.files["robot-unsaved-2.json"]) == after_the_move()
+  expect Fs.files["robot-unsaved-1.json"] == "earlier" and not Fs.files.has("robot.json")
+}
+
+test "a hangup keeps unsaved changes too" {
+  Signals.after(2s, :hup)
+  _ = run_with_keys(a_move)
+  expect Design.from_json(Fs.files["robot-unsaved-1.json"]) == after_the_move()
+}
+
+test "unsaved changes are printed if the disk is full" {
+  Fs.free_bytes = 0
+  expect run_with_keys("{a_move}\x03") == 130 and Stdout.out.contains(after_the_move().to_json())
 }

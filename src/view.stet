@@ -3,31 +3,44 @@ import extra/term_ui as ui
 import ./app { App }
 import ./cursor { Direction }
 import ./details
+import ./dialogs
 import ./joints
 import ./lanes
+import ./saving
+import ./storage { Files }
 import ./styles
 
 const least_panel_rows = 9
 
 // This runs again after every key, so it changes the state only inside a handler.
-pub fn show(edit app: App) {
+pub fn show(edit app: App, files: Files) {
   ui.intercept_keys(_ => {
     app.notice.clear()
     false
   })
 
+  title(app, files)
   ui.with_size((_, rows) => lanes_and_panels(app, rows))
   status_line(app)
-  if app.is_carrying() { carrying_keys(edit app) } else { browsing_keys(edit app) }
+  if app.is_carrying() { carrying_keys(edit app) } else { browsing_keys(edit app, files) }
   ui.key_help()
+  dialogs.show(edit app, files)
 }
 
-fn browsing_keys(edit app: App) {
+fn title(app: App, files: Files) {
+  state = if app.has_unsaved_changes() { " (unsaved changes)" } else { "" }
+  ui.label("{files.robot.display()}{state}", style: styles.muted, align: :right)
+}
+
+fn browsing_keys(edit app: App, files: Files) {
   if pressed_direction() is some(direction) { app.go(direction) }
   if ui.is_pressed(:char(' '), help: "move") { app.pick_up() }
   if ui.is_pressed(:char('u'), help: "undo") { app.undo() }
   if ui.is_pressed(:char('U')) { app.redo() }
-  if ui.is_pressed(:char('q'), help: "quit") { ui.quit() }
+  if ui.is_pressed(:char('s'), help: "save") { _ = saving.save(edit app, files) }
+  if ui.is_pressed(:char('q'), help: "quit") {
+    if app.has_unsaved_changes() { app.dialog = :quit } else { ui.quit() }
+  }
 }
 
 fn carrying_keys(edit app: App) {

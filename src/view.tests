@@ -1,6 +1,9 @@
 // A Session runs the view with no terminal. The keys h, j, k and l are the arrows.
+import system { FakeDisk }
 import extra/tui
 import ./design { Design }
+
+with Fs, Disk, FileInfo, FileControl = FakeDisk.new()
 
 type Desk { app: App, session: ui.Session }
 
@@ -11,7 +14,8 @@ fn Desk.new(take robot: Design = Design.humanoid(), size: (Int, Int) = (80, 24))
 fn Desk.frame(edit self, keys: Str) -> tui.Frame {
   @session.send_keys(keys, uses_alt: false)
   edit state = @app
-  @session.render((edit provider) => with ui.View = edit provider { show(edit state) })
+  files = Files { robot: "robot.json", list: "list.csv", stem: "robot" }
+  @session.render((edit provider) => with ui.View = edit provider { show(edit state, files) })
 }
 
 // Types the keys, and returns what's on the screen.
@@ -54,7 +58,7 @@ test "a slow chain and an overloaded link are marked" {
 }
 
 test "a small screen scrolls to keep the selection in view" {
-  var desk = Desk.new(size: (32, 8))
+  var desk = Desk.new(size: (32, 11))
   expect desk.press("").contains("↓ 2 more") and desk.press("").contains("›")
   expect desk.selected("jjj" + "l".repeat(10)) == "● l-sole!"
   expect desk.press("").contains("↑ 2 more") and desk.press("").contains("‹")
@@ -82,7 +86,7 @@ test "the joints show their wires, and which of them the selected link goes thro
 }
 
 test "joints that don't fit are counted" {
-  var desk = Desk.new(size: (44, 23))
+  var desk = Desk.new(size: (44, 24))
   expect desk.press("").contains("and 8 more")
 }
 
@@ -116,4 +120,51 @@ test "Esc puts a device back" { expect screen_after("ll jjl\x1b") == screen_afte
 test "a notice lasts until the next key" {
   expect screen_after(" ").contains("Select a device to move")
   expect not screen_after(" l").contains("Select a device to move")
+}
+
+const a_move = "ll l "
+
+test "the title says when there are changes to save, and q then asks" {
+  var desk = Desk.new()
+  expect desk.press(a_move).contains("robot.json (unsaved changes)")
+  expect desk.press("q").contains("Save before quitting?") and not desk.session.has_quit()
+  expect not desk.press("\x1bu").contains("unsaved changes")
+  _ = desk.press("q")
+  expect desk.session.has_quit()
+}
+
+test "a save says where it went, and that warnings remain" {
+  screen = screen_after("{a_move}s")
+  expect screen.contains("Saved robot.json and list.csv, despite 3 warnings.")
+  expect not screen.contains("unsaved changes")
+}
+
+test "the program doesn't quit if the save fails" {
+  var desk = Desk.new()
+  Fs.free_bytes = 0
+  screen = desk.press("{a_move}qs")
+  expect screen.contains("Not saved: robot.json") and screen.contains("unsaved changes")
+  expect not desk.session.has_quit()
+}
+
+test "another program's change is only overwritten on request" {
+  var desk = Desk.new()
+  _ = desk.press("s")
+  Fs.files["robot.json"] = copy "theirs".bytes
+  expect desk.press("{a_move}s").contains("Overwrite the file?")
+  expect desk.press("c").contains("Your version is in robot-unsaved-1.json.")
+  expect Fs.files["robot.json"] == "theirs"
+  expect desk.press("so").contains("Saved robot.json")
+  expect Design.from_json(Fs.files["robot.json"]) == desk.app.harness.design
+}
+
+test "a file that isn't a wiring list is never replaced by one" {
+  var desk = Desk.new()
+  Fs.files["list.csv"] = copy "budget".bytes
+  expect desk.press("s").contains("list.csv holds something other than a list")
+  expect Fs.files["list.csv"] == "budget"
+
+  // The robot was saved, so its file doesn't count as changed by someone else.
+  Fs.files["list.csv"] = []
+  expect desk.press("s").contains("Saved robot.json and list.csv")
 }

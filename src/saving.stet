@@ -1,0 +1,58 @@
+// Joins the interface to its files: opening, saving and quitting.
+import ./app { App }
+import ./design { Design, Problem }
+import ./storage { ChangedOnDisk, Files }
+
+// A file that doesn't exist yet starts as the sample, and is only made by the first save.
+pub fn open(files: Files) -> App {
+  on_disk = files.read()
+  var app = App.new(
+    if on_disk.bytes is some(source) { Design.from_json(source) } else { Design.humanoid() }
+  )
+  if on_disk.bytes is none {
+    app.notice = "This is a new file, so it starts as a sample humanoid."
+  }
+
+  app.on_disk = Frozen.of(on_disk)
+  app
+}
+
+// Returns false if it didn't save everything, in which case the screen says why.
+pub fn save(edit app: App, files: Files) -> Bool {
+  app.dialog = none
+  var known = copy app.on_disk.value
+  files.save(app.harness.value, edit known) catch e {
+    app.on_disk = Frozen.of(known)
+    match e {
+      ChangedOnDisk(_) => app.dialog = :overwrite
+      Problem(problem) => app.notice = problem.message
+    }
+
+    return false
+  }
+
+  app.on_disk = Frozen.of(known)
+  app.mark_saved()
+  warnings = app.warnings.value.size
+  caveat = if warnings > 0 { ", despite {warnings.with_noun("warning", "warnings")}" } else { "" }
+  app.notice = "Saved {files.robot.display()} and {files.list.display()}{caveat}."
+  true
+}
+
+// Saves over whatever the robot's file holds now.
+pub fn overwrite(edit app: App, files: Files) {
+  app.dialog = none
+  app.on_disk = Frozen.of(files.read()) catch problem {
+    app.notice = "Not saved: {problem.message}"
+    return
+  }
+
+  _ = save(edit app, files)
+}
+
+pub fn save_copy(edit app: App, files: Files) {
+  app.dialog = none
+  app.notice = "Your version is in {files.save_copy(app.harness.design)}." catch e {
+    "Not saved: {e.unquoted()}"
+  }
+}

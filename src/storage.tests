@@ -1,0 +1,47 @@
+import system { FakeDisk }
+import tasks
+
+with Fs, Disk, FileInfo, FileControl = FakeDisk.new()
+
+fn robot_files() -> Files {
+  Files { robot: "robot.json", list: "list.csv", stem: "robot" }
+}
+
+fn with_chains(count: Size) -> Harness {
+  var robot = Design.humanoid()
+  robot.chains.truncate(count)
+  Harness.new(robot)
+}
+
+expect stem_of("a/b.c/atlas.json") == "atlas" and stem_of("atlas") == "atlas"
+
+test "a power cut leaves each file whole, and a save that finished is kept" {
+  files = robot_files()
+  (earlier, later) = (with_chains(1), with_chains(2))
+  var known = files.read(), is_finished = true
+  files.save(earlier, edit known)
+
+  Disk.power_loss_after = each(0..20)
+  files.save(later, edit known) catch _ { is_finished = false }
+  Disk.restart(each(0..4))
+
+  (robot, list) = (Design.from_json(io.read("robot.json")), io.read_text("list.csv"))
+  expect robot == later.design or (robot == earlier.design and not is_finished)
+  expect list == wiring_list.to_csv(later)
+    or (list == wiring_list.to_csv(earlier) and not is_finished)
+}
+
+test "of two runs that save at the same time, one wins and the other is told" {
+  files = robot_files()
+  opened = files.read()
+  outcomes = simulate(only: [], () => tasks.map([1, 2], count => {
+    var known = copy opened
+    files.save(with_chains(count), edit known) catch ChangedOnDisk(_) { return false }
+    true
+  }))
+
+  expect outcomes.count(has_won => has_won) == 1
+  winner = with_chains(if outcomes[0] { 1 } else { 2 })
+  expect Design.from_json(io.read("robot.json")) == winner.design
+  expect io.read_text("list.csv") == wiring_list.to_csv(winner)
+}
