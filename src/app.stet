@@ -9,13 +9,22 @@ import ./warnings
 // What undo goes back to.
 type Version { harness: Frozen<Harness>, cursor: Cursor }
 
-pub type Dialog = quit | overwrite
+pub table Page | title: Str {
+  chains       | "Chains"
+  skeleton     | "Skeleton"
+  warnings     | "Warnings"
+}
+
+pub type Dialog = quit | overwrite | help
 
 // The state is copied for each key, so its large parts are Frozen.
 pub type App {
   pub readonly harness: Frozen<Harness>,
   pub readonly warnings: Frozen<List<Text>>,
   pub readonly cursor: Cursor = Cursor {},
+  // The limb that's selected on the skeleton's page.
+  pub readonly bone: Size = 0,
+  pub page: Page = :chains,
   pub notice: Text = "",
   pub dialog: Dialog? = none,
   // What the robot's file held when it was last read or written.
@@ -40,7 +49,16 @@ pub fn App.has_unsaved_changes(self) -> Bool { @harness.design != @saved.design 
 pub fn App.mark_saved(edit self) { @saved = @harness }
 
 pub fn App.go(edit self, direction: Direction) {
-  @cursor = @cursor.moved(direction, @harness.design.chains)
+  match @page {
+    :chains => @cursor = @cursor.moved(direction, @harness.design.chains)
+    :skeleton => @select_bone(@bone + direction.across)
+    :warnings => {}
+  }
+}
+
+// Past the end, this selects the last limb.
+pub fn App.select_bone(edit self, bone: Int) {
+  @bone = bone.clamp(0, @harness.skeleton.bones.size - 1)
 }
 
 fn App.version(self) -> Version { Version { harness: @harness, cursor: @cursor } }
@@ -49,6 +67,7 @@ fn App.switch_to(edit self, version: Version) {
   @harness = version.harness
   @warnings = Frozen.of(warnings.find(version.harness.value))
   @cursor = version.cursor.within(version.harness.design.chains)
+  @select_bone(@bone)
 }
 
 // Makes an undo step of all that has changed since `before`, if anything has.

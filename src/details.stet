@@ -3,7 +3,7 @@ import extra/term_ui as ui
 import extra/tui { Style }
 import ./app { App }
 import ./bus
-import ./design { Chain, Device, Place }
+import ./design { Device }
 import ./groups
 import ./harness { Harness }
 import ./styles
@@ -24,8 +24,6 @@ fn panel(title: Str, children: fn()) {
   ui.panel(title, width: :fill, height: :fill, padding: (1, 0), children: children)
 }
 
-fn describe(place: Place) -> Text { "{units.millimeters(place.mm)} along {place.limb}" }
-
 fn about_chain(app: App) {
   chain = app.chain()
   cable = app.harness.cables[app.cursor.chain]
@@ -42,7 +40,7 @@ fn about_chain(app: App) {
   )
   rating = if chain.bus.max_amps is some(limit) { ", rated for {units.amps(limit)}" } else { "" }
   ui.text("Draws {units.amps(cable.links.first()?.amps else 0)}{rating}")
-  ui.text("Starts {describe(chain.controller)}")
+  ui.text("Starts {units.place(chain.controller)}")
 }
 
 fn about_link(app: App, at: Size) {
@@ -65,7 +63,7 @@ fn about_link(app: App, at: Size) {
 }
 
 fn about_device(harness: Harness, device: Device) {
-  ui.text(describe(device.place))
+  ui.text(units.place(device.place))
   ui.text("{device.bytes.with_noun("byte", "bytes")} an update, {units.amps(device.amps)}")
   for group in device.groups {
     if not harness.split_groups.has(group) {

@@ -1,4 +1,4 @@
-// The questions that the program asks.
+// The questions that the program asks, and its help.
 import extra/term_ui as ui
 import ./app { App }
 import ./saving
@@ -9,6 +9,7 @@ pub fn show(edit app: App, files: Files) {
     none => {}
     some(:quit) => confirm_quit(edit app, files)
     some(:overwrite) => confirm_overwrite(edit app, files)
+    some(:help) => help(edit app)
   }
 }
 
@@ -28,6 +29,27 @@ fn confirm_overwrite(edit app: App, files: Files) {
     if ui.is_pressed(:char('o'), help: "overwrite") { saving.overwrite(edit app, files) }
     if ui.is_pressed(:char('c'), help: "save a copy") { saving.save_copy(edit app, files) }
     if ui.is_pressed(:escape, help: "cancel") { app.dialog = none }
+    ui.key_help()
+  })
+}
+
+const help_text = """
+  arrows  select a controller, a link or a device (or h j k l)
+  space   pick a device up, carry it with the arrows, put it down
+  u U     undo, redo
+  s       save the robot and its wiring list
+  tab     turn to Chains, Skeleton or Warnings
+  q       quit
+
+  ■ controller   ● device   ─2A─ a link, with its current
+  ╳ the selected link, as if it broke   ○ what that silences
+  ! apart from its group, too slow, or over a limit
+  """
+
+fn help(edit app: App) {
+  ui.dialog("help", "Keys and marks", width: :fixed(72), () => {
+    for line in help_text.lines() { ui.label(line) }
+    if ui.is_pressed(:escape, help: "close") or ui.is_pressed(:char('?')) { app.dialog = none }
     ui.key_help()
   })
 }

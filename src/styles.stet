@@ -4,6 +4,7 @@ import extra/tui { Color, Style }
 pub const plain = Style {}
 pub const strong = Style { bold: true }
 pub const muted = Style { dim: true }
+pub const current_page = Style { bold: true, underline: true }
 pub const good = Style { color: :green }
 pub const caution = Style { color: :yellow, bold: true }
 pub const broken = Style { color: :red, bold: true }

@@ -1,10 +1,12 @@
 // Quantities as they're shown. Nothing here rounds.
 import ./bus { Timing }
-import ./design { Amps }
+import ./design { Amps, Place }
 
 pub fn amps(current: Amps) -> Text { "{current.text().without_trailing_zeros()} A" }
 
 pub fn millimeters(length: Int) -> Text { "{length} mm" }
+
+pub fn place(point: Place) -> Text { "{millimeters(point.mm)} along {point.limb}" }
 
 pub fn rate(timing: Timing?) -> Text {
   pace = timing else return "idle"

@@ -1,11 +1,12 @@
 // What the screen shows, and what each key does.
 import extra/term_ui as ui
-import ./app { App }
+import ./app { App, Page }
 import ./cursor { Direction }
 import ./details
 import ./dialogs
 import ./joints
 import ./lanes
+import ./outline
 import ./saving
 import ./storage { Files }
 import ./styles
@@ -20,7 +21,12 @@ pub fn show(edit app: App, files: Files) {
   })
 
   title(app, files)
-  ui.with_size((_, rows) => lanes_and_panels(app, rows))
+  match app.page {
+    :chains => ui.with_size((_, rows) => lanes_and_panels(app, rows))
+    :skeleton => outline.show(edit app)
+    :warnings => warning_list(app.warnings.value)
+  }
+
   status_line(app)
   if app.is_carrying() { carrying_keys(edit app) } else { browsing_keys(edit app, files) }
   ui.key_help()
@@ -29,15 +35,30 @@ pub fn show(edit app: App, files: Files) {
 
 fn title(app: App, files: Files) {
   state = if app.has_unsaved_changes() { " (unsaved changes)" } else { "" }
-  ui.label("{files.robot.display()}{state}", style: styles.muted, align: :right)
+  ui.row(() => {
+    for page in Page.all {
+      ui.label(
+        " {page.title} ",
+        style: if page == app.page { styles.current_page } else { styles.muted },
+      )
+    }
+
+    ui.label("{files.robot.display()}{state}", style: styles.muted, align: :right, width: :fill)
+  })
+}
+
+fn warning_list(warnings: [Text]) {
+  ui.scroll_list("warnings", warnings.size, at => ui.text("! {warnings[at]}"))
 }
 
 fn browsing_keys(edit app: App, files: Files) {
   if pressed_direction() is some(direction) { app.go(direction) }
-  if ui.is_pressed(:char(' '), help: "move") { app.pick_up() }
+  if app.page is :chains and ui.is_pressed(:char(' '), help: "move") { app.pick_up() }
   if ui.is_pressed(:char('u'), help: "undo") { app.undo() }
   if ui.is_pressed(:char('U')) { app.redo() }
   if ui.is_pressed(:char('s'), help: "save") { _ = saving.save(edit app, files) }
+  if ui.is_pressed(:tab, help: "page") { app.page = Page.all[(Int(app.page) + 1) % Page.all.size] }
+  if ui.is_pressed(:char('?'), help: "help") { app.dialog = :help }
   if ui.is_pressed(:char('q'), help: "quit") {
     if app.has_unsaved_changes() { app.dialog = :quit } else { ui.quit() }
   }

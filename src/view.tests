@@ -168,3 +168,28 @@ test "a file that isn't a wiring list is never replaced by one" {
   Fs.files["list.csv"] = []
   expect desk.press("s").contains("Saved robot.json and list.csv")
 }
+
+// The screen with each run of spaces made one, for tests that don't care about columns.
+fn squeezed(screen: Str) -> Text { screen.words().list().join(" ") }
+
+test "the skeleton's page says whose cables go through each joint" {
+  screen = squeezed(screen_after("\t"))
+  expect screen.contains("· torso 400 mm waist 12/16 left leg, right leg, trunk")
+  expect screen.contains("· · r-shin 400 mm r-knee 12/8! right leg ×3")
+}
+
+test "a limb says where it hangs from, and what's on it" {
+  screen = screen_after("\tj\x1b[B")
+  expect screen.contains("Hangs from neck, 400 mm along torso")
+    and screen.contains("Devices: neck-tilt")
+  expect screen_after("\tk").contains("The root of the skeleton")
+}
+
+test "Tab goes on to all the warnings, and then back to the chains" {
+  expect screen_after("\t\t").contains("! Joint r-knee has 12 wires, and room for 8")
+  expect screen_after("\t\t\t") == screen_after("")
+}
+
+test "? explains the keys" {
+  expect screen_after("?").contains("undo, redo") and screen_after("?\x1b") == screen_after("")
+}
