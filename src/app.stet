@@ -2,7 +2,8 @@
 // screen.
 import file_changes { Snapshot }
 import ./cursor { Cursor, Direction }
-import ./design { Chain, Design }
+import ./design { Chain, Design, Limb, Problem }
+import ./edits
 import ./harness { Harness }
 import ./warnings
 
@@ -44,6 +45,8 @@ pub fn App.new(take design: Design) -> App {
 
 pub fn App.chain(self) -> read Chain { @harness.design.chains[@cursor.chain] }
 
+pub fn App.limb(self) -> read Limb { @harness.skeleton.bones[@bone].limb }
+
 pub fn App.has_unsaved_changes(self) -> Bool { @harness.design != @saved.design }
 
 pub fn App.mark_saved(edit self) { @saved = @harness }
@@ -75,6 +78,45 @@ fn App.remember(edit self, take before: Version) {
   if before.harness.design == @harness.design { return }
   @past.push(before)
   @undone.clear()
+}
+
+// Puts a new design in place, as one undo step. If that fails, nothing has changed.
+pub fn App.change(edit self, take design: Design, cursor: Cursor) {
+  claim if fails { identical(self, old self) }
+
+  harness = Frozen.of(Harness.new(design))
+  before = @version()
+  @switch_to(Version { harness, cursor })
+  @remember(before)
+}
+
+// Deletes what's selected. It doesn't ask, since this can be undone.
+pub fn App.delete(edit self) {
+  @notice = "Deleted {@delete_selection()}. Press u to undo." catch problem {
+    "Not deleted: {problem.message}."
+  }
+}
+
+// Returns the name of what it deleted.
+fn App.delete_selection(edit self) -> Text {
+  var robot = copy @harness.design
+  name: Text = match (@page, @cursor.item) {
+    (:skeleton, _) => {
+      edits.remove_limb(edit robot, @limb().name)
+      @limb().name
+    }
+    (:chains, :controller) => {
+      edits.remove_chain(edit robot, @cursor.chain)
+      @chain().name
+    }
+    (:chains, :device(at)) => robot.chains[@cursor.chain].devices.remove(at).name
+    (:chains, :link(_)) | (:warnings, _) => fail Problem {
+      message: "select a device, a controller or a limb",
+    }
+  }
+
+  @change(robot, @cursor)
+  name
 }
 
 pub fn App.undo(edit self) {

@@ -53,6 +53,33 @@ test "a new move can't be overwritten by redoing an old one" {
   expect app.notice == "Nothing to redo."
 }
 
+test "a deleted device can be brought back" {
+  var app = on_first_device()
+  app.delete()
+  expect app.notice == "Deleted l-hip-yaw. Press u to undo."
+  expect app.order(0) == "l-hip-roll l-hip-lift l-knee l-ankle"
+  app.undo()
+  expect app.harness.design == Design.humanoid()
+}
+
+test "a chain can be deleted only once it's empty" {
+  var app = App.new(Design.humanoid())
+  app.delete()
+  expect app.notice == "Not deleted: left leg still has devices."
+
+  app = on_first_device()
+  for _ in 0..6 { app.delete() }
+  expect app.harness.design.chains == Design.humanoid().chains[1..]
+}
+
+test "the last chain stays" {
+  var robot = Design.humanoid()
+  robot.chains = [Chain { ..robot.chains[0], devices: [] }]
+  var app = App.new(robot)
+  app.delete()
+  expect app.notice == "Not deleted: a robot needs at least one chain."
+}
+
 type Step = go(Direction) | move(List<Direction>) | undo | redo
 
 fn all_devices(robot: Design) -> List<Device> {

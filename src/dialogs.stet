@@ -36,6 +36,7 @@ fn confirm_overwrite(edit app: App, files: Files) {
 const help_text = """
   arrows  select a controller, a link or a device (or h j k l)
   space   pick a device up, carry it with the arrows, put it down
+  d       delete a device, an empty chain or a bare limb
   u U     undo, redo
   s       save the robot and its wiring list
   tab     turn to Chains, Skeleton or Warnings

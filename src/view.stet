@@ -54,6 +54,7 @@ fn warning_list(warnings: [Text]) {
 fn browsing_keys(edit app: App, files: Files) {
   if pressed_direction() is some(direction) { app.go(direction) }
   if app.page is :chains and ui.is_pressed(:char(' '), help: "move") { app.pick_up() }
+  if app.page is not :warnings and ui.is_pressed(:char('d'), help: "delete") { app.delete() }
   if ui.is_pressed(:char('u'), help: "undo") { app.undo() }
   if ui.is_pressed(:char('U')) { app.redo() }
   if ui.is_pressed(:char('s'), help: "save") { _ = saving.save(edit app, files) }
