@@ -9,12 +9,14 @@ pub type Name = Text
     "can't be blank, begin or end with a space, or have a comma or a control character"
 
 // These ranges are far beyond any robot. They're here so that no total can overflow.
-pub type Millimeters = Int where 0 <= it <= 1_000_000
-pub type Quantity = Int where 0 <= it <= 1_000_000
-pub type Positive = Int where 1 <= it <= 1_000_000
-pub type BitsPerByte = Int where 8 <= it <= 64
+pub const max_number = 1_000_000
+pub const max_bits_per_byte = 64
+pub type Millimeters = Int where 0 <= it <= max_number
+pub type Quantity = Int where 0 <= it <= max_number
+pub type Positive = Int where 1 <= it <= max_number
+pub type BitsPerByte = Int where 8 <= it <= max_bits_per_byte
 pub type Amps = Decimal(3)
-pub type Current = Amps where 0 <= it <= 1_000_000
+pub type Current = Amps where 0 <= it <= max_number
 
 // A point on a limb, measured from the end at which that limb is attached.
 pub data Place { limb: Name, mm: Millimeters }

@@ -1,0 +1,158 @@
+// A device, a chain or a limb as text that's being typed, and the way back to a record.
+import unicode
+import ./design { Amps, Bus, Chain, Current, Device, Joint, Limb, Name, Place, Quantity }
+
+// `hint` shows while the field is empty.
+pub table Field | label: Str        | hint: Str {
+  called        | "Name"            | ""
+  length        | "Length (mm)"     | ""
+  joint         | "Joint's name"    | ""
+  limb          | "On limb"         | ""
+  mm            | "Along it (mm)"   | "from that limb's own joint"
+  max_wires     | "Room for wires"  | "no limit"
+  bytes         | "Message (bytes)" | "both ways, for one update"
+  amps          | "Current (A)"     | ""
+  groups        | "Updates with"    | "groups, with commas between"
+  kbit_per_s    | "Speed (kbit/s)"  | ""
+  bits_per_byte | "Bits a byte"     | "10 on a serial line"
+  overhead_bits | "Overhead (bits)" | "for each message"
+  gap_us        | "Pause (µs)"      | "after each message"
+  wires         | "Wires"           | ""
+  max_amps      | "Rated for (A)"   | "no limit"
+  min_hz        | "Needs (Hz)"      | "any rate"
+}
+
+// The fields are shown in the order that they were added.
+pub data Form { values: Map<Field, Text> }
+
+pub data BadField { field: Field, reason: Text }
+
+fn optional_text<T: Shown>(value: T?) -> Text {
+  if value is some(known) { "{known}" } else { "" }
+}
+
+fn amps_text(amps: Current?) -> Text {
+  if amps is some(known) { known.text().without_trailing_zeros() } else { "" }
+}
+
+pub fn Form.of_device(device: Device) -> Form {
+  Form {
+    values: Map.of_pairs([
+      (:called, device.name),
+      (:limb, device.place.limb),
+      (:mm, "{device.place.mm}"),
+      (:bytes, "{device.bytes}"),
+      (:amps, amps_text(device.amps)),
+      (:groups, device.groups.join(", ")),
+    ]),
+  }
+}
+
+pub fn Form.device(self) -> Device {
+  Device {
+    name: @name(:called),
+    place: @place(),
+    bytes: @quantity(:bytes),
+    amps: @current(:amps),
+    groups: @groups(),
+  }
+}
+
+pub fn Form.of_chain(chain: Chain) -> Form {
+  Form {
+    values: Map.of_pairs([
+      (:called, chain.name),
+      (:limb, chain.controller.limb),
+      (:mm, "{chain.controller.mm}"),
+      (:kbit_per_s, "{chain.bus.kbit_per_s}"),
+      (:bits_per_byte, "{chain.bus.bits_per_byte}"),
+      (:overhead_bits, "{chain.bus.overhead_bits}"),
+      (:gap_us, "{chain.bus.gap_us}"),
+      (:wires, "{chain.bus.wires}"),
+      (:max_amps, amps_text(chain.bus.max_amps)),
+      (:min_hz, optional_text(chain.bus.min_hz)),
+    ]),
+  }
+}
+
+pub fn Form.chain(self, take devices: List<Device>) -> Chain {
+  Chain {
+    name: @name(:called),
+    controller: @place(),
+    bus: Bus {
+      kbit_per_s: @number(:kbit_per_s, 1),
+      bits_per_byte: @number(:bits_per_byte, 8, design.max_bits_per_byte),
+      overhead_bits: @quantity(:overhead_bits),
+      gap_us: @quantity(:gap_us),
+      wires: @number(:wires, 1),
+      max_amps: if @text(:max_amps).is_empty() { none } else { @current(:max_amps) },
+      min_hz: @optional_quantity(:min_hz),
+    },
+    devices,
+  }
+}
+
+// The root's form has no fields for a joint.
+pub fn Form.of_limb(limb: Limb) -> Form {
+  var values = Map<Field, Text>()
+  values[:called] = limb.name
+  values[:length] = "{limb.length_mm}"
+  if limb.joint is some(joint) {
+    values[:joint] = joint.name
+    values[:limb] = joint.place.limb
+    values[:mm] = "{joint.place.mm}"
+    values[:max_wires] = optional_text(joint.max_wires)
+  }
+
+  Form { values }
+}
+
+pub fn Form.limb(self) -> Limb {
+  var limb = Limb { name: @name(:called), length_mm: @quantity(:length) }
+  if @values.has(:joint) {
+    limb.joint = Joint {
+      name: @name(:joint),
+      place: @place(),
+      max_wires: @optional_quantity(:max_wires),
+    }
+  }
+
+  limb
+}
+
+fn Form.text(self, field: Field) -> Str { unicode.trim(@values[field]) }
+
+fn to_name(field: Field, text: Str) -> Name {
+  if text.is_empty() { fail BadField { field, reason: "can't be blank" } }
+  Name.of(text) else fail BadField { field, reason: "can't have a comma or a control character" }
+}
+
+fn Form.name(self, field: Field) -> Name { to_name(field, @text(field)) }
+
+fn Form.groups(self) -> List<Name> {
+  var names = List<Name>()
+  for part in @text(:groups).split(',') {
+    name = unicode.trim(part)
+    if not name.is_empty() { names.push_unique(to_name(:groups, name)) }
+  }
+
+  names
+}
+
+fn Form.place(self) -> Place { Place { limb: @name(:limb), mm: @quantity(:mm) } }
+
+fn Form.number(self, field: Field, low: Int, high: Int = design.max_number) -> Int {
+  if @text(field).to_int() is some(number) and low <= number <= high { return number }
+  fail BadField { field, reason: "must be a whole number from {low} to {high}" }
+}
+
+fn Form.quantity(self, field: Field) -> Quantity { @number(field, 0) }
+
+fn Form.optional_quantity(self, field: Field) -> Quantity? {
+  if @text(field).is_empty() { none } else { @quantity(field) }
+}
+
+fn Form.current(self, field: Field) -> Current {
+  if Amps.read(@text(field)) is some(amps) and Current.of(amps) is some(current) { return current }
+  fail BadField { field, reason: "must be from 0 to {design.max_number}, with at most 3 decimals" }
+}
