@@ -3,6 +3,7 @@
 import file_changes { Snapshot }
 import ./cursor { Cursor, Direction }
 import ./design { Chain, Design, Limb, Problem }
+import ./drafts { Draft }
 import ./edits
 import ./harness { Harness }
 import ./warnings
@@ -16,7 +17,7 @@ pub table Page | title: Str {
   warnings     | "Warnings"
 }
 
-pub type Dialog = quit | overwrite | help
+pub type Dialog = quit | overwrite | help | form(Draft)
 
 // The state is copied for each key, so its large parts are Frozen.
 pub type App {

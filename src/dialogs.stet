@@ -1,8 +1,12 @@
-// The questions that the program asks, and its help.
+// The program's questions, its forms and its help.
 import extra/term_ui as ui
 import ./app { App }
+import ./design { Problem }
+import ./drafts { Draft }
+import ./form { BadField }
 import ./saving
 import ./storage { Files }
+import ./styles
 
 pub fn show(edit app: App, files: Files) {
   match app.dialog {
@@ -10,6 +14,7 @@ pub fn show(edit app: App, files: Files) {
     some(:quit) => confirm_quit(edit app, files)
     some(:overwrite) => confirm_overwrite(edit app, files)
     some(:help) => help(edit app)
+    some(:form(draft)) => fill_in(edit app, draft)
   }
 }
 
@@ -33,9 +38,49 @@ fn confirm_overwrite(edit app: App, files: Files) {
   })
 }
 
+fn fill_in(edit app: App, take opened: Draft) {
+  var draft = opened, is_open = true
+  ui.dialog("form", copy draft.title, width: :fixed(56), () => {
+    var is_submitted = false
+    for field, edit value in draft.form.values {
+      ui.row(() => {
+        style = if ui.has_focus(field.name) { styles.strong } else { styles.muted }
+        ui.label(field.label, style: style, width: :fixed(18))
+        if ui.text_input(field.name, edit value, placeholder: field.hint) { is_submitted = true }
+      })
+    }
+
+    if is_submitted { is_open = not try_submit(edit app, edit draft) }
+    if ui.is_pressed(:escape) { is_open = false }
+    if not draft.error.is_empty() { ui.text(draft.error, style: styles.broken) }
+    ui.label("↑↓ field  ctrl-u clear  enter apply  escape cancel", style: styles.muted)
+  })
+
+  app.dialog = if is_open { :form(draft) } else { none }
+}
+
+// Returns false if the form is refused, and then the draft says why.
+fn try_submit(edit app: App, edit draft: Draft) -> Bool {
+  drafts.submit(edit app, draft) catch e {
+    match e {
+      BadField(bad) => {
+        draft.error = "{bad.field.label} {bad.reason}."
+        ui.focus(bad.field.name)
+      }
+      Problem(problem) => draft.error = "Refused: {problem.message}."
+    }
+
+    return false
+  }
+
+  true
+}
+
 const help_text = """
   arrows  select a controller, a link or a device (or h j k l)
   space   pick a device up, carry it with the arrows, put it down
+  e       edit the selected device, chain or limb (or Enter)
+  a c     add a device or a limb, add a chain
   d       delete a device, an empty chain or a bare limb
   u U     undo, redo
   s       save the robot and its wiring list

@@ -8,11 +8,13 @@ pub table Field | label: Str        | hint: Str {
   length        | "Length (mm)"     | ""
   joint         | "Joint's name"    | ""
   limb          | "On limb"         | ""
+  parent        | "Hangs from"      | ""
+  controller    | "Controller on"   | ""
   mm            | "Along it (mm)"   | "from that limb's own joint"
   max_wires     | "Room for wires"  | "no limit"
   bytes         | "Message (bytes)" | "both ways, for one update"
   amps          | "Current (A)"     | ""
-  groups        | "Updates with"    | "groups, with commas between"
+  groups        | "Update groups"   | "names, with commas between"
   kbit_per_s    | "Speed (kbit/s)"  | ""
   bits_per_byte | "Bits a byte"     | "10 on a serial line"
   overhead_bits | "Overhead (bits)" | "for each message"
@@ -51,7 +53,7 @@ pub fn Form.of_device(device: Device) -> Form {
 pub fn Form.device(self) -> Device {
   Device {
     name: @name(:called),
-    place: @place(),
+    place: @place(:limb),
     bytes: @quantity(:bytes),
     amps: @current(:amps),
     groups: @groups(),
@@ -62,7 +64,7 @@ pub fn Form.of_chain(chain: Chain) -> Form {
   Form {
     values: Map.of_pairs([
       (:called, chain.name),
-      (:limb, chain.controller.limb),
+      (:controller, chain.controller.limb),
       (:mm, "{chain.controller.mm}"),
       (:kbit_per_s, "{chain.bus.kbit_per_s}"),
       (:bits_per_byte, "{chain.bus.bits_per_byte}"),
@@ -78,7 +80,7 @@ pub fn Form.of_chain(chain: Chain) -> Form {
 pub fn Form.chain(self, take devices: List<Device>) -> Chain {
   Chain {
     name: @name(:called),
-    controller: @place(),
+    controller: @place(:controller),
     bus: Bus {
       kbit_per_s: @number(:kbit_per_s, 1),
       bits_per_byte: @number(:bits_per_byte, 8, design.max_bits_per_byte),
@@ -99,7 +101,7 @@ pub fn Form.of_limb(limb: Limb) -> Form {
   values[:length] = "{limb.length_mm}"
   if limb.joint is some(joint) {
     values[:joint] = joint.name
-    values[:limb] = joint.place.limb
+    values[:parent] = joint.place.limb
     values[:mm] = "{joint.place.mm}"
     values[:max_wires] = optional_text(joint.max_wires)
   }
@@ -112,7 +114,7 @@ pub fn Form.limb(self) -> Limb {
   if @values.has(:joint) {
     limb.joint = Joint {
       name: @name(:joint),
-      place: @place(),
+      place: @place(:parent),
       max_wires: @optional_quantity(:max_wires),
     }
   }
@@ -139,7 +141,7 @@ fn Form.groups(self) -> List<Name> {
   names
 }
 
-fn Form.place(self) -> Place { Place { limb: @name(:limb), mm: @quantity(:mm) } }
+fn Form.place(self, limb: Field) -> Place { Place { limb: @name(limb), mm: @quantity(:mm) } }
 
 fn Form.number(self, field: Field, low: Int, high: Int = design.max_number) -> Int {
   if @text(field).to_int() is some(number) and low <= number <= high { return number }

@@ -4,6 +4,7 @@ import ./app { App, Page }
 import ./cursor { Direction }
 import ./details
 import ./dialogs
+import ./drafts
 import ./joints
 import ./lanes
 import ./outline
@@ -53,8 +54,7 @@ fn warning_list(warnings: [Text]) {
 
 fn browsing_keys(edit app: App, files: Files) {
   if pressed_direction() is some(direction) { app.go(direction) }
-  if app.page is :chains and ui.is_pressed(:char(' '), help: "move") { app.pick_up() }
-  if app.page is not :warnings and ui.is_pressed(:char('d'), help: "delete") { app.delete() }
+  if app.page is not :warnings { editing_keys(edit app) }
   if ui.is_pressed(:char('u'), help: "undo") { app.undo() }
   if ui.is_pressed(:char('U')) { app.redo() }
   if ui.is_pressed(:char('s'), help: "save") { _ = saving.save(edit app, files) }
@@ -63,6 +63,21 @@ fn browsing_keys(edit app: App, files: Files) {
   if ui.is_pressed(:char('q'), help: "quit") {
     if app.has_unsaved_changes() { app.dialog = :quit } else { ui.quit() }
   }
+}
+
+fn editing_keys(edit app: App) {
+  is_on_chains = app.page is :chains
+  if is_on_chains and ui.is_pressed(:char(' '), help: "move") { app.pick_up() }
+  if ui.is_pressed(:char('e'), help: "edit") or ui.is_pressed(:enter) {
+    app.dialog = :form(drafts.edit_selection(app))
+  }
+
+  if ui.is_pressed(:char('a'), help: "add") {
+    app.dialog = :form(if is_on_chains { drafts.add_device(app) } else { drafts.add_limb(app) })
+  }
+
+  if is_on_chains and ui.is_pressed(:char('c')) { app.dialog = :form(drafts.add_chain(app)) }
+  if ui.is_pressed(:char('d'), help: "delete") { app.delete() }
 }
 
 fn carrying_keys(edit app: App) {

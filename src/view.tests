@@ -2,6 +2,8 @@
 import system { FakeDisk }
 import extra/tui
 import ./design { Design }
+import ./harness { Harness }
+import ./robots
 
 with Fs, Disk, FileInfo, FileControl = FakeDisk.new()
 
@@ -192,4 +194,61 @@ test "Tab goes on to all the warnings, and then back to the chains" {
 
 test "? explains the keys" {
   expect screen_after("?").contains("undo, redo") and screen_after("?\x1b") == screen_after("")
+}
+
+// The keys that replace a form's first fields with these values, and then apply it.
+fn filled(values: [Str]) -> Text { values.map(value => "\x15{value}").join("\x1b[B") + "\r" }
+
+test "editing a device changes the figures, and can be undone" {
+  var desk = Desk.new()
+  screen = desk.press("lle" + filled(["yaw", "torso", "200", "46", "2.25"]))
+  expect screen.contains("1428 Hz") and screen.contains("■─16.25A─●") and screen.contains("yaw!")
+  expect desk.press("u") == screen_after("ll")
+}
+
+test "a refused form stays open on the field that's wrong, and changes nothing" {
+  var desk = Desk.new()
+  screen = desk.press("lle" + filled(["yaw", "pelvis", "far", "16"]))
+  expect screen.contains("Along it (mm) must be a whole number")
+  expect desk.press(filled(["201"])).contains("Refused: yaw is 201 mm along pelvis")
+  expect desk.press("\x1b") == screen_after("ll")
+}
+
+test "a new device goes after the selection, and a new chain below it" {
+  var desk = Desk.new()
+  expect desk.selected("llla" + filled(["probe"])) == "● probe!"
+  expect squeezed(desk.press("")).contains("l-hip-yaw! probe! l-hip-roll!")
+  expect squeezed(desk.press("c" + filled(["spare"]))).contains("▸ spare ▱▱▱▱▱▱▱▱▱▱▱▱ idle")
+  expect desk.app.harness.design.chains[1].name == "spare"
+  expect desk.press("a" + filled(["lamp"])).contains("Message (bytes) must be a whole number")
+}
+
+test "a limb can be added, hung from another and deleted" {
+  var desk = Desk.new()
+  expect desk.press("\ta" + filled(["tail", "90", "wag"]))
+    .contains("Hangs from wag, 200 mm along pelvis")
+  expect desk.press("e" + filled(["tail", "90", "wag", "head", "0"]))
+    .contains("Hangs from wag, 0 mm along head")
+  expect desk.press("d").contains("Deleted tail.") and desk.app.harness.design == Design.humanoid()
+}
+
+test "a limb can't hang from one that hangs from it" {
+  expect screen_after("\tje" + filled(["torso", "400", "waist", "head", "0"]))
+    .contains("a loop of limbs")
+}
+
+test "no keys, on a screen of any size, crash the program or spoil the design" (
+  sketch: robots.Sketch,
+  choices: List<u8>,
+  size: (u8, u8),
+) {
+  keys = [
+    "h", "j", "k", "l", "l", " ", "e", "a", "c", "d", "u", "U", "?", "\t", "\r", "\x1b", "x\r",
+    "\x151", "\x1b[B",
+  ]
+  var desk = Desk.new(sketch.build(), (size.0 % 120, size.1 % 40))
+  for choice in choices.first_items(40) { _ = desk.press(Text(keys[choice % keys.size])) }
+
+  robot = desk.app.harness.design
+  expect Harness.new(Design.from_json(robot.to_json())).design == robot
 }
