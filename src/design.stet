@@ -140,3 +140,12 @@ const humanoid_json: [u8] = embed "../examples/humanoid.json"
 pub fn Design.humanoid() -> Design {
   Design.from_json(humanoid_json) catch problem { panic("{problem.message}") }
 }
+
+// The least that a robot can be, to build on.
+pub fn Design.bare() -> Design {
+  controller = Place { limb: "body", mm: 0 }
+  Design {
+    limbs: [Limb { name: "body", length_mm: 500 }],
+    chains: [Chain { name: "main", controller, bus: Bus { kbit_per_s: 1000, wires: 4 } }],
+  }
+}

@@ -1,4 +1,4 @@
-// wiring ROBOT [--list FILE]
+// wiring ROBOT [--list FILE] [--bare]
 //
 // Loads a robot's description, and shows its wiring on the terminal until the engineer quits.
 import cli
@@ -8,6 +8,7 @@ import system
 import terminal
 import extra/term_ui as ui
 import ./app { App }
+import ./design { Design }
 import ./saving
 import ./storage { Files }
 import ./view
@@ -17,6 +18,7 @@ import ./view
 data Options {
   robot: cli.File,
   list: cli.File?,  // where to save the wiring list, in place of NAME-wiring.csv in this folder
+  bare: Bool,       // start a new file with one limb and no devices, in place of the sample
 }
 
 Options is cli.Cli { robot as "ROBOT", list as "--list FILE" }
@@ -55,7 +57,8 @@ fn main() -> u8 {
   stem = storage.stem_of(options.robot.text())
   list: Path = if options.list is some(file) { file.path() } else { "./{stem}-wiring.csv" }
   files = Files { robot: options.robot.path(), list, stem }
-  var app = saving.open(files) catch problem {
+  if_new = if options.bare { Design.bare() } else { Design.humanoid() }
+  var app = saving.open(files, if_new) catch problem {
     return io.report(1, "wiring: {options.robot}: {system.unquoted_line(problem.message)}")
   }
 

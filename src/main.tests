@@ -2,7 +2,6 @@
 import sockets { FakeSignals }
 import system { FakeDisk, FakeEnv, FakeLog, FakeStdin, FakeStdout }
 import unix { FakeTerminal }
-import ./design { Design }
 import ./harness { Harness }
 import ./wiring_list
 
@@ -98,4 +97,20 @@ test "a hangup keeps unsaved changes too" {
 test "unsaved changes are printed if the disk is full" {
   Fs.free_bytes = 0
   expect run_with_keys("{a_move}\x03") == 130 and Stdout.out.contains(after_the_move().to_json())
+}
+
+test "a robot can be described from nothing, with keys alone" {
+  Env.arguments = ["robot.json", "--bare"]
+  down = "\x1b[B"
+  add_arm = "\taarm{down}{down}shoulder\r\t\t"
+  add_motor = "amotor{down}\x15arm{down}\x1540{down}10{down}1.5\r"
+  expect run_with_keys("{add_arm}{add_motor}sq") == 0
+  expect io.read_text("robot-wiring.csv").lines()[1]
+    == "main,1,controller,motor,540,4,1.500,shoulder,1,12500,"
+}
+
+test "--bare never replaces a robot that exists" {
+  Fs.files["robot.json"] = after_the_move().to_json().into_bytes()
+  Env.arguments = ["robot.json", "--bare"]
+  expect run_with_keys("sq") == 0 and Design.from_json(Fs.files["robot.json"]) == after_the_move()
 }

@@ -3,14 +3,12 @@ import ./app { App }
 import ./design { Design, Problem }
 import ./storage { ChangedOnDisk, Files }
 
-// A file that doesn't exist yet starts as the sample, and is only made by the first save.
-pub fn open(files: Files) -> App {
+// A file that doesn't exist yet starts as `if_new`, and is only made by the first save.
+pub fn open(files: Files, take if_new: Design) -> App {
   on_disk = files.read()
-  var app = App.new(
-    if on_disk.bytes is some(source) { Design.from_json(source) } else { Design.humanoid() }
-  )
+  var app = App.new(if on_disk.bytes is some(source) { Design.from_json(source) } else { if_new })
   if on_disk.bytes is none {
-    app.notice = "This is a new file, so it starts as a sample humanoid."
+    app.notice = "{files.robot.display()} is new, and will be made when you save."
   }
 
   app.on_disk = Frozen.of(on_disk)
