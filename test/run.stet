@@ -1,11 +1,12 @@
-// Types into the built program, PROGRAM, on a terminal of its own, and checks what it draws.
-//
-// Keep this to starting, a key or two and quitting. Test whole screens with a ui.Session.
+// Types into the built program, PROGRAM, on a terminal of its own, and checks what it draws and
+// saves: first for the sample, and then for a robot far larger than any real one.
 import exec
+import io
 import net
 import settings
 import tasks
 import extra/tui
+import ../src/design { Bus, Chain, Design, Device, Joint, Limb, Place }
 
 // Plays the program's output on `screen`, which is a terminal emulator, until that shows `text`.
 fn wait_for(terminal: net.Conn, edit screen: tui.Pane, text: Str) {
@@ -15,8 +16,8 @@ fn wait_for(terminal: net.Conn, edit screen: tui.Pane, text: Str) {
   }
 }
 
-fn main() {
-  program = settings.program("PROGRAM") else panic("PROGRAM isn't set")
+// Each step is some keys, and text that the screen has to show after them. Then it quits.
+fn play(command: exec.Command, steps: [(Str, Str)]) {
   options = exec.Start {
     input: :terminal,
     output: :terminal,
@@ -25,13 +26,76 @@ fn main() {
     input_permit: exec.any_input(),
   }
 
-  :started(child) = exec.start("{program} robot.json", options) else panic("it didn't start")
+  :started(child) = exec.start(command, options) else panic("it didn't start")
   terminal = Exec.stream(child, :input) else panic("it has no terminal")
   var screen = tui.Pane.new(80, 24, 0)
-  wait_for(terminal, edit screen, "left leg")
+  wait_for(terminal, edit screen, "q quit")
+  for (keys, expected) in steps {
+    terminal.add(keys.bytes)
+    wait_for(terminal, edit screen, expected)
+  }
+
   terminal.add("q".bytes)
 
   // Read to the end, since it can't end while the terminal's buffer is full.
   while tasks.limit_waits(10s, () => terminal.next()) is not none {}
   if not exec.wait_for_end(child) is :exited(0) { panic("it didn't end cleanly") }
+}
+
+fn expect_row(path: Path, row: Str) {
+  if not io.read_text(path).lines().has(row) { panic("the wiring list has no row {row}") }
+}
+
+// 100 legs of 10 limbs each, and 20 chains of 500 devices that hop from one foot to the next.
+fn centipede() -> Design {
+  var limbs: List<Limb> = [Limb { name: "body", length_mm: 1000 }]
+  for at in 0..1000 {
+    place = if at % 10 == 0 {
+      Place { limb: "body", mm: at }
+    } else {
+      Place { limb: "l{at - 1}", mm: 50 }
+    }
+
+    limbs.push(Limb {
+      name: "l{at}",
+      length_mm: 50,
+      joint: Joint { name: "j{at}", place, max_wires: 8 },
+    })
+  }
+
+  chains = List.filled_by(20, chain => Chain {
+    name: "c{chain}",
+    controller: Place { limb: "body", mm: 0 },
+    bus: Bus { kbit_per_s: 1000, wires: 4 },
+    devices: List.filled_by(500, at => Device {
+      name: "d{chain}.{at}",
+      place: Place { limb: "l{at % 100 * 10 + 9}", mm: 50 },
+      bytes: 5,
+      amps: 0.1,
+      groups: ["g{at}"],
+    }),
+  })
+
+  Design { limbs, chains }
+}
+
+fn main() {
+  program = settings.program("PROGRAM") else panic("PROGRAM isn't set")
+  play("{program} robot.json", [
+    ("lllll", "If it breaks, 3 of 5 go silent"),
+    ("jjjlllll kkkl jhh h ", "No warnings"),
+    ("s", "Saved robot.json"),
+  ])
+  expect_row("robot-wiring.csv", "left leg,6,l-ankle,l-sole,170,4,0.050,l-ankle,1,1339,")
+
+  io.make_folders("large")
+  io.save("large/centipede.json", centipede().to_json())
+  play("{program} large/centipede.json", [
+    ("l", "If it breaks, 500 of 500 go silent"),
+    ("l j h", "If it breaks, 501 of 501 go silent"),
+    ("\t", "The root of the skeleton"),
+    ("\t", "Group g1 is split"),
+    ("s", "Saved large/centipede.json"),
+  ])
+  expect_row("centipede-wiring.csv", "c1,2,d0.0,d1.0,0,4,50.000,,500,49,g0")
 }
