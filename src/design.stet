@@ -109,7 +109,11 @@ pub fn Design.move_device(edit self, from: Slot, to: Slot) {
 
 // A misspelled field is refused, since skipping it could drop a limit or a group unnoticed.
 pub fn Design.from_json(source: [u8]) -> Design {
-  json.decode_strict<Design>(source) catch e { fail Problem { message: "{e}" } }
+  json.decode_strict<Design>(source) catch e {
+    offset = e.offset else fail Problem { message: "{e}" }
+    line = source.first_items(offset).count(byte => byte == '\n') + 1
+    fail Problem { message: "line {line}: {e}" }
+  }
 }
 
 // Each limb and device gets one line, so that the file is easy to edit and to compare.

@@ -26,6 +26,11 @@ test "a refusal says which field is wrong" {
   expect refusal(small.replace(`"bytes"`, `"group": ["a"], "bytes"`)).contains("group")
 }
 
+test "a refusal says which line to look at" {
+  expect refusal(small.replace("1000,", "1000,,")).starts_with("line 3: ")
+  expect refusal(small.replace("0.25", "-1")).starts_with("line 4: ")
+}
+
 test "a name is safe to show, and to list with commas" {
   expect is_name("left knee") and is_name("膝")
   expect not is_name(each("", " a", "a ", "a,b", "a\nb", "\x1b[2J"))

@@ -43,7 +43,7 @@ test "a file that isn't a robot is refused, and left alone" {
   run_as_written()
   Fs.files["robot.json"] = copy `{"limbs": []}`.bytes
   expect main() == 1 and Fs.files["robot.json"] == `{"limbs": []}`
-  expect Log.lines == [`wiring: robot.json: "chains": is needed`]
+  expect Log.lines == [`wiring: robot.json: line 1: "chains": is needed`]
 }
 
 // Swaps the left leg's first two devices.
