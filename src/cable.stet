@@ -26,13 +26,18 @@ pub spec fn crossings(links: [Link], skeleton: Skeleton, joint: Int) -> Int {
   links.count(link => skeleton.separates(joint, link.from, link.to))
 }
 
+// Whether a link is as long as the way between its ends, and lists just the joints on that way.
+pub spec fn Link.follows(self, skeleton: Skeleton) -> Bool {
+  @route.length_mm == skeleton.distance(@from, @to) and every joint: Size {
+    @route.joints.count_of(joint) == Int(skeleton.separates(joint, @from, @to))
+  }
+}
+
 // Whether this is the right cable for the chain.
 pub spec fn Cable.is_laid_for(self, skeleton: Skeleton, chain: Chain) -> Bool {
   @links.size == chain.devices.size
     and visits_in_order(@links, skeleton, chain)
-    and (every link in @links {
-      link.route.length_mm == skeleton.distance(link.from, link.to)
-    })
+    and (every link in @links { link.follows(skeleton) })
     and (every at, link in @links {
       link.amps.units == chain.devices[at..].sum(device => device.amps.units)
     })
@@ -43,6 +48,7 @@ pub spec fn Cable.is_laid_for(self, skeleton: Skeleton, chain: Chain) -> Bool {
 // Fails if the controller or a device isn't on the robot.
 pub fn Cable.lay(skeleton: Skeleton, chain: Chain) -> Cable {
   claim if succeeds { result.is_laid_for(skeleton, chain) }
+  claim if succeeds { result.timing == bus.timing(chain.bus, chain.devices) }
 
   currents = bus.link_currents(chain.devices)
   var from = skeleton.locate("the controller of {chain.name}", chain.controller)
@@ -55,9 +61,7 @@ pub fn Cable.lay(skeleton: Skeleton, chain: Chain) -> Cable {
       from == links[at - 1].to
     }
 
-    invariant every link in links {
-      link.route.length_mm == skeleton.distance(link.from, link.to)
-    }
+    invariant every link in links { link.follows(skeleton) }
 
     invariant every done, link in links { link.amps == currents[done] }
     invariant passes.size == skeleton.bones.size
