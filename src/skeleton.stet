@@ -14,6 +14,16 @@ pub type Skeleton { pub readonly bones: List<Bone>, positions: Map<Text, Size> }
     if bone.mount is some(mount) { mount.bone < at } else { at == 0 }
   }
   claim every name, at in @positions { at < @bones.size and @bones[at].limb.name == name }
+  claim every bone in @bones { is_mounted(bone, @bones) }
+
+// Whether a bone hangs where its limb's joint says that it does.
+spec fn is_mounted(bone: Bone, bones: [Bone]) -> Bool {
+  joint = bone.limb.joint else return bone.mount is none
+  mount = bone.mount else return false
+  mount.bone < bones.size
+    and bones[mount.bone].limb.name == joint.place.limb
+    and mount.mm == joint.place.mm
+}
 
 // `joints` are in the order that the cable meets them.
 pub data Route { joints: List<Size>, length_mm: Int }
@@ -32,6 +42,10 @@ pub fn Skeleton.new(limbs: [Limb]) -> Skeleton {
   }
 
   for limb in limbs {
+    invariant every parent, hanging in children {
+      every child in hanging { child.joint is some(its) and its.place.limb == parent }
+    }
+
     joint = limb.joint else continue
     check_place(joint.name, joint.place, lengths.get(joint.place.limb))
     children.get_or_insert(joint.place.limb, []).push(limb)
@@ -42,14 +56,20 @@ pub fn Skeleton.new(limbs: [Limb]) -> Skeleton {
   while waiting.pop() is some(bone) {
     invariant every name, at in positions { at < bones.size and bones[at].limb.name == name }
 
-    for child in reverse children.get_or_insert(bone.limb.name, []) {
+    invariant every each in bones { is_mounted(each, bones) }
+    invariant every each in waiting { is_mounted(each, bones) }
+
+    position = bones.size
+    positions[bone.limb.name] = position
+    bones.push(bone)
+    hanging = children.get(bone.limb.name) else continue
+    for child in reverse hanging {
+      invariant every each in waiting { is_mounted(each, bones) }
+
       joint = child.joint else panic("a child has a joint")
-      mount = Spot { bone: bones.size, mm: joint.place.mm }
+      mount = Spot { bone: position, mm: joint.place.mm }
       waiting.push(Bone { limb: child, mount, depth: bone.depth + 1 })
     }
-
-    positions[bone.limb.name] = bones.size
-    bones.push(bone)
   }
 
   if limbs.first_where(limb => not positions.has(limb.name)) is some(stray) {
