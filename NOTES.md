@@ -20,4 +20,21 @@ SPEC.md is a short brief. These are the readings that the program follows.
    silences.
 5. A chain's update rate is never shown as faster than its cable can deliver.
 6. Devices that must update together are flagged whenever they're on different chains.
-7. What I save is what I saw, and a save never destroys work without asking.
+7. What I save is what I saw, and a save never overwrites someone else's change to the robot unasked.
+
+## Other rules
+- Lengths are whole millimeters, and currents have at most three decimals. A number can be at most
+  1,000,000, so that no total overflows, and a byte takes 8 to 64 bits.
+- Limbs, joints, chains and devices each have unique names. Case matters, in groups too. A name has no
+  comma or control character.
+- A robot has at least one limb and one chain, and every device is on a chain.
+- A file with an unknown field, or a robot that couldn't be built, is refused with exit code 1.
+- Going over a limit, or splitting a group, is a warning. It never stops a move or a save.
+- A group with one member is a warning too, since it's probably misspelled.
+- A chain with nothing to send is "idle", and is never too slow.
+- When a limb's length is edited, whatever was at its far end stays at that end.
+- If something else has changed the robot's file, a save asks before it overwrites that.
+- Each save rewrites the wiring list, so notes that were added to it are lost. A file there that
+  doesn't begin with the list's heading is left alone, and the screen says so.
+- After Ctrl-C or a signal, unsaved changes go in a new NAME-unsaved-N.json in the working folder, or
+  are printed if that fails. What's typed in an open form isn't kept.
