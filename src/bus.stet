@@ -73,7 +73,6 @@ pub fn link_currents(devices: [Device]) -> List<Amps> {
 
   var currents = List.filled(devices.size, Amps(0)), total: Amps = 0
   for at in reverse 0..devices.size {
-    invariant currents.size == devices.size
     invariant total.units == devices[at..].sum(device => device.amps.units) >= 0
     invariant every link in at..devices.size {
       currents[link].units == devices[link..].sum(device => device.amps.units)

@@ -54,17 +54,12 @@ pub fn Cable.lay(skeleton: Skeleton, chain: Chain) -> Cable {
   var from = skeleton.locate("the controller of {chain.name}", chain.controller)
   var links = List<Link>(), passes = List.filled(skeleton.bones.size, 0)
   for at, device in chain.devices {
-    invariant links.size == at and visits_in_order(links, skeleton, chain)
     invariant if at == 0 {
       skeleton.is_at(from, chain.controller)
     } else {
       from == links[at - 1].to
     }
 
-    invariant every link in links { link.follows(skeleton) }
-
-    invariant every done, link in links { link.amps == currents[done] }
-    invariant passes.size == skeleton.bones.size
     invariant every joint, count in passes { count == crossings(links, skeleton, joint) }
 
     to = skeleton.locate(device.name, device.place)
@@ -80,13 +75,7 @@ pub fn Cable.lay(skeleton: Skeleton, chain: Chain) -> Cable {
 fn count_passes(edit passes: [Int], joints: [Size]) {
   claim every joint, count in passes { count == (old passes)[joint] + joints.count_of(joint) }
 
-  for at, joint in joints {
-    invariant every other, count in passes {
-      count == (old passes)[other] + joints[..at].count_of(other)
-    }
-
-    passes[joint] += 1
-  }
+  for joint in joints { passes[joint] += 1 }
 }
 
 pub fn Cable.length_mm(self) -> Int { @links.sum(link => link.route.length_mm) }

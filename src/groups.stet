@@ -15,11 +15,7 @@ pub fn groups_of(devices: [Device]) -> Set<Name> {
   claim every group: Name { result.has(group) == has_member(devices, group) }
 
   var groups = Set<Name>()
-  for at, device in devices {
-    invariant every group: Name { groups.has(group) == has_member(devices[..at], group) }
-
-    groups.extend(device.groups)
-  }
+  for device in devices { groups.extend(device.groups) }
 
   groups
 }

@@ -165,6 +165,7 @@ pub fn Skeleton.route(self, from: Spot, to: Spot) -> Route {
     invariant length_mm + @distance(start, end) == @distance(from, to)
 
     if start.bone > end.bone {
+      // The distance that's left shrinks by just the stretch that's climbed.
       proof climbing_shortens(self, start, end)
       climbed.push(start.bone)
       length_mm += start.mm
