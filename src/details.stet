@@ -65,7 +65,7 @@ fn about_link(app: App, at: Size) {
 fn about_device(harness: Harness, device: Device) {
   ui.text(units.place(device.place))
   ui.text("{device.bytes.with_noun("byte", "bytes")} an update, {units.amps(device.amps)}")
-  for group in device.groups {
+  for group in Set.of(device.groups) {
     if not harness.split_groups.has(group) {
       ui.text("Group {group} is all on this chain", style: styles.good)
       continue

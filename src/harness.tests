@@ -1,4 +1,4 @@
-import ./design { Place }
+import ./model
 import ./robots { Sketch }
 
 fn wires(harness: Harness, joint: Str) -> Int {
@@ -47,55 +47,20 @@ test "a design that couldn't be built is refused" {
     == "imu is 401 mm along torso, which is only 400 mm long"
 }
 
-// The model knows nothing of trees. It spreads out from one place, a millimeter or a joint at a
-// time, and returns the length and the joints of the way by which it reaches the other.
-fn explore(limbs: [design.Limb], from: Place, to: Place) -> (Int, List<Text>) {
-  var ways = Map<Place, (Int, List<Text>)>(), waiting: List<Place> = [from]
-  ways[from] = (0, [])
-  while waiting.pop() is some(here) {
-    (mm, joints) = copy ways[here]
-    var steps = List<(Place, Int, List<Text>)>()
-    for limb in limbs {
-      if limb.name == here.limb {
-        if here.mm > 0 { steps.push((Place { ..here, mm: here.mm - 1 }, 1, [])) }
-        if here.mm < limb.length_mm { steps.push((Place { ..here, mm: here.mm + 1 }, 1, [])) }
-      }
-
-      joint = limb.joint else continue
-      top = Place { limb: limb.name, mm: 0 }
-      if here == top { steps.push((joint.place, 0, [joint.name])) }
-      if here == joint.place { steps.push((top, 0, [joint.name])) }
-    }
-
-    for (next, further, crossed) in steps {
-      if ways.has(next) { continue }
-      ways[next] = (mm + further, joints + crossed)
-      waiting.push(next)
-    }
-  }
-
-  ways[to]
-}
-
 test "routes and wire counts agree with a search of the skeleton" (sketch: Sketch) {
   robot = sketch.build()
   harness = Harness.new(robot)
-  var counts = Map<Text, Int>()
   for number, chain in robot.chains {
-    stops = [chain.controller] + chain.devices.map(device => device.place)
+    expected = model.links(robot, chain)
     expect harness.cables[number].links.size == chain.devices.size
     for at, link in harness.cables[number].links {
-      (mm, joints) = explore(robot.limbs, stops[at], stops[at + 1])
-      expect link.route.length_mm == mm
-      expect link.route.joints.map(joint => Text(harness.skeleton.joint_name(joint))) == joints
-      for joint in joints { counts.get_or_insert(joint, 0) += chain.bus.wires }
+      expect link.route.length_mm == expected[at].length_mm
+      expect link.route.joints.map(joint => Text(harness.skeleton.joint_name(joint)))
+        == expected[at].joints
     }
   }
 
-  for limb in robot.limbs {
-    joint = limb.joint else continue
-    expect wires(harness, joint.name) == (counts.get(joint.name) else 0)
-  }
+  for joint, count in model.wires(robot) { expect wires(harness, joint) == count }
 }
 
 test "a device is flagged just when a partner is on another chain" (sketch: Sketch) {

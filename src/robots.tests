@@ -8,7 +8,7 @@ pub type Group = red | green | blue
 pub data Sketch { limbs: List<LimbSketch>, chain: ChainSketch, more_chains: List<ChainSketch> }
 pub data LimbSketch { length_mm: Small, on: PlaceSketch, max_wires: Small? }
 pub data PlaceSketch { limb: u8, mm: Small }
-pub data ChainSketch { controller: PlaceSketch, wires: Small, devices: List<DeviceSketch> }
+pub data ChainSketch { controller: PlaceSketch, bus: Bus, devices: List<DeviceSketch> }
 pub data DeviceSketch { place: PlaceSketch, bytes: u8, milliamps: u16, groups: List<Group> }
 
 fn PlaceSketch.among(self, limbs: [Limb]) -> Place {
@@ -42,7 +42,8 @@ pub fn Sketch.build(self) -> Design {
       })
     }
 
-    bus = Bus { kbit_per_s: 500, wires: sketch.wires + 1, max_amps: 40, min_hz: 400 }
+    // With few wires, a joint is as likely to have room as not.
+    bus = Bus { ..sketch.bus, wires: sketch.bus.wires % 6 + 1 }
     chains.push(Chain {
       name: "chain{number}",
       controller: sketch.controller.among(limbs),

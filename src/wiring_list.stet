@@ -35,7 +35,7 @@ pub fn to_csv(harness: Harness) -> Text {
         link.route.joints.map(joint => harness.skeleton.joint_name(joint)).join(", "),
         "{bus.beyond(chain.devices, at).size}",
         if cable.timing is some(pace) { "{pace.hz}" } else { "" },
-        device.groups.filter(group => harness.split_groups.has(group)).join(", "),
+        Set.of(device.groups).keys().filter(group => harness.split_groups.has(group)).join(", "),
       ])
     }
   }

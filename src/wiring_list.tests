@@ -1,4 +1,5 @@
 import ./design { Design }
+import ./model
 import ./robots { Sketch }
 
 test "a row says how to make one link" {
@@ -16,6 +17,12 @@ test "a name can't run as a formula in a spreadsheet" {
   expect csv.rows(to_csv(Harness.new(robot)), ',')[1][3] == "'=1+1"
 }
 
+test "a split group is named once, even if its device lists it twice" {
+  var robot = Design.humanoid()
+  robot.chains[0].devices[0].groups = ["grasp", "grasp"]
+  expect csv.rows(to_csv(Harness.new(robot)), ',')[1][10] == "grasp"
+}
+
 test "the list has each device once, and adds up to the joints' counts" (sketch: Sketch) {
   harness = Harness.new(sketch.build())
   rows = csv.rows(to_csv(harness), ',')[1..]
@@ -27,4 +34,53 @@ test "the list has each device once, and adds up to the joints' counts" (sketch:
     expect through.sum(row => row[5].to_int() else panic("not a number"))
       == harness.wires_through(joint)
   }
+}
+
+// The rows that the model gives, below the heading.
+fn expected_rows(robot: Design) -> List<List<Text>> {
+  var rows = List<List<Text>>()
+  for chain in robot.chains {
+    var source = "controller"
+    for at, link in model.links(robot, chain) {
+      device = chain.devices[at]
+      rows.push([
+        chain.name,
+        "{at + 1}",
+        source,
+        device.name,
+        "{link.length_mm}",
+        "{chain.bus.wires}",
+        "{link.milliamps / 1000}.{(link.milliamps % 1000).zero_pad(3)}",
+        link.joints.join(", "),
+        "{link.silenced.size}",
+        if model.rate(chain) is some(hz) { "{hz}" } else { "" },
+        model.split_groups(robot, chain, device).join(", "),
+      ])
+      source = device.name
+    }
+  }
+
+  rows
+}
+
+test "every cell of the list agrees with the model" (sketch: Sketch) {
+  robot = sketch.build()
+  expect csv.rows(to_csv(Harness.new(robot)), ',')[1..] == expected_rows(robot)
+}
+
+test "the heading names the columns in the order that they're filled" {
+  rows = csv.rows(to_csv(Harness.new(Design.humanoid())), ',')
+  expect List.filled_by(rows[0].size, at => "{rows[0][at]}: {rows[2][at]}") == [
+    "Chain: left leg",
+    "Link: 2",
+    "From: l-hip-yaw",
+    "To: l-hip-roll",
+    "Length (mm): 60",
+    "Wires: 4",
+    "Current (A): 14.000",
+    "Through joints: l-hip",
+    "Devices silenced if broken: 4",
+    "Chain rate (Hz): 1666",
+    "Split groups: left step",
+  ]
 }

@@ -1,0 +1,104 @@
+// A slow, plain account of a robot's wiring, for other modules' tests to compare with. It's written
+// from the spec, and must call none of the program's calculations.
+import ./design { Chain, Design, Device, Limb, Name, Place }
+
+// `silenced` names the devices that lose their way to the controller if the link breaks.
+pub data Link { length_mm: Int, joints: List<Text>, milliamps: Int, silenced: List<Text> }
+
+pub fn links(robot: Design, chain: Chain) -> List<Link> {
+  stops = [chain.controller] + chain.devices.map(device => device.place)
+  List.filled_by(chain.devices.size, at => {
+    (length_mm, joints) = explore(robot.limbs, stops[at], stops[at + 1])
+    lost = unreached(chain, at)
+    Link {
+      length_mm,
+      joints,
+      milliamps: lost.sum(device => device.amps.units),
+      silenced: lost.map(device => Text(device.name)),
+    }
+  })
+}
+
+// This knows nothing of trees. It spreads out from one place, a millimeter or a joint at a time,
+// and returns the length and the joints of the way by which it reaches the other.
+fn explore(limbs: [Limb], from: Place, to: Place) -> (Int, List<Text>) {
+  var ways = Map<Place, (Int, List<Text>)>(), waiting: List<Place> = [from]
+  ways[from] = (0, [])
+  while waiting.pop() is some(here) {
+    (mm, joints) = copy ways[here]
+    var steps = List<(Place, Int, List<Text>)>()
+    for limb in limbs {
+      if limb.name == here.limb {
+        if here.mm > 0 { steps.push((Place { ..here, mm: here.mm - 1 }, 1, [])) }
+        if here.mm < limb.length_mm { steps.push((Place { ..here, mm: here.mm + 1 }, 1, [])) }
+      }
+
+      joint = limb.joint else continue
+      top = Place { limb: limb.name, mm: 0 }
+      if here == top { steps.push((joint.place, 0, [joint.name])) }
+      if here == joint.place { steps.push((top, 0, [joint.name])) }
+    }
+
+    for (next, further, crossed) in steps {
+      if ways.has(next) { continue }
+      ways[next] = (mm + further, joints + crossed)
+      waiting.push(next)
+    }
+  }
+
+  ways[to]
+}
+
+// Follows a message from the controller, link by link, and returns the devices that it misses.
+fn unreached(chain: Chain, broken: Size) -> List<Device> {
+  var is_live = true, missed = List<Device>()
+  for link, device in chain.devices {
+    if link == broken { is_live = false }
+    if not is_live { missed.push(device) }
+  }
+
+  missed
+}
+
+// The wires through each joint, by its name.
+pub fn wires(robot: Design) -> Map<Text, Int> {
+  var counts = Map<Text, Int>()
+  for limb in robot.limbs {
+    if limb.joint is some(joint) { counts[joint.name] = 0 }
+  }
+
+  for chain in robot.chains {
+    for link in links(robot, chain) {
+      for joint in link.joints { counts[joint] += chain.bus.wires }
+    }
+  }
+
+  counts
+}
+
+// Searches for the most updates that fit in a second. Returns none if they take no time.
+pub fn rate(chain: Chain) -> Int? {
+  var enough = 0, too_many = 2_000_000_000
+  if fits_in_a_second(chain, too_many) { return none }
+  while too_many - enough > 1 {
+    middle = (enough + too_many) / 2
+    if fits_in_a_second(chain, middle) { enough = middle } else { too_many = middle }
+  }
+
+  enough
+}
+
+// Whether the cable can send all the bits in the time that the pauses leave.
+fn fits_in_a_second(chain: Chain, updates: i128) -> Bool {
+  messages = updates * chain.devices.size
+  bytes = updates * chain.devices.sum(device => device.bytes)
+  bits = bytes * chain.bus.bits_per_byte + messages * chain.bus.overhead_bits
+  spare_us = 1_000_000 - messages * chain.bus.gap_us
+  bits * 1000 <= spare_us * chain.bus.kbit_per_s
+}
+
+// The device's groups that have a member on a chain other than its own, each once.
+pub fn split_groups(robot: Design, chain: Chain, device: Device) -> List<Name> {
+  elsewhere = robot.chains.filter(other => other != chain).flat_map(other => other.devices)
+  Set.of(device.groups).keys().filter(group => elsewhere.any(other => other.groups.has(group)))
+}
