@@ -11,6 +11,7 @@ pub type Harness {
   pub readonly cables: List<Cable>,
   pub readonly split_groups: Set<Name>,
 }
+  claim @skeleton.is_made_of(@design.limbs)
   claim @cables.size == @design.chains.size > 0
   claim every at, laid in @cables { laid.is_laid_for(@skeleton, @design.chains[at]) }
   claim every group: Name {

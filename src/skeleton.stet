@@ -14,6 +14,7 @@ pub type Skeleton { pub readonly bones: List<Bone>, positions: Map<Text, Size> }
     if bone.mount is some(mount) { mount.bone < at } else { at == 0 }
   }
   claim every name, at in @positions { at < @bones.size and @bones[at].limb.name == name }
+  claim every at, bone in @bones { @positions.get(bone.limb.name) == at }
   claim every bone in @bones { is_mounted(bone, @bones) }
 
 // Whether a bone hangs where its limb's joint says that it does.
@@ -22,7 +23,25 @@ spec fn is_mounted(bone: Bone, bones: [Bone]) -> Bool {
   mount = bone.mount else return false
   mount.bone < bones.size
     and bones[mount.bone].limb.name == joint.place.limb
-    and mount.mm == joint.place.mm
+    and mount.mm == joint.place.mm <= bones[mount.bone].limb.length_mm
+}
+
+// Whether the bones are just these limbs: none is left out, doubled, changed or made up.
+pub spec fn Skeleton.is_made_of(self, limbs: [Limb]) -> Bool {
+  has_unique_names(limbs)
+    and (every bone in @bones { limbs.has(bone.limb) })
+    and (every limb in limbs {
+      any bone in @bones { bone.limb == limb }
+    })
+    and every a, one in @bones {
+      every b, other in @bones { a == b or one.limb.name != other.limb.name }
+    }
+}
+
+spec fn has_unique_names(limbs: [Limb]) -> Bool {
+  every a, one in limbs {
+    every b, other in limbs { a == b or one.name != other.name }
+  }
 }
 
 // `joints` are in the order that the cable meets them.
@@ -30,41 +49,42 @@ pub data Route { joints: List<Size>, length_mm: Int }
 
 // Fails unless the limbs make one tree, with each joint on the limb that it names.
 pub fn Skeleton.new(limbs: [Limb]) -> Skeleton {
+  claim if succeeds { result.is_made_of(limbs) }
+
   roots = limbs.filter(limb => limb.joint is none)
   [root] = roots else fail Problem {
     message: "one limb, the root, must have no joint, but {roots.size} have none",
   }
 
-  var lengths = Map<Text, Millimeters>(), children = Map<Text, List<Limb>>()
-  for limb in limbs {
-    if lengths.has(limb.name) { fail Problem { message: "two limbs are named {limb.name}" } }
-    lengths[limb.name] = limb.length_mm
-  }
-
-  for limb in limbs {
-    invariant every parent, hanging in children {
-      every child in hanging { child.joint is some(its) and its.place.limb == parent }
-    }
-
-    joint = limb.joint else continue
-    check_place(joint.name, joint.place, lengths.get(joint.place.limb))
-    children.get_or_insert(joint.place.limb, []).push(limb)
-  }
-
+  children = children_by_parent(limbs, lengths_by_name(limbs))
   var bones = List<Bone>(), positions = Map<Text, Size>()
   var waiting: List<Bone> = [Bone { limb: root, mount: none, depth: 0 }]
   while waiting.pop() is some(bone) {
     invariant every name, at in positions { at < bones.size and bones[at].limb.name == name }
+    invariant every at, each in bones { positions.get(each.limb.name) == at }
+    invariant every each in bones { is_mounted(each, bones) and limbs.has(each.limb) }
+    invariant every each in waiting { is_mounted(each, bones) and limbs.has(each.limb) }
 
-    invariant every each in bones { is_mounted(each, bones) }
-    invariant every each in waiting { is_mounted(each, bones) }
+    // A limb waits only once, when its parent is placed, and so is placed only once.
+    invariant every each in waiting { not positions.has(each.limb.name) }
+    invariant every a, one in waiting {
+      every b, other in waiting { a == b or one.limb.name != other.limb.name }
+    }
 
     position = bones.size
     positions[bone.limb.name] = position
     bones.push(bone)
     hanging = children.get(bone.limb.name) else continue
-    for child in reverse hanging {
-      invariant every each in waiting { is_mounted(each, bones) }
+    for left, child in reverse hanging {
+      invariant every each in waiting { is_mounted(each, bones) and limbs.has(each.limb) }
+      invariant every each in waiting { not positions.has(each.limb.name) }
+      invariant every each in waiting {
+        every at in 0..left { each.limb.name != hanging[at].name }
+      }
+
+      invariant every a, one in waiting {
+        every b, other in waiting { a == b or one.limb.name != other.limb.name }
+      }
 
       joint = child.joint else panic("a child has a joint")
       mount = Spot { bone: position, mm: joint.place.mm }
@@ -79,6 +99,65 @@ pub fn Skeleton.new(limbs: [Limb]) -> Skeleton {
   Skeleton { bones, positions }
 }
 
+// Fails if two limbs have the same name.
+fn lengths_by_name(limbs: [Limb]) -> Map<Text, Millimeters> {
+  claim succeeds == has_unique_names(limbs)
+  claim if succeeds {
+    every limb in limbs { result.get(limb.name) == limb.length_mm }
+  }
+
+  var lengths = Map<Text, Millimeters>()
+  for at, limb in limbs {
+    invariant has_unique_names(limbs[..at])
+    invariant every each in limbs[..at] { lengths.get(each.name) == each.length_mm }
+    invariant every name, _ in lengths {
+      any each in limbs[..at] { each.name == name }
+    }
+
+    if lengths.has(limb.name) { fail Problem { message: "two limbs are named {limb.name}" } }
+    lengths[limb.name] = limb.length_mm
+  }
+
+  lengths
+}
+
+// Returns the limbs that hang from each limb. Fails if a joint isn't on the limb that it names.
+fn children_by_parent(limbs: [Limb], lengths: Map<Text, Millimeters>) -> Map<Text, List<Limb>> {
+  proved require has_unique_names(limbs)
+  claim if succeeds {
+    every parent, hanging in result { are_children(hanging, parent, limbs, lengths) }
+  }
+
+  var children = Map<Text, List<Limb>>()
+  for at, limb in limbs {
+    invariant every parent, hanging in children {
+      are_children(hanging, parent, limbs[..at], lengths)
+    }
+
+    joint = limb.joint else continue
+    check_place(joint.name, joint.place, lengths.get(joint.place.limb))
+    children.get_or_insert(joint.place.limb, []).push(limb)
+  }
+
+  children
+}
+
+// Whether these are some of the limbs, each once, whose joints are all on the parent.
+spec fn are_children(
+  hanging: [Limb],
+  parent: Text,
+  limbs: [Limb],
+  lengths: Map<Text, Millimeters>,
+) -> Bool {
+  has_unique_names(hanging) and every child in hanging {
+    limbs.has(child)
+      and child.joint is some(joint)
+      and joint.place.limb == parent
+      and lengths.get(parent) is some(length)
+      and joint.place.mm <= length
+  }
+}
+
 fn check_place(owner: Str, place: Place, limb_length: Millimeters?) {
   length = limb_length
     else fail Problem { message: "{owner} is on {place.limb}, but no limb has that name" }
@@ -91,12 +170,21 @@ fn check_place(owner: Str, place: Place, limb_length: Millimeters?) {
 }
 
 pub spec fn Skeleton.is_at(self, spot: Spot, place: Place) -> Bool {
-  spot.bone < @bones.size and @bones[spot.bone].limb.name == place.limb and spot.mm == place.mm
+  spot.bone < @bones.size
+    and @bones[spot.bone].limb.name == place.limb
+    and spot.mm == place.mm <= @bones[spot.bone].limb.length_mm
+}
+
+pub spec fn Skeleton.has(self, place: Place) -> Bool {
+  any bone in @bones {
+    bone.limb.name == place.limb and place.mm <= bone.limb.length_mm
+  }
 }
 
 // Fails unless the place is on the robot. `owner` names what's there, for the message.
 pub fn Skeleton.locate(self, owner: Str, place: Place) -> Spot {
   claim if succeeds { @is_at(result, place) }
+  claim succeeds == @has(place)
 
   bone = @positions.get(place.limb)
   check_place(owner, place, bone.map(at => @bones[at].limb.length_mm))
