@@ -15,17 +15,18 @@ spec fn ticks_needed(bus: Bus, devices: [Device]) -> Int {
   })
 }
 
+// Whether `hz` updates fit in a second and one more wouldn't, and one just fits in `cycle_us`.
+pub spec fn is_pace_of(timing: Timing?, bus: Bus, devices: [Device]) -> Bool {
+  needed = ticks_needed(bus, devices)
+  pace = timing else return needed == 0
+  needed != 0
+    and pace.hz * needed <= 1_000_000 * bus.kbit_per_s < (pace.hz + 1) * needed
+    and (pace.cycle_us - 1) * bus.kbit_per_s < needed <= pace.cycle_us * bus.kbit_per_s
+}
+
 // Returns none if an update takes no time, as on a chain with no devices.
 pub fn timing(bus: Bus, devices: [Device]) -> Timing? {
-  spec needed = ticks_needed(bus, devices)
-  spec in_one_second = 1_000_000 * bus.kbit_per_s
-  claim (result is none) == (needed == 0)
-
-  // That many updates fit in a second, and one more wouldn't.
-  claim if result is some(pace) { pace.hz * needed <= in_one_second < (pace.hz + 1) * needed }
-  claim if result is some(pace) {
-    (pace.cycle_us - 1) * bus.kbit_per_s < needed <= pace.cycle_us * bus.kbit_per_s
-  }
+  claim is_pace_of(result, bus, devices)
 
   // Whatever the framing, the devices are never promised more data than the cable's bit rate.
   claim if result is some(pace) {

@@ -1,7 +1,7 @@
 // One chain's cable, laid along the skeleton.
 import ./bus { Timing }
 import ./design { Amps, Chain }
-import ./skeleton { Route, Skeleton, Spot }
+import ./skeleton { Route, Skeleton, Spot, no_detour_is_shorter }
 
 // The stretch of cable that leads to one device, from the device before it or from the controller.
 pub data Link { from: Spot, to: Spot, route: Route, amps: Amps }
@@ -41,6 +41,7 @@ pub spec fn Cable.is_laid_for(self, skeleton: Skeleton, chain: Chain) -> Bool {
     and (every at, link in @links {
       link.amps.units == chain.devices[at..].sum(device => device.amps.units)
     })
+    and bus.is_pace_of(@timing, chain.bus, chain.devices)
     and @passes.size == skeleton.bones.size
     and every joint, count in @passes { count == crossings(@links, skeleton, joint) }
 }
@@ -48,7 +49,6 @@ pub spec fn Cable.is_laid_for(self, skeleton: Skeleton, chain: Chain) -> Bool {
 // Fails if the controller or a device isn't on the robot.
 pub fn Cable.lay(skeleton: Skeleton, chain: Chain) -> Cable {
   claim if succeeds { result.is_laid_for(skeleton, chain) }
-  claim if succeeds { result.timing == bus.timing(chain.bus, chain.devices) }
 
   currents = bus.link_currents(chain.devices)
   var from = skeleton.locate("the controller of {chain.name}", chain.controller)
@@ -79,6 +79,32 @@ fn count_passes(edit passes: [Int], joints: [Size]) {
 }
 
 pub fn Cable.length_mm(self) -> Int { @links.sum(link => link.route.length_mm) }
+
+// The length on a lane is the way along the limbs from the controller to each device in turn.
+pub proof fn length_follows_the_skeleton(cable: Cable, skeleton: Skeleton, chain: Chain) {
+  require cable.is_laid_for(skeleton, chain)
+  claim cable.length_mm() == cable.links.sum(link => skeleton.distance(link.from, link.to))
+
+  // However it wanders, it's never too short to reach one of its devices.
+  claim every link in cable.links {
+    cable.length_mm() >= skeleton.distance(cable.links[0].from, link.to)
+  }
+
+  if cable.links.size > 0 { reaches_every_device(cable.links, skeleton) }
+}
+
+proof fn reaches_every_device(links: [Link], skeleton: Skeleton) {
+  require links.size > 0, every at in 1..links.size { links[at].from == links[at - 1].to }
+  decreases links.size
+  claim every link in links {
+    skeleton.distance(links[0].from, link.to)
+      <= links.sum(each => skeleton.distance(each.from, each.to))
+  }
+
+  last = links[links.size - 1]
+  no_detour_is_shorter(skeleton, links[0].from, last.from, last.to)
+  if links.size > 1 { reaches_every_device(links[..links.size - 1], skeleton) }
+}
 
 // No device is reached by magic: a cable goes through every joint between its start and any of its
 // devices. And it can't come back for free: if it ends on the side where it began, each pass out

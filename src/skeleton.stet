@@ -270,6 +270,11 @@ pub fn Skeleton.route(self, from: Spot, to: Spot) -> Route {
   Route { joints: climbed + descended.reversed(), length_mm: length_mm + (start.mm - end.mm).abs() }
 }
 
+pub proof fn no_detour_is_shorter(skeleton: Skeleton, from: Spot, via: Spot, to: Spot) {
+  claim 0 <= skeleton.distance(via, to)
+  claim skeleton.distance(from, to) <= skeleton.distance(from, via) + skeleton.distance(via, to)
+}
+
 proof fn climbing_shortens(skeleton: Skeleton, later: Spot, earlier: Spot) {
   require earlier.bone < later.bone < skeleton.bones.size
   claim if skeleton.bones[later.bone].mount is some(mount) {
