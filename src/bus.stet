@@ -52,12 +52,42 @@ fn message_bits(bus: Bus, device: Device) -> Int {
   device.bytes * bus.bits_per_byte + bus.overhead_bits
 }
 
-// The devices that are fed through a link, and so go silent if it breaks. Links are numbered from
-// 0, like the devices that they lead to.
+// Whether a device still hears the controller when one link is broken. It does if its own link is
+// whole, and comes from the controller or from a device that does. Links are numbered from 0, like
+// the devices that they lead to.
+pub spec fn is_reached(device: Int, broken: Int) -> Bool {
+  decreases device
+  claim if device >= 0 and broken >= 0 { result == (device < broken) }
+
+  device != broken and (device <= 0 or is_reached(device - 1, broken))
+}
+
+// The positions of the devices that aren't reached, on a chain of `count` devices.
+pub spec fn unreached(count: Int, broken: Int) -> [Int] {
+  range_list(0, count).filter(device => not is_reached(device, broken))
+}
+
+pub fn is_silenced(device: Size, broken: Size) -> Bool {
+  claim result == not is_reached(device, broken)
+
+  device >= broken
+}
+
+// The devices that are fed through a link, and so go silent if it breaks.
 pub fn beyond(devices: [Device], link: Size) -> [Device] {
   require link < devices.size
+  claim result == unreached(devices.size, link).map(at => devices[at])
 
+  proof unreached_is_the_rest(devices.size, link)
   devices[link..]
+}
+
+proof fn unreached_is_the_rest(count: Int, broken: Int) {
+  require 0 <= broken <= count
+  decreases count
+  claim unreached(count, broken) == range_list(broken, count)
+
+  if count > broken { unreached_is_the_rest(count - 1, broken) }
 }
 
 // Returns the current in each link.

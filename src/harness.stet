@@ -1,4 +1,5 @@
 // A design that has been checked, with all of its cables laid.
+import ./bus
 import ./cable { Cable }
 import ./design { Design, Device, Name, Problem }
 import ./groups
@@ -74,4 +75,16 @@ pub proof fn partners_apart_are_flagged(
   require harness.design.chains[a].devices.has(one), harness.design.chains[b].devices.has(other)
   require one.groups.has(group), other.groups.has(group)
   claim harness.is_flagged(one) and harness.is_flagged(other)
+}
+
+// The lane, which asks about each device, and the panel and the list, which take them all at once,
+// have the same devices go silent. And the link's current is the total of just those.
+pub proof fn a_link_feeds_what_it_silences(harness: Harness, chain: Size, link: Size) {
+  require chain < harness.cables.size and link < harness.cables[chain].links.size
+
+  spec devices = harness.design.chains[chain].devices
+  claim bus.beyond(devices, link)
+    == range_list(0, devices.size).filter(at => bus.is_silenced(at, link)).map(at => devices[at])
+  claim harness.cables[chain].links[link].amps.units
+    == bus.beyond(devices, link).sum(device => device.amps.units)
 }

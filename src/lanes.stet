@@ -3,6 +3,7 @@
 import extra/term_ui as ui
 import extra/tui { Frame, Run }
 import ./app { App }
+import ./bus
 import ./cable { Cable }
 import ./cursor { Item }
 import ./design { Chain }
@@ -159,7 +160,11 @@ fn Lane.stop_runs(self, stop: Size) -> (Run, Run) {
 }
 
 // Whether a device, and the link that leads to it, would be lost with the selected link.
-fn Lane.is_cut_off(self, at: Size) -> Bool { @selected is some(:link(broken)) and at >= broken }
+fn Lane.is_cut_off(self, at: Size) -> Bool {
+  claim result == (@selected is some(:link(broken)) and not bus.is_reached(at, broken))
+
+  @selected is some(:link(broken)) and bus.is_silenced(at, broken)
+}
 
 fn Lane.is_overloaded(self, link: Size) -> Bool {
   warnings.is_overloaded(@chain.bus, @cable.links[link].amps)
