@@ -37,9 +37,47 @@ pub type App {
   // While a device is being carried, this is how things were when it was picked up.
   before_carrying: Version? = none,
 }
+  claim @cursor.is_on(@harness.design.chains) and @bone < @harness.skeleton.bones.size
+  claim @warnings.value == warnings.find(@harness.value)
+
+  // However far a device is carried, none is lost, doubled or changed.
+  claim if @before_carrying is some(before) {
+    @cursor.item is :device(_) and @harness.design.is_rearranged(before.harness.design)
+  }
+
+// The designs that undo and redo can reach, oldest first. A move isn't among them until it ends.
+spec fn App.history(self) -> [Design] {
+  @past.map(step => step.harness.design)
+    + [@settled()]
+    + @undone.map(step => step.harness.design).reversed()
+}
+
+// The design, leaving out a move that hasn't ended. It's at position `past.size` of the history.
+spec fn App.settled(self) -> Design {
+  if @before_carrying is some(before) { before.harness.design } else { @harness.design }
+}
+
+// Whether the history is as it was, and the settled design is this many steps further along it.
+spec fn App.has_stepped(self, before: App, steps: Int) -> Bool {
+  @history() == before.history()
+    and @past.size == before.past.size + steps
+    and @settled() == before.history()[@past.size]
+}
+
+// Whether the design is now the end of the history, one step after the one that was settled. If
+// they're the same, no step is added and redo is kept.
+spec fn App.has_recorded(self, before: App) -> Bool {
+  if @harness.design == before.settled() { return @has_stepped(before, 0) }
+  @history() == before.history()[..before.past.size + 1] + [@harness.design]
+    and @past.size == before.past.size + 1
+}
 
 // Fails if the design doesn't describe a robot that could be built.
 pub fn App.new(take design: Design) -> App {
+  claim if succeeds {
+    result.harness.design == design and result.history() == [design]
+  }
+
   harness = Frozen.of(Harness.new(design))
   App { harness, saved: harness, warnings: Frozen.of(warnings.find(harness.value)) }
 }
@@ -53,6 +91,9 @@ pub fn App.has_unsaved_changes(self) -> Bool { @harness.design != @saved.design 
 pub fn App.mark_saved(edit self) { @saved = @harness }
 
 pub fn App.go(edit self, direction: Direction) {
+  require not @is_carrying()
+  claim identical(self, App { ..old self, cursor: @cursor, bone: @bone })
+
   match @page {
     :chains => @cursor = @cursor.moved(direction, @harness.design.chains)
     :skeleton => @select_bone(@bone + direction.across)
@@ -68,10 +109,16 @@ pub fn App.select_bone(edit self, bone: Int) {
 fn App.version(self) -> Version { Version { harness: @harness, cursor: @cursor } }
 
 fn App.switch_to(edit self, version: Version) {
+  proved require if @before_carrying is some(before) {
+    version.cursor.item is :device(_)
+      and version.cursor.is_on(version.harness.design.chains)
+      and version.harness.design.is_rearranged(before.harness.design)
+  }
+
   @harness = version.harness
   @warnings = Frozen.of(warnings.find(version.harness.value))
   @cursor = version.cursor.within(version.harness.design.chains)
-  @select_bone(@bone)
+  @bone = min(@bone, version.harness.skeleton.bones.size - 1)
 }
 
 // Makes an undo step of all that has changed since `before`, if anything has.
@@ -83,7 +130,9 @@ fn App.remember(edit self, take before: Version) {
 
 // Puts a new design in place, as one undo step. If that fails, nothing has changed.
 pub fn App.change(edit self, take design: Design, cursor: Cursor) {
+  require not @is_carrying()
   claim if fails { identical(self, old self) }
+  claim if succeeds { @harness.design == design and @has_recorded(old self) }
 
   harness = Frozen.of(Harness.new(design))
   before = @version()
@@ -121,12 +170,18 @@ fn App.delete_selection(edit self) -> Text {
 }
 
 pub fn App.undo(edit self) {
+  require not @is_carrying()
+  claim not @is_carrying() and @has_stepped(old self, if old @past.is_empty() { 0 } else { -1 })
+
   earlier = @past.pop() else return @notice.add("Nothing to undo.")
   @undone.push(@version())
   @switch_to(earlier)
 }
 
 pub fn App.redo(edit self) {
+  require not @is_carrying()
+  claim not @is_carrying() and @has_stepped(old self, if old @undone.is_empty() { 0 } else { 1 })
+
   later = @undone.pop() else return @notice.add("Nothing to redo.")
   @past.push(@version())
   @switch_to(later)
@@ -135,11 +190,25 @@ pub fn App.redo(edit self) {
 pub fn App.is_carrying(self) -> Bool { @before_carrying is not none }
 
 pub fn App.pick_up(edit self) {
+  require not @is_carrying()
+  claim @is_carrying() == (@cursor.item is :device(_)) and @cursor == old @cursor
+  claim @harness.design == old @harness.design and @has_stepped(old self, 0)
+
   if @cursor.slot() is none { return @notice.add("Select a device to move.") }
   @before_carrying = @version()
 }
 
 pub fn App.carry(edit self, direction: Direction) {
+  require @is_carrying()
+  claim @is_carrying() and @has_stepped(old self, 0)
+  claim @harness.design.is_rearranged(old @harness.design)
+
+  // The selected device goes where the arrow points, and stays selected.
+  claim (old @cursor).slot() is some(start)
+    and @cursor.slot() is some(end)
+    and end == (cursor.destination(start, direction, old @harness.design.chains) else start)
+    and @harness.design.is_moved(old @harness.design, start, end)
+
   from = @cursor.slot() else panic("the cursor stays on a device that's being carried")
   to = cursor.destination(from, direction, @harness.design.chains) else return
   var moved = copy @harness.design
@@ -149,9 +218,13 @@ pub fn App.carry(edit self, direction: Direction) {
 }
 
 pub fn App.put_down(edit self) {
+  claim not @is_carrying() and @harness.design == old @harness.design and @has_recorded(old self)
+
   if @before_carrying.take() is some(before) { @remember(before) }
 }
 
 pub fn App.put_back(edit self) {
+  claim not @is_carrying() and @harness.design == (old self).settled() and @has_stepped(old self, 0)
+
   if @before_carrying.take() is some(before) { @switch_to(before) }
 }

@@ -81,6 +81,29 @@ spec fn copies(chains: [Chain], device: Device) -> Int {
   chains.sum(chain => chain.devices.count_of(device))
 }
 
+// Whether the two differ only in which chains the devices are on, and in what order.
+pub spec fn Design.is_rearranged(self, before: Design) -> Bool {
+  @limbs == before.limbs
+    and @chains.size == before.chains.size
+    and (every at, chain in @chains {
+      chain == Chain { ..before.chains[at], devices: chain.devices }
+    })
+    and every device: Device { copies(@chains, device) == copies(before.chains, device) }
+}
+
+// Whether a device has gone from one slot to the other, and the rest are in the same order.
+pub spec fn Design.is_moved(self, before: Design, from: Slot, to: Slot) -> Bool {
+  before.has(from)
+    and @has(to)
+    and @chains.size == before.chains.size
+    and @chains[to.chain].devices[to.at] == before.chains[from.chain].devices[from.at]
+    and every at in 0..@chains.size { others(@chains, at, to) == others(before.chains, at, from) }
+}
+
+spec fn Design.has(self, slot: Slot) -> Bool {
+  slot.chain < @chains.size and slot.at < @chains[slot.chain].devices.size
+}
+
 // A chain's devices, leaving out the one in this slot.
 spec fn others(chains: [Chain], chain: Int, slot: Slot) -> [Device] {
   if chain == slot.chain { chains[chain].devices.without(slot.at) } else { chains[chain].devices }
@@ -91,17 +114,7 @@ pub fn Design.move_device(edit self, from: Slot, to: Slot) {
   require from.chain < @chains.size and from.at < @chains[from.chain].devices.size
   require to.chain < @chains.size
   require to.at + Int(to.chain == from.chain) <= @chains[to.chain].devices.size
-
-  // No device is lost, doubled or changed.
-  claim every device: Device { copies(@chains, device) == copies(old @chains, device) }
-
-  // It lands where it was sent, and all else stays as it was, and in the same order.
-  claim @limbs == old @limbs and @chains.size == (old @chains).size
-  claim @chains[to.chain].devices[to.at] == (old @chains)[from.chain].devices[from.at]
-  claim every at, chain in @chains {
-    others(@chains, at, to) == others(old @chains, at, from)
-      and chain == Chain { ..(old @chains)[at], devices: chain.devices }
-  }
+  claim @is_rearranged(old self) and @is_moved(old self, from, to)
 
   device = @chains[from.chain].devices.remove(from.at)
   @chains[to.chain].devices.insert(to.at, device)

@@ -13,6 +13,7 @@ pub type Skeleton { pub readonly bones: List<Bone>, positions: Map<Text, Size> }
   where every at, bone in bones {
     if bone.mount is some(mount) { mount.bone < at } else { at == 0 }
   }
+  claim @bones.size > 0
   claim every name, at in @positions { at < @bones.size and @bones[at].limb.name == name }
   claim every at, bone in @bones { @positions.get(bone.limb.name) == at }
   claim every bone in @bones { is_mounted(bone, @bones) }
