@@ -1,8 +1,9 @@
 // A Session runs the view with no terminal. The keys h, j, k and l are the arrows.
 import system { FakeDisk }
 import extra/tui
-import ./design { Design }
+import ./design { Chain, Design }
 import ./harness { Harness }
+import ./model
 import ./robots
 
 with Fs, Disk, FileInfo, FileControl = FakeDisk.new()
@@ -251,4 +252,98 @@ test "no keys, on a screen of any size, crash the program or spoil the design" (
 
   robot = desk.app.harness.design
   expect Harness.new(Design.from_json(robot.to_json())).design == robot
+}
+
+// Nothing that a sketch makes has to scroll or wrap on a screen of this size.
+const large_screen = (180, 36)
+
+fn amps_text(milliamps: Int) -> Text {
+  design.Amps.units(milliamps).text().without_trailing_zeros()
+}
+
+fn rate_text(chain: Chain) -> Text {
+  hz = model.rate(chain) else return "idle"
+  mark = if hz < (chain.bus.min_hz else 0) { " !" } else { "" }
+  if hz == 0 { "under 1 Hz{mark}" } else { "{hz} Hz{mark}" }
+}
+
+// Checks a lane's three rows against the model. `silenced` names the devices that are cut off.
+fn check_lane(rows: [Str], robot: Design, chain: Chain, silenced: [Text]) {
+  links = model.links(robot, chain)
+  need = if chain.bus.min_hz is some(hz) { " needs {hz}" } else { "" }
+  wires = chain.bus.wires.with_noun("wire", "wires")
+  expect squeezed(without(rows[0], "▸▰▱"))
+    == "{chain.name} {rate_text(chain)}{need} · {wires} · {links.sum(link => link.length_mm)} mm"
+
+  var cable = "■", names = "ctrl"
+  for at, device in chain.devices {
+    is_over = chain.bus.max_amps is some(limit) and links[at].milliamps > limit.units
+    cable.add("{amps_text(links[at].milliamps)}A{if is_over { "!" } else { "" }}")
+    cable.add(if silenced.has(device.name) { "○" } else { "●" })
+    is_apart = not model.split_groups(robot, chain, device).is_empty()
+    names.add(" {device.name}{if is_apart { "!" } else { "" }}")
+  }
+
+  expect without(rows[1], " ─╌╳") == cable and squeezed(rows[2]) == names
+}
+
+fn without(text: Str, unwanted: Str) -> Text {
+  var kept = Text(text)
+  for char in unwanted.chars { kept = kept.replace("{char}", "") }
+  kept
+}
+
+// The rows of the panel on the left, or on the right, that aren't blank.
+fn panel_rows(screen: Str, side: Size) -> List<Text> {
+  rows = screen.lines().filter(line => line.contains("││"))
+  rows
+    .map(row => squeezed(without(row.split_text("││").list()[side], "│")))
+    .filter(row => row != "")
+}
+
+fn joint_rows(robot: Design, marked: [Text]) -> List<Text> {
+  counts = model.wires(robot)
+  robot.limbs.filter_map(limb => {
+    joint = try limb.joint
+    count = counts[joint.name]
+    room = if joint.max_wires is some(limit) {
+      "/{limit}{if count > limit { "!" } else { "" }}"
+    } else {
+      ""
+    }
+
+    "{if marked.has(joint.name) { "▸" } else { "" }}{joint.name} {count}{room}"
+  })
+}
+
+test "the lanes and the panels agree with the model" (sketch: robots.Sketch, choice: (u8, u8)) {
+  robot = sketch.build()
+  number = choice.0 % robot.chains.size
+  chain = robot.chains[number]
+  links = model.links(robot, chain)
+
+  // One past the last link stands for the controller.
+  at = choice.1 % (links.size + 1)
+  var desk = Desk.new(robot, large_screen)
+  screen =
+    desk.press("j".repeat(number) + if at < links.size { "l".repeat(2 * at + 1) } else { "" })
+
+  silenced = links.get(at)?.silenced else []
+  for lane, each in robot.chains {
+    check_lane(screen.lines()[1 + 4 * lane..], robot, each, silenced)
+  }
+
+  joints = links.get(at)?.joints else []
+  expect panel_rows(screen, 1).sorted() == joint_rows(robot, joints).sorted()
+
+  link = links.get(at) else return
+  details = panel_rows(screen, 0)
+  expect details[1..4] == [
+    "{link.length_mm} mm, carrying {amps_text(link.milliamps)} A",
+    "If it breaks, {silenced.size} of {links.size} go silent:",
+    silenced.join(", "),
+  ]
+
+  expect details.last()
+    == "Through {if joints.is_empty() { "no joint" } else { joints.join(", ") }}"
 }
