@@ -5,6 +5,7 @@ import ./design { Chain, Design }
 import ./harness { Harness }
 import ./model
 import ./robots
+import ./wiring_list
 
 with Fs, Disk, FileInfo, FileControl = FakeDisk.new()
 
@@ -316,34 +317,144 @@ fn joint_rows(robot: Design, marked: [Text]) -> List<Text> {
   })
 }
 
-test "the lanes and the panels agree with the model" (sketch: robots.Sketch, choice: (u8, u8)) {
-  robot = sketch.build()
-  number = choice.0 % robot.chains.size
-  chain = robot.chains[number]
-  links = model.links(robot, chain)
-
-  // One past the last link stands for the controller.
-  at = choice.1 % (links.size + 1)
-  var desk = Desk.new(robot, large_screen)
-  screen =
-    desk.press("j".repeat(number) + if at < links.size { "l".repeat(2 * at + 1) } else { "" })
-
-  silenced = links.get(at)?.silenced else []
+// Checks a screen on which this link is selected, or else a controller.
+fn check_screen(screen: Str, robot: Design, chain: Chain, selected: model.Link?) {
+  silenced = selected?.silenced else []
   for lane, each in robot.chains {
     check_lane(screen.lines()[1 + 4 * lane..], robot, each, silenced)
   }
 
-  joints = links.get(at)?.joints else []
+  joints = selected?.joints else []
   expect panel_rows(screen, 1).sorted() == joint_rows(robot, joints).sorted()
 
-  link = links.get(at) else return
+  link = selected else return
   details = panel_rows(screen, 0)
   expect details[1..4] == [
     "{link.length_mm} mm, carrying {amps_text(link.milliamps)} A",
-    "If it breaks, {silenced.size} of {links.size} go silent:",
+    "If it breaks, {silenced.size} of {chain.devices.size} go silent:",
     silenced.join(", "),
   ]
 
   expect details.last()
     == "Through {if joints.is_empty() { "no joint" } else { joints.join(", ") }}"
+}
+
+test "the lanes and the panels agree with the model, on every link" (sketch: robots.Sketch) {
+  robot = sketch.build()
+  for number, chain in robot.chains {
+    var desk = Desk.new(robot, large_screen)
+    check_screen(desk.press("j".repeat(number)), robot, chain, none)
+    for at, link in model.links(robot, chain) {
+      check_screen(desk.press(if at == 0 { "l" } else { "ll" }), robot, chain, link)
+    }
+  }
+}
+
+// `ignored` is a key that would do something if no device were being carried.
+type Nudge = up | down | left | right | ignored(u8)
+type Ending = space | enter | escape
+type Action = move(u8, List<Nudge>, Ending) | delete(u8) | undo | redo | save
+
+// Every design that undo and redo can reach, and which of them is shown.
+type Timeline { designs: List<Design>, now: Size = 0 }
+
+fn Timeline.record(edit self, robot: Design) {
+  if robot == @designs[@now] { return }
+  @designs = @designs[..@now + 1] + [robot]
+  @now += 1
+}
+
+// Selects a device with the arrows, and returns its chain and its position.
+fn Desk.find_device(edit self, choice: u8) -> (Size, Size)? {
+  chains = copy @app.harness.design.chains
+  slots =
+    range(chains.size).flat_map(chain => range(chains[chain].devices.size).map(at => (chain, at)))
+  if slots.is_empty() { return none }
+  (chain, at) = slots[choice % slots.size]
+  to_lane = "k".repeat(chains.size) + "j".repeat(chain)
+  _ = @press(to_lane + "h".repeat(2 * chains[chain].devices.size) + "l".repeat(2 * at + 2))
+  (chain, at)
+}
+
+fn range(count: Size) -> List<Size> { List.filled_by(count, at => at) }
+
+// Carries a device by keys, and returns the design that should come of that.
+fn Desk.carry(edit self, take before: Design, from: (Size, Size), nudges: [Nudge]) -> Design {
+  var robot = before, chain: Int = from.0, at: Int = from.1, keys = " "
+  device = robot.chains[chain].devices.remove(at)
+  for nudge in nudges {
+    match nudge {
+      :up => {
+        keys.add("k")
+        chain -= 1
+      }
+      :down => {
+        keys.add("j")
+        chain += 1
+      }
+      :left => {
+        keys.add("h")
+        at -= 1
+      }
+      :right => {
+        keys.add("l")
+        at += 1
+      }
+      :ignored(choice) => keys.push("uUdeacsq\t?".bytes[choice % 10])
+    }
+
+    chain = chain.clamp(0, robot.chains.size - 1)
+    at = at.clamp(0, robot.chains[chain].devices.size)
+  }
+
+  _ = @press(keys)
+  robot.chains[chain].devices.insert(at, device)
+  robot
+}
+
+test "moves, undo, redo and saves by key agree with a plain list of designs" (
+  sketch: robots.Sketch,
+  actions: List<Action>,
+) {
+  var timeline = Timeline { designs: [sketch.build()] }, saved = sketch.build()
+  var desk = Desk.new(sketch.build(), (80, 8))
+  for action in actions.first_items(12) {
+    var robot = copy timeline.designs[timeline.now]
+    match action {
+      :move(choice, nudges, ending) => if desk.find_device(choice) is some(from) {
+        moved = desk.carry(robot, from, nudges.first_items(8))
+        expect desk.app.harness.design == moved
+        _ = desk.press(match ending {
+          :space => " "
+          :enter => "\r"
+          :escape => "\x1b"
+        })
+
+        if ending is not :escape { timeline.record(moved) }
+      }
+      :delete(choice) => if desk.find_device(choice) is some((chain, at)) {
+        _ = desk.press("d")
+        _ = robot.chains[chain].devices.remove(at)
+        timeline.record(robot)
+      }
+      :undo => {
+        _ = desk.press("u")
+        timeline.now = max(timeline.now - 1, 0)
+      }
+      :redo => {
+        _ = desk.press("U")
+        timeline.now = min(timeline.now + 1, timeline.designs.size - 1)
+      }
+      :save => {
+        _ = desk.press("s")
+        expect Design.from_json(Fs.files["robot.json"]) == robot
+        expect Fs.files["list.csv"] == wiring_list.to_csv(Harness.new(robot))
+        saved = robot
+      }
+    }
+
+    shown = timeline.designs[timeline.now]
+    expect desk.app.harness.design == shown
+    expect desk.press("").contains("(unsaved changes)") == (shown != saved)
+  }
 }
