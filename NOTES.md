@@ -34,6 +34,7 @@ SPEC.md is a short brief. These are the readings that the program follows.
 - A chain with nothing to send is "idle", and is never too slow.
 - When a limb's length is edited, whatever was at its far end stays at that end.
 - If something else has changed the robot's file, a save asks before it overwrites that.
+- If changes fail to save, the robot counts as unsaved until a save succeeds, even if they're undone.
 - Each save rewrites the wiring list, so notes that were added to it are lost. A file there that
   doesn't begin with the list's heading is left alone, and the screen says so.
 - After Ctrl-C or a signal, unsaved changes go in a new NAME-unsaved-N.json in the working folder, or

@@ -31,7 +31,8 @@ pub type App {
   pub dialog: Dialog? = none,
   // What the robot's file held when it was last read or written.
   pub on_disk: Frozen<Snapshot> = Frozen.of(Snapshot { bytes: none }),
-  saved: Frozen<Harness>,
+  // What was last opened or saved, or none if a failed save may have replaced it.
+  saved: Frozen<Harness>?,
   past: List<Version> = [],
   undone: List<Version> = [],
   // While a device is being carried, this is how things were when it was picked up.
@@ -86,9 +87,17 @@ pub fn App.chain(self) -> read Chain { @harness.design.chains[@cursor.chain] }
 
 pub fn App.limb(self) -> read Limb { @harness.skeleton.bones[@bone].limb }
 
-pub fn App.has_unsaved_changes(self) -> Bool { @harness.design != @saved.design }
+pub fn App.has_unsaved_changes(self) -> Bool {
+  saved = @saved else return true
+  @harness.design != saved.design
+}
 
 pub fn App.mark_saved(edit self) { @saved = @harness }
+
+// The changes may have reached the robot's file, so undoing them no longer means that all is saved.
+pub fn App.mark_save_failed(edit self) {
+  if @has_unsaved_changes() { @saved = none }
+}
 
 pub fn App.go(edit self, direction: Direction) {
   require not @is_carrying()

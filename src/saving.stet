@@ -23,7 +23,10 @@ pub fn save(edit app: App, files: Files) -> Bool {
     app.on_disk = Frozen.of(known)
     match e {
       ChangedOnDisk(_) => app.dialog = :overwrite
-      Problem(problem) => app.notice = problem.message
+      Problem(problem) => {
+        app.notice = problem.message
+        app.mark_save_failed()
+      }
     }
 
     return false

@@ -173,6 +173,14 @@ test "a file that isn't a wiring list is never replaced by one" {
   expect desk.press("s").contains("Saved robot.json and list.csv")
 }
 
+test "undoing a change that was saved without its list leaves something to save" {
+  var desk = Desk.new()
+  Fs.files["list.csv"] = copy "budget".bytes
+  expect desk.press("{a_move}s").contains("The robot is saved, but")
+  expect desk.press("u").contains("(unsaved changes)")
+  expect desk.press("q").contains("Save before quitting?")
+}
+
 // The screen with each run of spaces made one, for tests that don't care about columns.
 fn squeezed(screen: Str) -> Text { screen.words().list().join(" ") }
 

@@ -1,0 +1,85 @@
+import io
+import system { FakeDisk }
+import ./cursor { Cursor }
+import ./wiring_list
+
+with Fs, Disk, FileInfo, FileControl = FakeDisk.new()
+
+fn robot_files() -> Files {
+  Files { robot: "robot.json", list: "list.csv", stem: "robot" }
+}
+
+fn with_wires(wires: design.Positive) -> Design {
+  var robot = Design.bare()
+  robot.chains[0].bus.wires = wires
+  robot.chains[0].devices.push(design.Device {
+    name: "motor",
+    place: robot.chains[0].controller,
+    bytes: 1,
+    amps: 1,
+  })
+
+  robot
+}
+
+fn saved_app() -> App {
+  var app = open(robot_files(), with_wires(1))
+  expect save(edit app, robot_files())
+  app
+}
+
+test "however the disk fails, a design that's said to be saved is in both files" {
+  var app = saved_app()
+  app.change(with_wires(2), Cursor {})
+  is_saved = simulate(() => save(edit app, robot_files()))
+  expect is_saved == not app.has_unsaved_changes()
+
+  if each(false, true) { app.undo() }
+  if app.has_unsaved_changes() { return }
+  expect Design.from_json(Fs.files["robot.json"]) == app.harness.design
+  expect Fs.files["list.csv"] == wiring_list.to_csv(app.harness.value)
+}
+
+test "however the disk fails, someone else's change isn't overwritten unasked" {
+  var app = saved_app()
+  list = copy Fs.files["list.csv"]
+  io.save("robot.json", "theirs")
+  app.change(with_wires(2), Cursor {})
+
+  // A first try that fails mustn't make the second one trust the file.
+  simulate(() => for _ in 0..2 { expect not save(edit app, robot_files()) })
+  expect Fs.files["robot.json"] == "theirs" and Fs.files["list.csv"] == list
+}
+
+test "a file that was made or removed since the robot was opened counts as changed" {
+  var app = open(robot_files(), with_wires(1))
+  io.save("robot.json", "theirs")
+  expect not save(edit app, robot_files()) and app.dialog == :overwrite
+  expect Fs.files["robot.json"] == "theirs"
+
+  overwrite(edit app, robot_files())
+  io.remove("robot.json")
+  expect not save(edit app, robot_files()) and app.dialog == :overwrite
+}
+
+test "leave to overwrite is good for one save" {
+  var app = saved_app()
+  io.save("robot.json", "theirs")
+  overwrite(edit app, robot_files())
+  expect Design.from_json(Fs.files["robot.json"]) == with_wires(1)
+
+  io.save("robot.json", "theirs")
+  expect not save(edit app, robot_files()) and Fs.files["robot.json"] == "theirs"
+}
+
+test "a file that can't be read isn't taken for a new one" {
+  io.make_folders("robot.json")
+  expect open(robot_files(), with_wires(1)) fails Problem { .. }
+}
+
+test "a copy that can't be saved says so" {
+  var app = saved_app()
+  Fs.free_bytes = 0
+  save_copy(edit app, robot_files())
+  expect app.notice.starts_with("Not saved: ")
+}
