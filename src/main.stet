@@ -23,6 +23,15 @@ data Options {
 
 Options is cli.Cli { robot as "ROBOT", list as "--list FILE" }
 
+// Files are written only by a save, or as a copy under a name that's free.
+claim never uses files except [Files.read, Files.save, io.save_new]
+claim never uses Files.save except [saving.save]
+
+// Reading the robot's file again would hide someone else's change from the next save, so that's
+// only done in answer to the question of whether to overwrite it.
+claim never uses Files.read except [saving.open, saving.overwrite]
+claim before saving.overwrite(app, _) { app.dialog is some(:overwrite) }
+
 // How long the program has to finish after a signal such as SIGTERM.
 const time_to_stop = 5s
 

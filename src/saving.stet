@@ -17,6 +17,14 @@ pub fn open(files: Files, take if_new: Design) -> App {
 
 // Returns false if it didn't save everything, in which case the screen says why.
 pub fn save(edit app: App, files: Files) -> Bool {
+  claim before Files.save(_, harness, expected) {
+    harness.design == old app.harness.design and expected == old app.on_disk.value
+  }
+
+  claim app.harness.design == old app.harness.design
+  claim result == Files.save returned _
+  claim app.has_unsaved_changes() == (old app.has_unsaved_changes() and not result)
+
   app.dialog = none
   var known = copy app.on_disk.value
   files.save(app.harness.value, edit known) catch e {

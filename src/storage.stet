@@ -17,19 +17,39 @@ pub fn stem_of(path: Str) -> Text {
 }
 
 pub fn Files.read(self) -> Snapshot {
+  claim never uses files except [file_changes.snapshot]
+
   file_changes.snapshot(@robot) catch e { fail Problem { message: "{e.reason}" } }
 }
 
 // Saves the robot and then its list. `known` is what the robot's file should hold, and it's kept up
 // to date even if the list then fails.
 pub fn Files.save(self, harness: Harness, edit known: Snapshot) {
-  contents = harness.design.to_json().into_bytes()
-  known.replace_if_unchanged(@robot, contents) catch e {
+  claim never uses files except [Snapshot.replace_if_unchanged, io.update]
+  claim before io.update(path: path) { identical(path, @list) }
+  claim before Snapshot.replace_if_unchanged(expected, path, contents) {
+    expected == old known and identical(path, @robot) and contents == harness.design.to_json().bytes
+  }
+
+  // A save that's refused leaves the list alone too.
+  claim before Files.save_list(_, listed) {
+    identical(listed, harness) and Snapshot.replace_if_unchanged returned _
+  }
+
+  claim if succeeds {
+    Snapshot.replace_if_unchanged returned _ and io.update returned _
+  }
+
+  // Nothing but its own write changes what the program expects to find.
+  claim known == old known or known.bytes == harness.design.to_json().bytes
+
+  json = harness.design.to_json().into_bytes()
+  known.replace_if_unchanged(@robot, json) catch e {
     if e.reason is :changed { fail ChangedOnDisk {} }
     fail Problem { message: "Not saved: {e.unquoted()}" }
   }
 
-  known = Snapshot { bytes: contents }
+  known = Snapshot { bytes: json }
   @save_list(harness) catch io.Error(e) {
     fail Problem { message: "The robot is saved, but its list isn't: {e.unquoted()}" }
   }
