@@ -49,6 +49,9 @@ pub spec fn Cable.is_laid_for(self, skeleton: Skeleton, chain: Chain) -> Bool {
 // Fails if the controller or a device isn't on the robot.
 pub fn Cable.lay(skeleton: Skeleton, chain: Chain) -> Cable {
   claim if succeeds { result.is_laid_for(skeleton, chain) }
+  claim succeeds
+    == (skeleton.has(chain.controller)
+      and every device in chain.devices { skeleton.has(device.place) })
 
   currents = bus.link_currents(chain.devices)
   var from = skeleton.locate("the controller of {chain.name}", chain.controller)

@@ -3,7 +3,7 @@ import ./bus
 import ./cable { Cable }
 import ./design { Design, Device, Name, Problem }
 import ./groups
-import ./skeleton { Skeleton }
+import ./skeleton { Skeleton, is_tree, lies_on }
 
 // `cables` has one for each of the design's chains.
 pub type Harness {
@@ -12,21 +12,38 @@ pub type Harness {
   pub readonly cables: List<Cable>,
   pub readonly split_groups: Set<Name>,
 }
-  claim @skeleton.is_made_of(@design.limbs)
+  claim is_buildable(@design) and @skeleton.is_made_of(@design.limbs)
   claim @cables.size == @design.chains.size > 0
   claim every at, laid in @cables { laid.is_laid_for(@skeleton, @design.chains[at]) }
   claim every group: Name {
     @split_groups.has(group) == groups.is_split(@design.chains, group)
   }
 
-// Fails if the design doesn't describe a robot that could be built.
+// Whether the limbs make one tree, everything is on one of them, and no name is given twice.
+pub spec fn is_buildable(design: Design) -> Bool {
+  design.chains.size > 0
+    and is_tree(design.limbs)
+    and (every chain in design.chains {
+      lies_on(design.limbs, chain.controller)
+        and every device in chain.devices { lies_on(design.limbs, device.place) }
+    })
+    and has_unique_names(design)
+}
+
+spec fn has_unique_names(design: Design) -> Bool {
+  every name: Text {
+    design.limbs.count(limb => limb.joint?.name == name) <= 1
+      and design.chains.count(chain => chain.name == name) <= 1
+      and design.chains.sum(chain => chain.devices.count(device => device.name == name)) <= 1
+  }
+}
+
 pub fn Harness.new(take design: Design) -> Harness {
+  claim succeeds == is_buildable(design)
   claim if succeeds { result.design == design }
 
   if design.chains.is_empty() { fail Problem { message: "a robot needs at least one chain" } }
-  check_unique("joints", design.limbs.filter_map(limb => limb.joint?.name))
-  check_unique("chains", design.chains.map(chain => chain.name))
-  check_unique("devices", design.chains.flat_map(chain => chain.devices.map(device => device.name)))
+  check_names(design)
 
   skeleton = Skeleton.new(design.limbs)
   var cables = List<Cable>()
@@ -35,9 +52,42 @@ pub fn Harness.new(take design: Design) -> Harness {
   Harness { design, skeleton, cables, split_groups }
 }
 
+fn check_names(design: Design) {
+  claim succeeds == has_unique_names(design)
+
+  joints: List<Text> = design.limbs.filter_map(limb => limb.joint?.name)
+  chains: List<Text> = design.chains.map(chain => chain.name)
+  devices: List<Text> = design.chains.flat_map(chain => chain.devices.map(device => device.name))
+  prove every name: Text {
+    joints.count_of(name) == design.limbs.count(limb => limb.joint?.name == name)
+  }
+
+  prove every name: Text {
+    chains.count_of(name) == design.chains.count(chain => chain.name == name)
+  }
+
+  prove every name: Text {
+    devices.count_of(name)
+      == design.chains.sum(chain => chain.devices.count(device => device.name == name))
+  }
+
+  check_unique("joints", joints)
+  check_unique("chains", chains)
+  check_unique("devices", devices)
+}
+
 fn check_unique(kind: Str, names: [Text]) {
+  claim succeeds == every name: Text { names.count_of(name) <= 1 }
+
   var seen = Set<Text>()
-  for name in names {
+  for at, name in names {
+    invariant every each: Text { names[..at].count_of(each) == Int(seen.has(each)) }
+
+    prove if seen.has(name) { names.count_of(name) > 1 } by {
+      prove names == names[..at] + names[at..]
+      prove names[at..].count_of(name) >= 1
+    }
+
     if seen.has(name) { fail Problem { message: "two {kind} are named {name}" } }
     seen.add(name)
   }

@@ -45,11 +45,37 @@ spec fn has_unique_names(limbs: [Limb]) -> Bool {
   }
 }
 
+// Whether the limbs make one tree, with each joint on the limb that it names.
+pub spec fn is_tree(limbs: [Limb]) -> Bool {
+  limbs.count(limb => limb.joint is none) == 1
+    and has_unique_names(limbs)
+    and (every limb in limbs {
+      if limb.joint is some(joint) { lies_on(limbs, joint.place) }
+    })
+    and every limb in limbs {
+      any steps: Size { reaches_root(limbs, limb, steps) }
+    }
+}
+
+pub spec fn lies_on(limbs: [Limb], place: Place) -> Bool {
+  any limb in limbs { limb.name == place.limb and place.mm <= limb.length_mm }
+}
+
+// Whether the root is this many joints above the limb.
+spec fn reaches_root(limbs: [Limb], limb: Limb, steps: Int) -> Bool {
+  decreases steps
+
+  joint = limb.joint else return steps == 0
+  steps > 0 and any parent in limbs {
+    parent.name == joint.place.limb and reaches_root(limbs, parent, steps - 1)
+  }
+}
+
 // `joints` are in the order that the cable meets them.
 pub data Route { joints: List<Size>, length_mm: Int }
 
-// Fails unless the limbs make one tree, with each joint on the limb that it names.
 pub fn Skeleton.new(limbs: [Limb]) -> Skeleton {
+  claim succeeds == is_tree(limbs)
   claim if succeeds { result.is_made_of(limbs) }
 
   roots = limbs.filter(limb => limb.joint is none)
@@ -66,6 +92,16 @@ pub fn Skeleton.new(limbs: [Limb]) -> Skeleton {
     invariant every each in bones { is_mounted(each, bones) and limbs.has(each.limb) }
     invariant every each in waiting { is_mounted(each, bones) and limbs.has(each.limb) }
 
+    invariant every each in bones { reaches_root(limbs, each.limb, each.depth) }
+    invariant every each in waiting { reaches_root(limbs, each.limb, each.depth) }
+
+    // No limb that's due is passed over.
+    invariant every limb in limbs {
+      if is_due(limb, positions) {
+        positions.has(limb.name) or waiting.any(each => each.limb == limb)
+      }
+    }
+
     // A limb waits only once, when its parent is placed, and so is placed only once.
     invariant every each in waiting { not positions.has(each.limb.name) }
     invariant every a, one in waiting {
@@ -77,6 +113,15 @@ pub fn Skeleton.new(limbs: [Limb]) -> Skeleton {
     bones.push(bone)
     hanging = children.get(bone.limb.name) else continue
     for left, child in reverse hanging {
+      invariant every each in waiting { reaches_root(limbs, each.limb, each.depth) }
+      invariant every limb in limbs {
+        if is_due(limb, positions) {
+          positions.has(limb.name)
+            or waiting.any(each => each.limb == limb)
+            or hanging[..left].has(limb)
+        }
+      }
+
       invariant every each in waiting { is_mounted(each, bones) and limbs.has(each.limb) }
       invariant every each in waiting { not positions.has(each.limb.name) }
       invariant every each in waiting {
@@ -94,10 +139,38 @@ pub fn Skeleton.new(limbs: [Limb]) -> Skeleton {
   }
 
   if limbs.first_where(limb => not positions.has(limb.name)) is some(stray) {
+    prove every steps: Size { not reaches_root(limbs, stray, steps) } by {
+      all_are_placed(limbs, positions, stray, steps)
+    }
+
     fail Problem { message: "{stray.name} hangs from a loop of limbs, and not from {root.name}" }
   }
 
   Skeleton { bones, positions }
+}
+
+// Whether a limb is the root, or its parent has been placed.
+spec fn is_due(limb: Limb, positions: Map<Text, Size>) -> Bool {
+  joint = limb.joint else return true
+  positions.has(joint.place.limb)
+}
+
+proof fn all_are_placed(limbs: [Limb], positions: Map<Text, Size>, limb: Limb, steps: Int) {
+  require every each in limbs {
+    if is_due(each, positions) { positions.has(each.name) }
+  }
+
+  require limbs.has(limb)
+  decreases steps
+  claim if reaches_root(limbs, limb, steps) { positions.has(limb.name) }
+
+  if steps > 0 {
+    prove every parent in limbs {
+      if reaches_root(limbs, parent, steps - 1) { positions.has(parent.name) }
+    } by {
+      all_are_placed(limbs, positions, parent, steps - 1)
+    }
+  }
 }
 
 // Fails if two limbs have the same name.
@@ -125,6 +198,16 @@ fn lengths_by_name(limbs: [Limb]) -> Map<Text, Millimeters> {
 // Returns the limbs that hang from each limb. Fails if a joint isn't on the limb that it names.
 fn children_by_parent(limbs: [Limb], lengths: Map<Text, Millimeters>) -> Map<Text, List<Limb>> {
   proved require has_unique_names(limbs)
+  claim succeeds == every limb in limbs {
+    if limb.joint is some(joint) {
+      lengths.get(joint.place.limb) is some(length) and joint.place.mm <= length
+    }
+  }
+
+  claim if succeeds {
+    every limb in limbs { is_listed(limb, result) }
+  }
+
   claim if succeeds {
     every parent, hanging in result { are_children(hanging, parent, limbs, lengths) }
   }
@@ -135,12 +218,19 @@ fn children_by_parent(limbs: [Limb], lengths: Map<Text, Millimeters>) -> Map<Tex
       are_children(hanging, parent, limbs[..at], lengths)
     }
 
+    invariant every each in limbs[..at] { is_listed(each, children) }
+
     joint = limb.joint else continue
     check_place(joint.name, joint.place, lengths.get(joint.place.limb))
     children.get_or_insert(joint.place.limb, []).push(limb)
   }
 
   children
+}
+
+spec fn is_listed(limb: Limb, children: Map<Text, List<Limb>>) -> Bool {
+  joint = limb.joint else return true
+  children.get(joint.place.limb) is some(hanging) and hanging.has(limb)
 }
 
 // Whether these are some of the limbs, each once, whose joints are all on the parent.
