@@ -5,7 +5,7 @@ import ./cursor { Cursor, Direction }
 import ./design { Chain, Design, Limb, Problem }
 import ./drafts { Draft }
 import ./edits
-import ./harness { Harness }
+import ./harness { Harness, is_buildable }
 import ./warnings
 
 // What undo goes back to.
@@ -140,6 +140,7 @@ fn App.remember(edit self, take before: Version) {
 // Puts a new design in place, as one undo step. If that fails, nothing has changed.
 pub fn App.change(edit self, take design: Design, cursor: Cursor) {
   require not @is_carrying()
+  claim succeeds == is_buildable(design)
   claim if fails { identical(self, old self) }
   claim if succeeds { @harness.design == design and @has_recorded(old self) }
 
@@ -211,6 +212,7 @@ pub fn App.carry(edit self, direction: Direction) {
   require @is_carrying()
   claim @is_carrying() and @has_stepped(old self, 0)
   claim @harness.design.is_rearranged(old @harness.design)
+  claim Harness.new never failed
 
   // The selected device goes where the arrow points, and stays selected.
   claim (old @cursor).slot() is some(start)

@@ -40,6 +40,10 @@ pub fn split_groups(chains: [Chain]) -> Set<Name> {
 
 // Returns the names of each group's devices.
 pub fn members(chains: [Chain]) -> Map<Name, List<Name>> {
+  claim every group: Name {
+    result.has(group) == chains.any(chain => has_member(chain.devices, group))
+  }
+
   var names = Map<Name, List<Name>>()
   for chain in chains {
     for device in chain.devices {

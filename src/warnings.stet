@@ -1,6 +1,7 @@
 // What's wrong with a harness that could be built, but wouldn't do what the engineer asked.
-import ./design { Amps, Bus }
+import ./design { Amps, Bus, Name }
 import ./bus { Timing }
+import ./cable { Cable }
 import ./groups
 import ./harness { Harness }
 import ./units
@@ -18,12 +19,38 @@ pub fn is_crowded(harness: Harness, joint: Size) -> Bool {
     and harness.wires_through(joint) > limit
 }
 
+// Whether the chain updates as often as it needs to, and no link carries more than its rating.
+spec fn is_within_limits(bus: Bus, cable: Cable) -> Bool {
+  (if bus.min_hz is some(wanted) and cable.timing is some(pace) { pace.hz >= wanted })
+    and if bus.max_amps is some(limit) {
+      every link in cable.links { link.amps <= limit }
+    }
+}
+
+spec fn has_room(harness: Harness, joint: Size) -> Bool {
+  limit = harness.skeleton.bones[joint].limb.joint?.max_wires else return true
+  harness.wires_through(joint) <= limit
+}
+
 // Returns a sentence for each thing that's wrong.
 pub fn find(harness: Harness) -> List<Text> {
+  // The engineer is never told that all is well when it isn't.
+  claim if result.is_empty() {
+    (every group: Name { not groups.is_split(harness.design.chains, group) })
+      and (every at, cable in harness.cables {
+        is_within_limits(harness.design.chains[at].bus, cable)
+      })
+      and every joint in 0..harness.skeleton.bones.size { has_room(harness, joint) }
+  }
+
   about_groups(harness) + about_chains(harness) + about_joints(harness)
 }
 
 fn about_groups(harness: Harness) -> List<Text> {
+  claim if result.is_empty() {
+    every group: Name { not harness.split_groups.has(group) }
+  }
+
   var found = List<Text>()
   for group, members in groups.members(harness.design.chains) {
     if harness.split_groups.has(group) {
@@ -41,6 +68,9 @@ fn about_groups(harness: Harness) -> List<Text> {
 }
 
 fn about_chains(harness: Harness) -> List<Text> {
+  claim result.is_empty()
+    == every at, cable in harness.cables { is_within_limits(harness.design.chains[at].bus, cable) }
+
   var found = List<Text>()
   for at, chain in harness.design.chains {
     cable = harness.cables[at]
@@ -61,6 +91,9 @@ fn about_chains(harness: Harness) -> List<Text> {
 }
 
 fn about_joints(harness: Harness) -> List<Text> {
+  claim result.is_empty()
+    == every joint in 0..harness.skeleton.bones.size { has_room(harness, joint) }
+
   var found = List<Text>()
   for at, bone in harness.skeleton.bones {
     joint = bone.limb.joint else continue
