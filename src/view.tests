@@ -162,6 +162,15 @@ test "another program's change is only overwritten on request" {
   expect Design.from_json(Fs.files["robot.json"]) == desk.app.harness.design
 }
 
+test "no key but o agrees to overwrite" {
+  var desk = Desk.new()
+  Fs.files["robot.json"] = copy "theirs".bytes
+  expect desk.press(a_move + each("s", "qs")).contains("Overwrite the file?")
+  _ = desk.press(each("\x1b", "\x1bo", "\r", " ", "s", "y"))
+  expect Fs.files["robot.json"] == "theirs" and not Fs.files.has("list.csv")
+  expect desk.app.has_unsaved_changes() and not desk.session.has_quit()
+}
+
 test "a file that isn't a wiring list is never replaced by one" {
   var desk = Desk.new()
   Fs.files["list.csv"] = copy "budget".bytes
@@ -214,6 +223,36 @@ test "editing a device changes the figures, and can be undone" {
   screen = desk.press("lle" + filled(["yaw", "torso", "200", "46", "2.25"]))
   expect screen.contains("1428 Hz") and screen.contains("■─16.25A─●") and screen.contains("yaw!")
   expect desk.press("u") == screen_after("ll")
+}
+
+test "editing a chain keeps its devices, and changes its rate and its joints' counts" {
+  var desk = Desk.new()
+  to_form = each("e", "le")  // from its controller, or from a link
+  screen = desk.press(to_form + filled(["leg", "torso", "200", "1000", "8", "72", "50", "2"]))
+  expect screen.contains("800 Hz ! needs 1000 · 2 wires") and screen.contains("waist      10/16")
+
+  var expected = Design.humanoid()
+  expected.chains[0].name = "leg"
+  expected.chains[0].bus = design.Bus {
+    ..expected.chains[0].bus,
+    kbit_per_s: 1000,
+    bits_per_byte: 8,
+    overhead_bits: 72,
+    gap_us: 50,
+    wires: 2,
+  }
+
+  expect desk.app.harness.design == expected
+}
+
+test "a device that's added on a device goes just after it" {
+  expect squeezed(screen_after("lla" + filled(["probe"]))).contains("l-hip-yaw! probe! l-hip-roll!")
+}
+
+test "d on a link deletes nothing" {
+  var desk = Desk.new()
+  expect desk.press("ld").contains("Not deleted: select a device")
+  expect desk.app.harness.design == Design.humanoid()
 }
 
 test "a refused form stays open on the field that's wrong, and changes nothing" {

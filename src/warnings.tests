@@ -1,4 +1,6 @@
 import ./design { Design }
+import ./model
+import ./robots { Sketch }
 
 // The warnings that begin with `start`, after a change to the sample humanoid.
 fn warnings_after(start: Str, change: fn(edit Design)) -> List<Text> {
@@ -43,4 +45,51 @@ test "a joint that's just full, or has no limit, isn't a warning" {
 test "a group of one is pointed out, even if its device lists it twice" {
   expect warnings_after("Group gase", robot => robot.chains[3].devices[0].groups = ["gase", "gase"])
     == ["Group gase has only imu in it. Is it misspelled?"]
+}
+
+// How each warning should begin, by the model.
+fn expected_warnings(robot: Design) -> List<Text> {
+  var starts = List<Text>()
+  devices = robot.chains.flat_map(chain => chain.devices)
+  for chain in robot.chains {
+    if model.rate(chain) is some(hz) and hz < (chain.bus.min_hz else 0) {
+      starts.push("Chain {chain.name} updates at {if hz == 0 { "under 1" } else { "{hz}" }} Hz")
+    }
+
+    if chain.bus.max_amps is some(limit)
+        and model.links(robot, chain).any(link => link.milliamps > limit.units) {
+      starts.push("Chain {chain.name} draws")
+    }
+
+    for device in chain.devices {
+      for group in model.split_groups(robot, chain, device) {
+        starts.push_unique("Group {group} is split")
+      }
+
+      for group in device.groups {
+        if devices.count(other => other.groups.has(group)) == 1 {
+          starts.push_unique("Group {group} has only {device.name} in it")
+        }
+      }
+    }
+  }
+
+  wires = model.wires(robot)
+  for limb in robot.limbs {
+    joint = limb.joint else continue
+    if joint.max_wires is some(limit) and wires[joint.name] > limit {
+      starts.push("Joint {joint.name} has {wires[joint.name]} wire")
+    }
+  }
+
+  starts
+}
+
+test "there's one warning for each thing that the model finds wrong" (sketch: Sketch) {
+  robot = sketch.build()
+  (found, expected) = (find(Harness.new(robot)), expected_warnings(robot))
+  expect found.size == expected.size
+  for start in expected {
+    expect found.count(warning => warning.starts_with(start)) == 1
+  }
 }
