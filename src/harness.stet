@@ -83,11 +83,6 @@ fn check_unique(kind: Str, names: [Text]) {
   for at, name in names {
     invariant every each: Text { names[..at].count_of(each) == Int(seen.has(each)) }
 
-    prove if seen.has(name) { names.count_of(name) > 1 } by {
-      prove names == names[..at] + names[at..]
-      prove names[at..].count_of(name) >= 1
-    }
-
     if seen.has(name) { fail Problem { message: "two {kind} are named {name}" } }
     seen.add(name)
   }

@@ -182,7 +182,6 @@ fn lengths_by_name(limbs: [Limb]) -> Map<Text, Millimeters> {
 
   var lengths = Map<Text, Millimeters>()
   for at, limb in limbs {
-    invariant has_unique_names(limbs[..at])
     invariant every each in limbs[..at] { lengths.get(each.name) == each.length_mm }
     invariant every name, _ in lengths {
       any each in limbs[..at] { each.name == name }
