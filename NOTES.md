@@ -30,6 +30,8 @@ SPEC.md is a short brief. These are the readings that the program follows.
 - A robot has at least one limb and one chain, and every device is on a chain.
 - A file with an unknown field, or a robot that couldn't be built, is refused with exit code 1.
 - Going over a limit, or splitting a group, is a warning. It never stops a move or a save.
+- While a device is being carried, keys that edit, undo, save or turn the page do nothing, nor does q.
+- A device that lists a group twice is in it once.
 - A group with one member is a warning too, since it's probably misspelled.
 - A chain with nothing to send is "idle", and is never too slow.
 - When a limb's length is edited, whatever was at its far end stays at that end.
