@@ -94,6 +94,30 @@ test "joints that don't fit are counted" {
   expect desk.press("").contains("and 8 more")
 }
 
+test "a long name doesn't cut off the joints' counts" {
+  var robot = Design.humanoid()
+  if edit robot.limbs[3].joint is some(joint) { joint.name = "left_shoulder_pitch_actuator_joint1" }
+  var desk = Desk.new(robot)
+  expect panel_rows(desk.press(""), 1)[..2] == ["waist 12/16", "neck 8/8"]
+}
+
+test "a long name doesn't cut off the lanes' figures" {
+  var robot = Design.humanoid()
+  robot.chains[0].name = "left leg from the hip to the sole"
+  var desk = Desk.new(robot)
+  expect desk.press("").contains("1666 Hz needs 1000 · 4 wires · 1030 mm")
+}
+
+test "a narrow screen doesn't turn 1030 mm into 103" {
+  var desk = Desk.new(size: (60, 24))
+  expect desk.press("").contains("4 wires · 10…")
+}
+
+test "a lane that's shown alone says how many are above it and below it" {
+  var desk = Desk.new(size: (80, 8))
+  expect desk.press("j").contains("↑ 1 more ↓ 2 more")
+}
+
 test "a device says where the rest of its group is" {
   expect screen_after("ll").contains("! Group left step is split:")
   expect screen_after("ll").contains("trunk: l-sole")
