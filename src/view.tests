@@ -421,6 +421,65 @@ test "the lanes and the panels agree with the model, on every link" (sketch: rob
   }
 }
 
+// The same robot, with up to 99 more letters in the names of its joints, chains and devices.
+fn with_longer_names(take robot: Design, extra: (u8, u8, u8)) -> Design {
+  var renamed = robot
+  for edit limb in renamed.limbs {
+    if edit limb.joint is some(joint) { joint.name = joint.name + "x".repeat(extra.0 % 100) }
+  }
+
+  for edit chain in renamed.chains {
+    chain.name = chain.name + "x".repeat(extra.1 % 100)
+    for edit device in chain.devices { device.name = device.name + "x".repeat(extra.2 % 100) }
+  }
+
+  renamed
+}
+
+// The words that begin with a digit, apart from those that count what's out of sight.
+fn figures(screen: Str) -> List<Text> {
+  var spaced = Text(screen)
+  for mark in "─╌╳■●○│┃".chars { spaced = spaced.replace("{mark}", " ") }
+  words = spaced.words().list()
+  range(words.size)
+    .filter(at => words[at][0].is_digit() and words.get(at + 1) != "more")
+    .map(at => Text(words[at]))
+}
+
+fn letters(directions: [Direction]) -> Text {
+  directions.map(direction => ["k", "j", "h", "l"][Int(direction)]).join("")
+}
+
+test "on any page and screen, a figure is whole or ends in an ellipsis" (
+  sketch: robots.Sketch,
+  extra: (u8, u8, u8),
+  size: (u8, u8),
+  directions: List<Direction>,
+) {
+  // Below 40 columns, a panel may wrap a long number, which then reads as two.
+  var small = Desk.new(with_longer_names(sketch.build(), extra), (40 + size.0 % 60, size.1 % 30))
+  var large = Desk.new(sketch.build(), large_screen)
+  for keys in [letters(directions), "\t"] {
+    whole = figures(large.press(keys))
+    for figure in figures(small.press(keys)) { expect whole.has(figure) or figure.contains("…") }
+  }
+}
+
+test "no name is so long that it hides a lane's figures or a joint's count" (
+  sketch: robots.Sketch,
+  extra: (u8, u8, u8),
+) {
+  var long = Desk.new(with_longer_names(sketch.build(), extra), (100, 36))
+  var short = Desk.new(sketch.build(), large_screen)
+  (shown, whole) = (long.press(""), short.press(""))
+  expect figures(panel_rows(shown, 1).join(" ")).sorted()
+    == figures(panel_rows(whole, 1).join(" ")).sorted()
+
+  for lane in 0..sketch.build().chains.size {
+    expect figures(shown.lines()[1 + 4 * lane]) == figures(whole.lines()[1 + 4 * lane])
+  }
+}
+
 // `ignored` is a key that would do something if no device were being carried.
 type Nudge = up | down | left | right | ignored(u8)
 type Ending = space | enter | escape
