@@ -2,6 +2,7 @@
 import extra/term_ui as ui
 import extra/tui { Frame }
 import ./app { App }
+import ./clipping
 import ./harness { Harness }
 import ./styles
 import ./warnings
@@ -34,6 +35,8 @@ fn draw(app: App, edit frame: Frame) {
     tally_width = max(tally_width, text.size)
   }
 
+  // A long name gives way to the counts.
+  name_width = min(name_width, max(frame.columns - tally_width - 2, 1))
   width = name_width + tally_width + 3
   cells = max(frame.columns / width, 1) * frame.rows
   on_link: Set<Size> = if app.cursor.item is :link(at) {
@@ -45,14 +48,14 @@ fn draw(app: App, edit frame: Frame) {
   for at, text in tallies.first_items(cells) {
     (column, row) = (at / frame.rows * width, at % frame.rows)
     if at == cells - 1 and tallies.size > cells {
-      return frame.put(column + 1, row, "and {tallies.size - at} more", styles.muted)
+      return clipping.put(edit frame, column + 1, row, "and {tallies.size - at} more", styles.muted)
     }
 
     joint = at + 1
     usual = if on_link.has(joint) { styles.strong } else { styles.plain }
     style = if warnings.is_crowded(app.harness, joint) { styles.caution } else { usual }
     if on_link.has(joint) { frame.put(column, row, "▸", styles.broken) }
-    frame.put(column + 1, row, skeleton.joint_name(joint), style)
-    frame.put(column + name_width + 2, row, text, style)
+    frame.put(column + 1, row, tui.truncate(skeleton.joint_name(joint), name_width), style)
+    clipping.put(edit frame, column + name_width + 2, row, text, style)
   }
 }

@@ -5,6 +5,7 @@ import extra/tui { Frame, Run }
 import ./app { App }
 import ./bus
 import ./cable { Cable }
+import ./clipping
 import ./cursor { Item }
 import ./design { Chain }
 import ./styles
@@ -13,12 +14,21 @@ import ./warnings
 
 pub const rows_per_lane = 3
 const bar_width = 12
+const least_name_width = 10
 
 // The room at each end of a lane, for the mark that says there's more.
 const margin = 2
 
-// `selected` is none unless the cursor is in this lane.
-type Lane { app: read App, number: Size, chain: read Chain, cable: read Cable, selected: Item? }
+// `selected` is none unless the cursor is in this lane. `more` counts the lanes that are out of
+// view next to this one.
+type Lane {
+  app: read App,
+  number: Size,
+  chain: read Chain,
+  cable: read Cable,
+  selected: Item?,
+  more: Text,
+}
 
 pub fn show(app: App, rows: Size) {
   ui.canvas(height: :fixed(rows), (edit frame) => {
@@ -31,41 +41,60 @@ pub fn show(app: App, rows: Size) {
 
     shown = min(max(frame.rows / pitch, 1), count)
     first = (app.cursor.chain - shown / 2).clamp(0, count - shown)
-    for number in first..first + shown {
-      lane = Lane {
-        app,
-        number,
-        chain: app.harness.design.chains[number],
-        cable: app.harness.cables[number],
-        selected: if number == app.cursor.chain { app.cursor.item } else { none },
-      }
-
-      top = (number - first) * pitch
-      frame.put_row(0, top, lane.heading())
-      lane.draw_cable(edit frame, top + 1)
-    }
-
-    if first > 0 { put_right(edit frame, 0, " ↑ {first} more") }
-    below = count - first - shown
-    if below > 0 {
-      put_right(edit frame, (shown - 1) * pitch, " ↓ {below} more")
+    lanes = List.filled_by(shown, at => Lane.new(app, first + at, first, first + shown))
+    name_width = room_for_names(app, lanes, frame.columns)
+    for at, lane in lanes {
+      lane.draw_heading(edit frame, at * pitch, name_width)
+      lane.draw_cable(edit frame, at * pitch + 1)
     }
   })
 }
+
+// The lanes from `first` up to `end` are the ones in view.
+fn Lane.new(app: App, number: Size, first: Size, end: Size) -> Lane {
+  below = app.harness.cables.size - end
+  var more = ""
+  if number == first and first > 0 { more.add(" ↑ {first} more") }
+  if number == end - 1 and below > 0 { more.add(" ↓ {below} more") }
+  Lane {
+    app,
+    number,
+    chain: app.harness.design.chains[number],
+    cable: app.harness.cables[number],
+    selected: if number == app.cursor.chain { app.cursor.item } else { none },
+    more,
+  }
+}
+
+// The chains' names line up, and long ones give way to the figures that follow them.
+fn room_for_names(app: App, lanes: [Lane], columns: Size) -> Size {
+  longest = app.harness.design.chains.map(chain => tui.display_width(chain.name)).max() else 0
+  rest = lanes.map(lane => width_of(lane.heading(0)) + tui.display_width(lane.more)).max() else 0
+  min(longest, max(columns - rest, least_name_width))
+}
+
+fn width_of(runs: [Run]) -> Int { runs.sum(run => tui.display_width(run.text)) }
 
 fn put_right(edit frame: Frame, row: Int, text: Str) {
   frame.put(frame.columns - tui.display_width(text), row, text, styles.strong)
 }
 
-fn Lane.heading(self) -> List<Run> {
+fn Lane.draw_heading(self, edit frame: Frame, row: Int, name_width: Size) {
+  heading = @heading(name_width)
+  frame.put_row(0, row, heading)
+  is_cut = width_of(heading) + tui.display_width(@more) > frame.columns
+  put_right(edit frame, row, if is_cut { "…{@more}" } else { @more })
+}
+
+fn Lane.heading(self, name_width: Size) -> List<Run> {
   color = styles.of_chain(@number)
   is_too_slow = warnings.is_too_slow(@chain.bus, @cable.timing)
   need = if @chain.bus.min_hz is some(hz) { " needs {hz}" } else { "" }
-  name_width = @app.harness.design.chains.map(chain => tui.display_width(chain.name)).max() else 0
+  name = tui.truncate(@chain.name, name_width)
   [
     Run { text: if @selected is none { "  " } else { "▸ " }, style: styles.strong },
-    Run { text: @chain.name, style: tui.Style { ..color, bold: true } },
-    Run { text: " ".repeat(name_width - tui.display_width(@chain.name) + 2) },
+    Run { text: name, style: tui.Style { ..color, bold: true } },
+    Run { text: " ".repeat(name_width - tui.display_width(name) + 2) },
     Run { text: @speed_bar(), style: color },
     Run {
       text: " {units.rate(@cable.timing).pad_start(7)}{if is_too_slow { " !" } else { "" }}",
@@ -99,11 +128,11 @@ fn Lane.draw_cable(self, edit frame: Frame, row: Int) {
     (mark, name) = @stop_runs(stop)
     width = @stop_width(stop)
     frame.put_row(column, row, [mark])
-    frame.put_row(column, row + 1, [name])
+    clipping.put(edit frame, column, row + 1, name.text, name.style)
     if stop < @cable.links.size { frame.put_row(column + 1, row, [@link_run(stop, width - 1)]) }
 
     column += width
-    if column > frame.columns { return put_right(edit frame, row, " ›") }
+    if column > frame.columns { return put_right(edit frame, row, "…›") }
   }
 }
 
