@@ -9,16 +9,17 @@ import ./wiring_list
 
 with Fs, Disk, FileInfo, FileControl = FakeDisk.new()
 
-type Desk { app: App, session: ui.Session }
+type Desk { app: App, session: ui.Session, files: Files }
 
 fn Desk.new(take robot: Design = Design.humanoid(), size: (Int, Int) = (80, 24)) -> Desk {
-  Desk { app: App.new(robot), session: ui.Session.new(size) }
+  files = Files { robot: "robot.json", list: "list.csv", stem: "robot" }
+  Desk { app: App.new(robot), session: ui.Session.new(size), files }
 }
 
 fn Desk.frame(edit self, keys: Str) -> tui.Frame {
   @session.send_keys(keys, uses_alt: false)
   edit state = @app
-  files = Files { robot: "robot.json", list: "list.csv", stem: "robot" }
+  files = @files
   @session.render((edit provider) => with ui.View = edit provider { show(edit state, files) })
 }
 
@@ -165,6 +166,13 @@ test "a save says where it went, and that warnings remain" {
   screen = screen_after("{a_move}s")
   expect screen.contains("Saved robot.json and list.csv, despite 3 warnings.")
   expect not screen.contains("unsaved changes")
+}
+
+test "a long path hides neither that there are changes, nor why they weren't saved" {
+  var desk = Desk.new()
+  desk.files.robot = "projects/humanoid-mk2/electrical/harness/revision-b/robot.json"
+  expect desk.press(a_move).contains("(unsaved changes)")
+  expect squeezed(desk.press("s")).contains("no such file or folder")
 }
 
 test "the program doesn't quit if the save fails" {
