@@ -488,6 +488,23 @@ test "no name is so long that it hides a lane's figures or a joint's count" (
   }
 }
 
+test "however long the names and paths, a notice is shown whole, and so is the unsaved mark" (
+  extra: (u8, u8, u8),
+  path_length: u8,
+  columns: u8,
+  is_disk_full: Bool,
+) {
+  var desk = Desk.new(with_longer_names(Design.humanoid(), extra), (50 + columns % 50, 24))
+  desk.files.robot = "./robot{"x".repeat(path_length % 200)}.json"
+  if is_disk_full { Fs.free_bytes = 0 }
+  for keys in ["d", "lld", "s"] {
+    screen = desk.press(keys)
+    expect not desk.app.notice.is_empty()
+    expect without(screen, " \n").contains(without(desk.app.notice, " "))
+    expect screen.contains("(unsaved changes)") == desk.app.has_unsaved_changes()
+  }
+}
+
 // `ignored` is a key that would do something if no device were being carried.
 type Nudge = up | down | left | right | ignored(u8)
 type Ending = space | enter | escape
