@@ -35,7 +35,6 @@ pub fn show(edit app: App, files: Files) {
 }
 
 fn title(app: App, files: Files) {
-  state = if app.has_unsaved_changes() { " (unsaved changes)" } else { "" }
   ui.row(() => {
     for page in Page.all {
       ui.label(
@@ -44,7 +43,8 @@ fn title(app: App, files: Files) {
       )
     }
 
-    ui.label("{files.robot.display()}{state}", style: styles.muted, align: :right, width: :fill)
+    ui.label("{files.robot.display()}", style: styles.muted, align: :right, width: :fill)
+    if app.has_unsaved_changes() { ui.label(" (unsaved changes)", style: styles.muted) }
   })
 }
 
@@ -88,7 +88,7 @@ fn carrying_keys(edit app: App) {
 
 // Shows the answer to the last key if it had one, and otherwise the first warning.
 fn status_line(app: App) {
-  if not app.notice.is_empty() { return ui.label(app.notice, style: styles.strong) }
+  if not app.notice.is_empty() { return ui.text(app.notice, style: styles.strong) }
   first = app.warnings.value.first() else return ui.label("No warnings", style: styles.good)
   ui.label(
     "! {app.warnings.value.size.with_noun("warning", "warnings")}: {first}",
