@@ -84,6 +84,19 @@ test "the first link cuts off the whole chain, and a selected device cuts off no
   expect screen_after("ll").count("○") == 0
 }
 
+const page_down = "\x1b[6~"
+
+test "the last of many silenced devices can be brought into view" {
+  var robot = Design.humanoid()
+  for finger in ["thumb", "index", "middle", "ring", "little"] {
+    robot.chains[2].devices.push(design.Device { ..robot.chains[2].devices[5], name: "r-{finger}" })
+  }
+
+  var desk = Desk.new(robot)
+  expect desk.press("jjl").contains("If it breaks, 11 of 11 go silent:")
+  expect panel_rows(desk.press(page_down), 0).any(row => row.contains("r-little"))
+}
+
 test "the joints show their wires, and which of them the selected link goes through" {
   screen = screen_after("l")
   expect screen.contains("▸waist      12/16") and screen.contains("Through waist")
