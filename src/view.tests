@@ -95,6 +95,9 @@ test "the last of many silenced devices can be brought into view" {
   var desk = Desk.new(robot)
   expect desk.press("jjl").contains("If it breaks, 11 of 11 go silent:")
   expect panel_rows(desk.press(page_down), 0).any(row => row.contains("r-little"))
+
+  // The next link's panel starts at its top.
+  expect desk.press("ll").contains("l-shoulder → l-elbow")
 }
 
 test "the joints show their wires, and which of them the selected link goes through" {
@@ -499,6 +502,25 @@ test "no name is so long that it hides a lane's figures or a joint's count" (
   for lane in 0..sketch.build().chains.size {
     expect figures(shown.lines()[1 + 4 * lane]) == figures(whole.lines()[1 + 4 * lane])
   }
+}
+
+fn detail_words(screen: Str) -> List<Text> {
+  without(panel_rows(screen, 0).join(" "), "┃").words().map(word => Text(word))
+}
+
+test "paging through a small panel shows every word that a large one does" (
+  sketch: robots.Sketch,
+  size: (u8, u8),
+  directions: List<Direction>,
+) {
+  var small = Desk.new(sketch.build(), (40 + size.0 % 40, 17 + size.1 % 8))
+  var large = Desk.new(sketch.build(), large_screen)
+
+  whole = detail_words(large.press(letters(directions)))
+
+  var seen = Set.of(detail_words(small.press(letters(directions))))
+  for _ in 0..10 { seen.extend(detail_words(small.press(page_down))) }
+  expect seen == Set.of(whole)
 }
 
 test "however long the names and paths, a notice is shown whole, and so is the unsaved mark" (
