@@ -20,8 +20,11 @@ pub fn show(app: App) {
   }
 }
 
+// Page Up and Page Down scroll it. Under a new title, it starts at the top again.
 fn panel(title: Str, children: fn()) {
-  ui.panel(title, width: :fill, height: :fill, padding: (1, 0), children: children)
+  ui.panel(title, width: :fill, height: :fill, padding: (1, 0), () => {
+    ui.scroll(title, takes_focus: false, children: children)
+  })
 }
 
 fn about_chain(app: App) {
@@ -79,7 +82,7 @@ fn about_device(harness: Harness, device: Device) {
         none
       })
 
-      if not names.is_empty() { ui.label("{chain.name}: {names.join(", ")}") }
+      if not names.is_empty() { ui.text("{chain.name}: {names.join(", ")}") }
     }
   }
 }

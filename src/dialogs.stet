@@ -78,6 +78,7 @@ fn try_submit(edit app: App, edit draft: Draft) -> Bool {
 
 const help_text = """
   arrows  select a controller, a link or a device (or h j k l)
+  pgdn    scroll the details of what's selected (pgup goes back)
   space   pick a device up, carry it with the arrows, put it down
   e       edit the selected device, chain or limb (or Enter)
   a c     add a device or a limb, add a chain
