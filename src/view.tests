@@ -259,6 +259,14 @@ test "Tab goes on to all the warnings, and then back to the chains" {
   expect screen_after("\t\t\t") == screen_after("")
 }
 
+test "j scrolls the warnings" {
+  var robot = Design.humanoid()
+  for edit device in robot.chains[0].devices { device.groups = [device.name] }
+  var desk = Desk.new(robot, (80, 6))
+  expect desk.press("\t\t").lines()[1].contains("l-hip-yaw")
+  expect desk.press("j").lines()[1].contains("l-hip-roll")
+}
+
 test "? explains the keys" {
   expect screen_after("?").contains("undo, redo") and screen_after("?\x1b") == screen_after("")
 }
