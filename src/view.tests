@@ -259,10 +259,14 @@ test "Tab goes on to all the warnings, and then back to the chains" {
   expect screen_after("\t\t\t") == screen_after("")
 }
 
-test "j scrolls the warnings" {
+fn with_many_warnings() -> Design {
   var robot = Design.humanoid()
   for edit device in robot.chains[0].devices { device.groups = [device.name] }
-  var desk = Desk.new(robot, (80, 6))
+  robot
+}
+
+test "j scrolls the warnings" {
+  var desk = Desk.new(with_many_warnings(), (80, 6))
   expect desk.press("\t\t").lines()[1].contains("l-hip-yaw")
   expect desk.press("j").lines()[1].contains("l-hip-roll")
 }
@@ -480,6 +484,20 @@ fn figures(screen: Str) -> List<Text> {
 
 fn letters(directions: [Direction]) -> Text {
   directions.map(direction => ["k", "j", "h", "l"][Int(direction)]).join("")
+}
+
+test "h, j, k and l do what the arrows do, on every page" (directions: List<Direction>) {
+  // On this screen, each page has more than it can show.
+  var by_letter = Desk.new(with_many_warnings(), (80, 8))
+  var by_arrow = Desk.new(with_many_warnings(), (80, 8))
+  for _ in Page.all {
+    for direction in directions.first_items(8) {
+      arrow = ["\x1b[A", "\x1b[B", "\x1b[D", "\x1b[C"][Int(direction)]
+      expect by_letter.frame(letters([direction])).runs() == by_arrow.frame(arrow).runs()
+    }
+
+    expect by_letter.press("\t") == by_arrow.press("\t")
+  }
 }
 
 test "on any page and screen, a figure is whole or ends in an ellipsis" (
