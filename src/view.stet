@@ -53,7 +53,14 @@ fn warning_list(warnings: [Text]) {
 }
 
 fn browsing_keys(edit app: App, files: Files) {
-  if pressed_direction() is some(direction) { app.go(direction) }
+  if pressed_direction() is some(direction) {
+    if app.page is :warnings {
+      ui.scroll_by("warnings", direction.across)
+    } else {
+      app.go(direction)
+    }
+  }
+
   if app.page is not :warnings { editing_keys(edit app) }
   if ui.is_pressed(:char('u'), help: "undo") { app.undo() }
   if ui.is_pressed(:char('U')) { app.redo() }
