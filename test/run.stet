@@ -1,5 +1,5 @@
 // Types into the built program, PROGRAM, on a terminal of its own, and checks what it draws and
-// saves: first for the sample, and then for a robot far larger than any real one.
+// saves: first for the sample, and then for robots far larger than any real one.
 import exec
 import io
 import net
@@ -79,6 +79,25 @@ fn centipede() -> Design {
   Design { limbs, chains }
 }
 
+// 60,000 devices on one limb. They're dealt out among the chains, and grouped in that order, so
+// every group is split.
+fn swarm(chain_count: Size, group_size: Size) -> Design {
+  var robot = Design.bare()
+  model = copy robot.chains[0]
+  robot.chains = List.filled_by(chain_count, at => Chain { ..model, name: "c{at}" })
+  for at in 0..60_000 {
+    robot.chains[at % chain_count].devices.push(Device {
+      name: "d{at}",
+      place: model.controller,
+      bytes: 1,
+      amps: 0,
+      groups: ["g{at / group_size}"],
+    })
+  }
+
+  robot
+}
+
 fn main() {
   program = settings.program("PROGRAM") else panic("PROGRAM isn't set")
   play("{program} robot.json", [
@@ -98,4 +117,10 @@ fn main() {
     ("s", "Saved large/centipede.json"),
   ])
   expect_row("centipede-wiring.csv", "c1,2,d0.0,d1.0,0,4,50.000,,500,49,g0")
+
+  io.save("large/swarm.json", swarm(20, 2).to_json())
+  play("{program} large/swarm.json", [
+    ("ll l ", "(unsaved changes)"),
+    ("s", "Saved large/swarm.json"),
+  ])
 }
