@@ -118,9 +118,16 @@ fn main() {
   ])
   expect_row("centipede-wiring.csv", "c1,2,d0.0,d1.0,0,4,50.000,,500,49,g0")
 
-  io.save("large/swarm.json", swarm(20, 2).to_json())
-  play("{program} large/swarm.json", [
-    ("ll l ", "(unsaved changes)"),
-    ("s", "Saved large/swarm.json"),
-  ])
+  // Work that grows with the product of two of these numbers would run out of time.
+  for chain_count in [2, 20_000] {
+    for group_size in [2, 60_000] {
+      io.save("large/swarm.json", swarm(chain_count, group_size).to_json())
+      play("{program} large/swarm.json", [
+        ("ll l ", "(unsaved changes)"),
+        ("\t", "The root of the skeleton"),
+        ("\t", "Group g0 is split"),
+        ("s", "Saved large/swarm.json"),
+      ])
+    }
+  }
 }
