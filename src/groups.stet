@@ -53,3 +53,13 @@ pub fn members(chains: [Chain]) -> Map<Name, List<Name>> {
 
   names
 }
+
+// Returns the names of the chains that each group is on.
+pub fn homes(chains: [Chain]) -> Map<Name, List<Name>> {
+  var names = Map<Name, List<Name>>()
+  for chain in chains {
+    for group in groups_of(chain.devices) { names.get_or_insert(group, []).push(chain.name) }
+  }
+
+  names
+}

@@ -51,11 +51,11 @@ fn about_groups(harness: Harness) -> List<Text> {
     every group: Name { not harness.split_groups.has(group) }
   }
 
+  homes = groups.homes(harness.design.chains)
   var found = List<Text>()
   for group, members in groups.members(harness.design.chains) {
     if harness.split_groups.has(group) {
-      homes = harness.design.chains.filter(chain => groups.groups_of(chain.devices).has(group))
-      found.push("Group {group} is split among chains: {homes.map(chain => chain.name).join(", ")}")
+      found.push("Group {group} is split among chains: {homes[group].join(", ")}")
     }
 
     // A misspelled group would otherwise hide a split.
