@@ -144,6 +144,11 @@ pub fn App.change(edit self, take design: Design, cursor: Cursor) {
   claim if fails { identical(self, old self) }
   claim if succeeds { @harness.design == design and @has_recorded(old self) }
 
+  // No change to a saved robot passes for saved.
+  claim if succeeds and not (old self).has_unsaved_changes() {
+    @has_unsaved_changes() == (design != old @harness.design)
+  }
+
   harness = Frozen.of(Harness.new(design))
   before = @version()
   @switch_to(Version { harness, cursor })

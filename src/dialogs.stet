@@ -19,6 +19,10 @@ pub fn show(edit app: App, files: Files) {
 }
 
 fn confirm_quit(edit app: App, files: Files) {
+  claim before ui.quit() {
+    last saving.save returned true or last ui.is_pressed(key: :char('d')) returned true
+  }
+
   ui.dialog("quit", "Save before quitting?", () => {
     ui.text("Your latest changes aren't saved.")
     if ui.is_pressed(:char('s'), help: "save") and saving.save(edit app, files) { ui.quit() }
@@ -29,6 +33,8 @@ fn confirm_quit(edit app: App, files: Files) {
 }
 
 fn confirm_overwrite(edit app: App, files: Files) {
+  claim before saving.overwrite(_, _) { last ui.is_pressed(key: :char('o')) returned true }
+
   ui.dialog("overwrite", "Overwrite the file?", () => {
     ui.text("Something else has changed {files.robot.display()} since you opened or saved it.")
     if ui.is_pressed(:char('o'), help: "overwrite") { saving.overwrite(edit app, files) }

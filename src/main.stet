@@ -9,6 +9,7 @@ import terminal
 import extra/term_ui as ui
 import ./app { App }
 import ./design { Design }
+import ./dialogs
 import ./saving
 import ./storage { Files }
 import ./view
@@ -27,10 +28,16 @@ Options is cli.Cli { robot as "ROBOT", list as "--list FILE" }
 claim never uses files except [Files.read, Files.save, io.save_new]
 claim never uses Files.save except [saving.save]
 
-// Reading the robot's file again would hide someone else's change from the next save, so that's
-// only done in answer to the question of whether to overwrite it.
+// Reading the robot's file again would hide someone else's change from the next save, so after
+// the one opening, that's only done in answer to the question of whether to overwrite it.
 claim never uses Files.read except [saving.open, saving.overwrite]
+claim before saving.open(_, _) { not saving.open called }
+
 claim before saving.overwrite(app, _) { app.dialog is some(:overwrite) }
+claim never uses saving.overwrite except [dialogs.confirm_overwrite]
+
+// Each of these says when it may quit.
+claim never uses ui.quit except [view.browsing_keys, dialogs.confirm_quit]
 
 // How long the program has to finish after a signal such as SIGTERM.
 const time_to_stop = 5s

@@ -1,4 +1,5 @@
 // Joins the interface to its files: opening, saving and quitting.
+import file_changes { Snapshot }
 import ./app { App }
 import ./design { Design, Problem }
 import ./storage { ChangedOnDisk, Files }
@@ -24,6 +25,12 @@ pub fn save(edit app: App, files: Files) -> Bool {
   claim app.harness.design == old app.harness.design
   claim result == Files.save returned _
   claim app.has_unsaved_changes() == (old app.has_unsaved_changes() and not result)
+  claim app.on_disk.bytes
+    == if Snapshot.replace_if_unchanged returned _ {
+      app.harness.design.to_json().bytes
+    } else {
+      old app.on_disk.bytes
+    }
 
   app.dialog = none
   var known = copy app.on_disk.value

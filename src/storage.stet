@@ -40,8 +40,12 @@ pub fn Files.save(self, harness: Harness, edit known: Snapshot) {
     Snapshot.replace_if_unchanged returned _ and io.update returned _
   }
 
-  // Nothing but its own write changes what the program expects to find.
-  claim known == old known or known.bytes == harness.design.to_json().bytes
+  // The program expects to find what it last wrote, and nothing else changes that.
+  claim if Snapshot.replace_if_unchanged returned _ {
+    known.bytes == harness.design.to_json().bytes
+  } else {
+    known == old known
+  }
 
   json = harness.design.to_json().into_bytes()
   known.replace_if_unchanged(@robot, json) catch e {

@@ -53,6 +53,8 @@ fn warning_list(warnings: [Text]) {
 }
 
 fn browsing_keys(edit app: App, files: Files) {
+  claim if ui.quit called { not app.has_unsaved_changes() }
+
   if pressed_direction() is some(direction) {
     if app.page is :warnings {
       ui.scroll_by("warnings", direction.across)
