@@ -436,11 +436,17 @@ fn check_screen(screen: Str, robot: Design, chain: Chain, selected: model.Link?)
 
   link = selected else return
   details = panel_rows(screen, 0)
-  expect details[1..4] == [
+  at = chain.devices.size - silenced.size
+  expect details[..4] == [
+    "{if at == 0 { "controller" } else { chain.devices[at - 1].name }} → {silenced[0]}",
     "{link.length_mm} mm, carrying {amps_text(link.milliamps)} A",
     "If it breaks, {silenced.size} of {chain.devices.size} go silent:",
     silenced.join(", "),
   ]
+
+  hit = Set.of(chain.devices[at..].flat_map(device => device.groups)).keys()
+  expect details[4..details.size - 1].join("\n")
+    == if hit.is_empty() { "" } else { "Groups hit: {hit.join(", ")}" }
 
   expect details.last()
     == "Through {if joints.is_empty() { "no joint" } else { joints.join(", ") }}"
