@@ -51,6 +51,20 @@ test "however the disk fails, someone else's change isn't overwritten unasked" {
   expect Fs.files["robot.json"] == "theirs" and Fs.files["list.csv"] == list
 }
 
+test "a failed save can be tried again, and asks first only if its write landed unconfirmed" {
+  var app = saved_app()
+  app.change(with_wires(2), Cursor {})
+  _ = simulate(() => save(edit app, robot_files()))
+  has_landed = Design.from_json(Fs.files["robot.json"]) == with_wires(2)
+  is_unconfirmed = has_landed and app.notice.starts_with("Not saved")
+
+  expect save(edit app, robot_files()) == not is_unconfirmed
+  expect (app.dialog == :overwrite) == is_unconfirmed
+  if is_unconfirmed { overwrite(edit app, robot_files()) }
+  expect not app.has_unsaved_changes()
+  expect Design.from_json(Fs.files["robot.json"]) == with_wires(2)
+}
+
 test "a file that was made or removed since the robot was opened counts as changed" {
   var app = open(robot_files(), with_wires(1))
   io.save("robot.json", "theirs")
