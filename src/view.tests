@@ -467,15 +467,22 @@ test "the lanes and the panels agree with the model, on every link" (sketch: rob
 fn with_longer_names(take robot: Design, extra: (u8, u8, u8)) -> Design {
   var renamed = robot
   for edit limb in renamed.limbs {
-    if edit limb.joint is some(joint) { joint.name = joint.name + "x".repeat(extra.0 % 100) }
+    if edit limb.joint is some(joint) { joint.name = lengthened(joint.name, extra.0) }
   }
 
   for edit chain in renamed.chains {
-    chain.name = chain.name + "x".repeat(extra.1 % 100)
-    for edit device in chain.devices { device.name = device.name + "x".repeat(extra.2 % 100) }
+    chain.name = lengthened(chain.name, extra.1)
+    for edit device in chain.devices { device.name = lengthened(device.name, extra.2) }
   }
 
   renamed
+}
+
+// Its digits become letters, so that the end of a name that wraps isn't taken for a figure.
+fn lengthened(name: Str, extra: u8) -> Text {
+  var spelled = Text(name)
+  for digit, letter in "ABCDEFGHIJ".char_list() { spelled = spelled.replace("{digit}", "{letter}") }
+  spelled + "x".repeat(extra % 100)
 }
 
 // The words that begin with a digit, apart from those that count what's out of sight.
