@@ -11,6 +11,18 @@ SPEC.md is a short brief. These are the readings that the program follows.
   end and is never a ring. A short circuit, or a lost terminator, could take down more than that.
 - **How much slack does a joint need?** None is added. A length is the distance along the skeleton,
   so add service loops before cutting a cable.
+- **Does "together" pass from group to group?** It doesn't. If A shares a group with B, and B another
+  with C on a different chain, B and C are flagged but A isn't. Merging such groups would flag A too.
+- **Are names that look alike the same?** Only if their bytes are. So "Step" and "step", or an é
+  that's encoded in two ways, are different groups, and no split between them is flagged.
+- **Is the wiring list the program's to replace?** It's taken to be. A save silently drops notes that
+  were added to it, even in a column of their own, and a/robot.json and b/robot.json share one
+  robot-wiring.csv if they're run from one folder. The program could ask first, or keep the list
+  beside its robot.
+- **Who opens the wiring list?** It's plain UTF-8, which suits scripts. Excel would need a byte-order
+  mark for names outside ASCII, and a ' before a name such as 3-4 or 007 to leave it as it is.
+- **What if the robot's file can't be written,** as when its folder is missing? The save fails, and
+  q offers only to try again or to discard. Ctrl-C keeps a copy, but the screen doesn't offer one.
 
 ## Rules that must always hold
 1. Moving devices around never loses one, doubles one or changes one.
@@ -34,10 +46,17 @@ SPEC.md is a short brief. These are the readings that the program follows.
 - A device that lists a group twice is in it once.
 - A group with one member is a warning too, since it's probably misspelled.
 - A chain with nothing to send is "idle", and is never too slow.
-- When a limb's length is edited, whatever was at its far end stays at that end.
-- If something else has changed the robot's file, a save asks before it overwrites that.
+- When a limb's length is edited, whatever was at its far end stays at that end. On a limb of
+  length 0, everything stays at the start.
+- On a small screen, long names are shortened before figures are, and whatever is cut short ends in
+  an ellipsis. On a very short one the panels are left out. The Skeleton page has every joint.
+- If something else has changed the robot's file, a save asks before it overwrites that. It also asks
+  if an earlier save reported an error but had written the file.
+- A robot's file or a list in the working folder can't be a link that leads out of that folder.
+  Give the path that it leads to.
 - If changes fail to save, the robot counts as unsaved until a save succeeds, even if they're undone.
 - Each save rewrites the wiring list, so notes that were added to it are lost. A file there that
-  doesn't begin with the list's heading is left alone, and the screen says so.
+  doesn't begin with the list's heading is left alone, and the screen says so. A name that a
+  spreadsheet would run as a formula, such as -x, has a ' before it in the list.
 - After Ctrl-C or a signal, unsaved changes go in a new NAME-unsaved-N.json in the working folder, or
   are printed if that fails. What's typed in an open form isn't kept.
