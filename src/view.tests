@@ -130,6 +130,11 @@ test "a narrow screen doesn't turn 1030 mm into 103" {
   expect desk.press("").contains("4 wires · 10…")
 }
 
+test "a name at the edge of a lane doesn't pass for a shorter one" {
+  var desk = Desk.new(size: (36, 24))
+  expect desk.press("").lines()[3] == "  ctrl  l-hip-yaw! l-hip-roll! l-hi…"
+}
+
 test "a lane that's shown alone says how many are above it and below it" {
   var desk = Desk.new(size: (80, 8))
   expect desk.press("j").contains("↑ 1 more ↓ 2 more")
