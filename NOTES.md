@@ -3,24 +3,13 @@
 ## Open questions
 SPEC.md is a short brief. These are the readings that the program follows.
 
-- **Which bus?** None is named. A chain is taken to be polled: one update sends each device's
-  message in turn, and the engineer gives the bit rate, the framing and the pause between messages.
-  That suits RS-485 and CAN. A bus that carries all its devices in one frame, as EtherCAT does, can
-  only be approximated.
-- **What does a broken link silence?** Every device beyond it, and no other. A chain is fed from one
-  end and is never a ring. A short circuit, or a lost terminator, could take down more than that.
-- **How much slack does a joint need?** None is added. A length is the distance along the skeleton,
-  so add service loops before cutting a cable.
-- **Does "together" pass from group to group?** It doesn't. If A shares a group with B, and B another
-  with C on a different chain, B and C are flagged but A isn't. Merging such groups would flag A too.
 - **Are names that look alike the same?** Only if their bytes are. So "Step" and "step", or an é
   that's encoded in two ways, are different groups, and no split between them is flagged.
 - **Is the wiring list the program's to replace?** It's taken to be. A save silently drops notes that
   were added to it, even in a column of their own, and a/robot.json and b/robot.json share one
-  robot-wiring.csv if they're run from one folder. The program could ask first, or keep the list
-  beside its robot.
+  robot-wiring.csv if they're run from one folder. The program could ask first.
 - **Who opens the wiring list?** It's plain UTF-8, which suits scripts. Excel would need a byte-order
-  mark for names outside ASCII, and a ' before a name such as 3-4 or 007 to leave it as it is.
+  mark for names outside ASCII.
 - **What if the robot's file can't be written,** as when its folder is missing? The save fails, and
   q offers only to try again or to discard. Ctrl-C keeps a copy, but the screen doesn't offer one.
 
@@ -35,6 +24,13 @@ SPEC.md is a short brief. These are the readings that the program follows.
 7. What I save is what I saw, and a save never overwrites someone else's change to the robot unasked.
 
 ## Other rules
+- The bus is polled: one update sends each device's message in turn.
+- A broken link silences every device beyond it, and no other.
+- A length is the distance along the skeleton, with no slack.
+- Groups that share a device aren't merged. If A shares a group with B, and B another with C on a
+  different chain, B and C are flagged but A isn't.
+- The wiring list stays in the working folder, wherever its robot is. Names such as 3-4 or 007 go in
+  as they are, though a spreadsheet may take them for dates or numbers.
 - Lengths are whole millimeters, and currents have at most three decimals. A number can be at most
   1,000,000, so that no total overflows, and a byte takes 8 to 64 bits.
 - Limbs, joints, chains and devices each have unique names. Case matters, in groups too. A name has no
@@ -50,8 +46,7 @@ SPEC.md is a short brief. These are the readings that the program follows.
   length 0, everything stays at the start.
 - On a small screen, long names are shortened before figures are, and whatever is cut short ends in
   an ellipsis. On a very short one the panels are left out. The Skeleton page has every joint.
-- If something else has changed the robot's file, a save asks before it overwrites that. It also asks
-  if an earlier save reported an error but had written the file.
+- If something else has changed the robot's file, a save asks before it overwrites that.
 - A robot's file or a list in the working folder can't be a link that leads out of that folder.
   Give the path that it leads to.
 - If changes fail to save, the robot counts as unsaved until a save succeeds, even if they're undone.
@@ -59,4 +54,7 @@ SPEC.md is a short brief. These are the readings that the program follows.
   doesn't begin with the list's heading is left alone, and the screen says so. A name that a
   spreadsheet would run as a formula, such as -x, has a ' before it in the list.
 - After Ctrl-C or a signal, unsaved changes go in a new NAME-unsaved-N.json in the working folder, or
-  are printed if that fails. What's typed in an open form isn't kept.
+  are printed if that fails.
+- Three limits are accepted. A change that's made in the instant between comparing a file and
+  replacing it is lost. What's typed in an open form isn't kept at Ctrl-C. If a save reported an
+  error but had written a file, the next one may ask needlessly whether to overwrite it.
