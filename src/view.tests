@@ -1,35 +1,13 @@
-// A Session runs the view with no terminal. The keys h, j, k and l are the arrows.
+// The keys h, j, k and l are the arrows.
 import system { FakeDisk }
-import extra/tui
 import ./design { Chain, Design }
+import ./desks { Desk, filled, squeezed }
 import ./harness { Harness }
 import ./model
 import ./robots
 import ./wiring_list
 
 with Fs, Disk, FileInfo, FileControl = FakeDisk.new()
-
-type Desk { app: App, session: ui.Session, files: Files }
-
-fn Desk.new(take robot: Design = Design.humanoid(), size: (Int, Int) = (80, 24)) -> Desk {
-  files = Files { robot: "robot.json", list: "list.csv", stem: "robot" }
-  Desk { app: App.new(robot), session: ui.Session.new(size), files }
-}
-
-fn Desk.frame(edit self, keys: Str) -> tui.Frame {
-  @session.send_keys(keys, uses_alt: false)
-  edit state = @app
-  files = @files
-  @session.render((edit provider) => with ui.View = edit provider { show(edit state, files) })
-}
-
-// Types the keys, and returns what's on the screen.
-fn Desk.press(edit self, keys: Str) -> Text { @frame(keys).text() }
-
-// Types the keys, and returns what's selected.
-fn Desk.selected(edit self, keys: Str) -> Text {
-  ui.highlighted_text(@frame(keys)).replace("\n", " ").trim()
-}
 
 fn screen_after(keys: Str) -> Text {
   var desk = Desk.new()
@@ -243,9 +221,6 @@ test "undoing a change that was saved without its list leaves something to save"
   expect desk.press("q").contains("Save before quitting?")
 }
 
-// The screen with each run of spaces made one, for tests that don't care about columns.
-fn squeezed(screen: Str) -> Text { screen.words().list().join(" ") }
-
 test "the skeleton's page says whose cables go through each joint" {
   screen = squeezed(screen_after("\t"))
   expect screen.contains("· torso 400 mm waist 12/16 left leg, right leg, trunk")
@@ -279,9 +254,6 @@ test "j scrolls the warnings" {
 test "? explains the keys" {
   expect screen_after("?").contains("undo, redo") and screen_after("?\x1b") == screen_after("")
 }
-
-// The keys that replace a form's first fields with these values, and then apply it.
-fn filled(values: [Str]) -> Text { values.map(value => "\x15{value}").join("\x1b[B") + "\r" }
 
 test "editing a device changes the figures, and can be undone" {
   var desk = Desk.new()

@@ -1,0 +1,35 @@
+// A Desk runs the view with no terminal, for other modules' tests.
+import extra/term_ui as ui
+import extra/tui
+import ./app { App }
+import ./design { Design }
+import ./storage { Files }
+import ./view
+
+pub data Desk { app: App, session: ui.Session, files: Files }
+
+pub fn Desk.new(take robot: Design = Design.humanoid(), size: (Int, Int) = (80, 24)) -> Desk {
+  files = Files { robot: "robot.json", list: "list.csv", stem: "robot" }
+  Desk { app: App.new(robot), session: ui.Session.new(size), files }
+}
+
+pub fn Desk.frame(edit self, keys: Str) -> tui.Frame {
+  @session.send_keys(keys, uses_alt: false)
+  edit state = @app
+  files = @files
+  @session.render((edit provider) => with ui.View = edit provider { view.show(edit state, files) })
+}
+
+// Types the keys, and returns what's on the screen.
+pub fn Desk.press(edit self, keys: Str) -> Text { @frame(keys).text() }
+
+// Types the keys, and returns what's selected.
+pub fn Desk.selected(edit self, keys: Str) -> Text {
+  ui.highlighted_text(@frame(keys)).replace("\n", " ").trim()
+}
+
+// The keys that replace a form's first fields with these values, and then apply it.
+pub fn filled(values: [Str]) -> Text { values.map(value => "\x15{value}").join("\x1b[B") + "\r" }
+
+// The screen with each run of spaces made one, for tests that don't care about columns.
+pub fn squeezed(screen: Str) -> Text { screen.words().list().join(" ") }
