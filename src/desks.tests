@@ -3,6 +3,7 @@ import extra/term_ui as ui
 import extra/tui
 import ./app { App }
 import ./design { Design }
+import ./saving
 import ./storage { Files }
 import ./view
 
@@ -11,6 +12,12 @@ pub data Desk { app: App, session: ui.Session, files: Files }
 pub fn Desk.new(take robot: Design = Design.humanoid(), size: (Int, Int) = (80, 24)) -> Desk {
   files = Files { robot: "robot.json", list: "list.csv", stem: "robot" }
   Desk { app: App.new(robot), session: ui.Session.new(size), files }
+}
+
+// Starts a run, as main does for a robot whose file is named `stem`.json.
+pub fn Desk.open(robot: Path, stem: Str) -> Desk {
+  files = Files { robot, list: "./{stem}-wiring.csv", stem }
+  Desk { app: saving.open(files, Design.humanoid()), session: ui.Session.new((80, 24)), files }
 }
 
 pub fn Desk.frame(edit self, keys: Str) -> tui.Frame {

@@ -1,0 +1,87 @@
+// The questions that a save or q can bring up, answered by key.
+import io
+import system { FakeDisk }
+import ./design { Design }
+import ./desks { Desk, squeezed }
+import ./harness { Harness }
+import ./wiring_list
+
+with Fs, Disk, FileInfo, FileControl = FakeDisk.new()
+
+const list_question = "Overwrite the wiring list?"
+const byte_order_mark = "\u{feff}"
+
+// Puts r-knee before r-ankle.
+const mend_knee = "jllllllllll h "
+
+fn with_knee_mended() -> Design {
+  var robot = Design.humanoid()
+  robot.chains[1].devices.swap(3, 4)
+  robot
+}
+
+fn list_of(robot: Design) -> Text { wiring_list.to_csv(Harness.new(robot)) }
+
+fn open_r() -> Desk { Desk.open("r.json", "r") }
+
+// A run that has just saved the sample.
+fn saved_sample() -> Desk {
+  io.save("r.json", Design.humanoid().to_json())
+  var desk = open_r()
+  expect desk.press("s").contains("Saved r.json")
+  desk
+}
+
+// Adds a column to the list as a spreadsheet would, and returns what the file then holds.
+fn add_notes() -> Text {
+  var rows = io.read_text("r-wiring.csv").lines().map(line => Text(line))
+  rows[0].add(",Notes")
+  rows[1].add(",crimped")
+  edited = "{byte_order_mark}{rows.join("\r\n")}\r\n"
+  io.save("r-wiring.csv", edited)
+  edited
+}
+
+test "a list that nobody has touched is replaced unasked" {
+  _ = saved_sample()
+  var desk = open_r()
+  expect desk.press("{mend_knee}s").contains("Saved r.json")
+  expect io.read_text("r-wiring.csv").contains("right leg,4,r-hip-lift,r-knee,260,")
+  expect desk.press("us").contains("Saved r.json")
+  expect io.read_text("r-wiring.csv").contains("right leg,4,r-hip-lift,r-ankle,610,")
+}
+
+test "a save asks about a list with notes in it, and Esc leaves that list alone" {
+  _ = saved_sample()
+  edited = add_notes()
+  var desk = open_r()
+  screen = desk.press("{mend_knee}s")
+  expect screen.contains(list_question) and screen.contains("r-wiring.csv")
+  expect desk.press("\x1b").contains("r-wiring.csv is out of date")
+  expect Design.from_json(Fs.files["r.json"]) == with_knee_mended()
+  expect Fs.files["r-wiring.csv"] == edited
+
+  // As after any save whose list failed, undo doesn't lead back to a saved robot.
+  expect desk.press("").contains("(unsaved changes)")
+  expect desk.press("u").contains("(unsaved changes)")
+}
+
+test "a list that's edited while the program is open is overwritten on o, with no copy" {
+  var desk = saved_sample()
+  for _ in 0..2 {
+    io.save("r-wiring.csv", io.read_text("r-wiring.csv").replace("yaw,280", "yaw,300"))
+    expect desk.press("s").contains(list_question)
+    expect desk.press("o").contains("Saved r.json")
+    expect Fs.files["r-wiring.csv"] == list_of(Design.humanoid()) and Fs.files.size == 2
+  }
+}
+
+test "another robot's list of the same name isn't replaced unasked" {
+  Fs.files["a/robot.json"] = Design.humanoid().to_json().into_bytes()
+  Fs.files["b/robot.json"] = Design.humanoid().to_json().replace(`"imu"`, `"gyro"`).into_bytes()
+  var a = Desk.open("a/robot.json", "robot"), b = Desk.open("b/robot.json", "robot")
+  expect a.press("s").contains("Saved a/robot.json")
+  expect b.press("s").contains(list_question)
+  _ = b.press("\x1b")
+  expect io.read_text("robot-wiring.csv").contains(",imu,")
+}
