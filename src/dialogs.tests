@@ -85,3 +85,78 @@ test "another robot's list of the same name isn't replaced unasked" {
   _ = b.press("\x1b")
   expect io.read_text("robot-wiring.csv").contains(",imu,")
 }
+
+// What someone else can leave in place of the list. `list_of_version` may well be one that this
+// run made earlier.
+type Tampering =
+  | removed
+  | emptied
+  | marked
+  | row_added
+  | cut_short
+  | not_a_list
+  | list_of_version(u8)
+
+type Answer = overwrite | escape
+type Event = move | undo | reopen | tamper(Tampering) | save(Answer)
+
+fn tamper(tampering: Tampering, versions: [Design]) {
+  there = list_file() else ""
+  contents: Text = match tampering {
+    :removed => return io.remove("r-wiring.csv")
+    :emptied => ""
+    :marked => byte_order_mark + there
+    :row_added => there + "crimped\r\n"
+    :cut_short => there.first_bytes(200)
+    :not_a_list => "budget"
+    :list_of_version(choice) => list_of(versions[choice % versions.size])
+  }
+
+  io.save("r-wiring.csv", contents)
+}
+
+fn list_file() -> Text? {
+  io.read_text("r-wiring.csv") catch io.Error { reason: :missing, .. } { none }
+}
+
+test "whatever is done to the list, a save replaces just what's its own or what it's told to" (
+  events: List<Event>,
+  last_answer: Answer,
+) {
+  var desk = saved_sample(), versions: List<Design> = [Design.humanoid()]
+  var opened = list_of(Design.humanoid()), written = list_of(Design.humanoid())
+  for event in events.first_items(12) + [:save(last_answer)] {
+    robot = copy desk.app.harness.design
+    versions.push_unique(robot)
+    match event {
+      :move => _ = desk.press("llll l ")
+      :undo => _ = desk.press("u")
+      :reopen => {
+        desk = open_r()
+        (opened, written) = (list_of(desk.app.harness.design), "")
+      }
+      :tamper(tampering) => tamper(tampering, versions)
+      :save(answer) => {
+        before = list_file()
+        there = Text((before else "").trim_prefix(byte_order_mark))
+        is_own = there == "" or there == opened or there == written or there == list_of(robot)
+        is_asked = not is_own and there.starts_with("Chain,Link,From,To,")
+
+        expect desk.press("s").contains(list_question) == is_asked
+        expect Design.from_json(Fs.files["r.json"]) == robot
+        if is_asked {
+          expect list_file() == before
+          _ = desk.press(match answer {
+            :overwrite => "o"
+            :escape => "\x1b"
+          })
+        }
+
+        is_replaced = is_own or (is_asked and answer is not :escape)
+        expect desk.press("").contains("Saved r.json") == is_replaced
+        expect list_file() == if is_replaced { list_of(robot) } else { before }
+        if is_replaced { written = list_of(robot) }
+      }
+    }
+  }
+}
