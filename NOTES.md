@@ -5,9 +5,6 @@ SPEC.md is a short brief. These are the readings that the program follows.
 
 - **Are names that look alike the same?** Only if their bytes are. So "Step" and "step", or an é
   that's encoded in two ways, are different groups, and no split between them is flagged.
-- **Is the wiring list the program's to replace?** It's taken to be. A save silently drops notes that
-  were added to it, even in a column of their own, and a/robot.json and b/robot.json share one
-  robot-wiring.csv if they're run from one folder. The program could ask first.
 - **Who opens the wiring list?** It's plain UTF-8, which suits scripts. Excel would need a byte-order
   mark for names outside ASCII.
 - **What if the robot's file can't be written,** as when its folder is missing? The save fails, and
@@ -21,7 +18,8 @@ SPEC.md is a short brief. These are the readings that the program follows.
    silences.
 5. A chain's update rate is never shown as faster than its cable can deliver.
 6. Devices that must update together are flagged whenever they're on different chains.
-7. What I save is what I saw, and a save never overwrites someone else's change to the robot unasked.
+7. What I save is what I saw. A save never loses anything that someone else put in the robot's file
+   or the wiring list, unless I chose to overwrite that file.
 
 ## Other rules
 - The bus is polled: one update sends each device's message in turn.
@@ -50,9 +48,14 @@ SPEC.md is a short brief. These are the readings that the program follows.
 - A robot's file or a list in the working folder can't be a link that leads out of that folder.
   Give the path that it leads to.
 - If changes fail to save, the robot counts as unsaved until a save succeeds, even if they're undone.
-- Each save rewrites the wiring list, so notes that were added to it are lost. A file there that
-  doesn't begin with the list's heading is left alone, and the screen says so. A name that a
-  spreadsheet would run as a formula, such as -x, has a ' before it in the list.
+- A save replaces the list unasked only if it's missing or empty, or is exactly what this run last
+  wrote there, the list of the robot as it was opened, or the list about to be written. A leading
+  byte-order mark makes no difference, there or in recognizing a list.
+- Esc at the question about the list counts as a save whose list failed. Any other answer is about
+  the list that's there when the key is pressed, and is good for one save. If the robot's file
+  changed while the question was open, the save then asks about that too.
+- A file that doesn't begin with the list's heading is left alone, and the screen says so.
+- A name that a spreadsheet would run as a formula, such as -x, has a ' before it in the list.
 - After Ctrl-C or a signal, unsaved changes go in a new NAME-unsaved-N.json in the working folder, or
   are printed if that fails.
 - Three limits are accepted. A change that's made in the instant between comparing a file and

@@ -6,6 +6,7 @@ import ./design { Chain, Design, Limb, Problem }
 import ./drafts { Draft }
 import ./edits
 import ./harness { Harness, is_buildable }
+import ./storage { OwnLists }
 import ./warnings
 
 // What undo goes back to.
@@ -17,7 +18,7 @@ pub table Page | title: Str {
   warnings     | "Warnings"
 }
 
-pub type Dialog = quit | overwrite | help | form(Draft)
+pub type Dialog = quit | overwrite | overwrite_list | help | form(Draft)
 
 // The state is copied for each key, so its large parts are Frozen.
 pub type App {
@@ -31,6 +32,7 @@ pub type App {
   pub dialog: Dialog? = none,
   // What the robot's file held when it was last read or written.
   pub on_disk: Frozen<Snapshot> = Frozen.of(Snapshot { bytes: none }),
+  pub own_lists: OwnLists,
   // What was last opened or saved, or none if a failed save may have replaced it.
   saved: Frozen<Harness>?,
   past: List<Version> = [],
@@ -80,7 +82,12 @@ pub fn App.new(take design: Design) -> App {
   }
 
   harness = Frozen.of(Harness.new(design))
-  App { harness, saved: harness, warnings: Frozen.of(warnings.find(harness.value)) }
+  App {
+    harness,
+    own_lists: OwnLists { opened: harness },
+    saved: harness,
+    warnings: Frozen.of(warnings.find(harness.value)),
+  }
 }
 
 pub fn App.chain(self) -> read Chain { @harness.design.chains[@cursor.chain] }

@@ -13,6 +13,7 @@ pub fn show(edit app: App, files: Files) {
     none => {}
     some(:quit) => confirm_quit(edit app, files)
     some(:overwrite) => confirm_overwrite(edit app, files)
+    some(:overwrite_list) => confirm_overwrite_list(edit app, files)
     some(:help) => help(edit app)
     some(:form(draft)) => fill_in(edit app, draft)
   }
@@ -40,6 +41,19 @@ fn confirm_overwrite(edit app: App, files: Files) {
     if ui.is_pressed(:char('o'), help: "overwrite") { saving.overwrite(edit app, files) }
     if ui.is_pressed(:char('c'), help: "save a copy") { saving.save_copy(edit app, files) }
     if ui.is_pressed(:escape, help: "cancel") { app.dialog = none }
+    ui.key_help()
+  })
+}
+
+fn confirm_overwrite_list(edit app: App, files: Files) {
+  claim before saving.overwrite_list(_, _) { last ui.is_pressed(key: :char('o')) returned true }
+
+  ui.dialog("overwrite list", "Overwrite the wiring list?", width: :fixed(56), () => {
+    ui.text(
+      "The robot is saved, but {files.list.display()} isn't its list as you opened or saved it. It may hold notes, or be another robot's."
+    )
+    if ui.is_pressed(:char('o'), help: "overwrite") { saving.overwrite_list(edit app, files) }
+    if ui.is_pressed(:escape, help: "leave it") { saving.leave_list(edit app, files) }
     ui.key_help()
   })
 }

@@ -86,6 +86,33 @@ test "another robot's list of the same name isn't replaced unasked" {
   expect io.read_text("robot-wiring.csv").contains(",imu,")
 }
 
+test "no other key answers the question about the list" {
+  var desk = saved_sample()
+  edited = add_notes()
+  expect desk.press("s" + each("\r", " ", "s", "y", "q", "d", "c")).contains(list_question)
+  expect Fs.files["r-wiring.csv"] == edited and Fs.files.size == 2
+}
+
+test "a file that's no longer a list when the answer comes is left alone" {
+  var desk = saved_sample()
+  _ = add_notes()
+  _ = desk.press("s")
+  io.save("r-wiring.csv", "budget")
+  expect desk.press("o").contains("holds something other than a list")
+  expect Fs.files["r-wiring.csv"] == "budget" and Fs.files.size == 2
+}
+
+test "leave to overwrite one file isn't leave to overwrite the other" {
+  var desk = saved_sample()
+  edited = add_notes()
+  io.save("r.json", "theirs")
+  expect desk.press("{mend_knee}so").contains(list_question) and Fs.files["r-wiring.csv"] == edited
+
+  io.save("r.json", "theirs")
+  expect desk.press("o").contains("Overwrite the file?") and Fs.files["r.json"] == "theirs"
+  expect desk.press("\x1b").contains("(unsaved changes)")
+}
+
 // What someone else can leave in place of the list. `list_of_version` may well be one that this
 // run made earlier.
 type Tampering =

@@ -2,7 +2,7 @@
 import file_changes { Snapshot }
 import ./app { App }
 import ./design { Design, Problem }
-import ./storage { ChangedOnDisk, Files }
+import ./storage { ChangedOnDisk, Files, ListChanged }
 
 // A file that doesn't exist yet starts as `if_new`, and is only made by the first save.
 pub fn open(files: Files, take if_new: Design) -> App {
@@ -34,10 +34,14 @@ pub fn save(edit app: App, files: Files) -> Bool {
 
   app.dialog = none
   var known = copy app.on_disk.value
-  files.save(app.harness.value, edit known) catch e {
+  files.save(app.harness.value, edit known, edit app.own_lists) catch e {
     app.on_disk = Frozen.of(known)
     match e {
       ChangedOnDisk(_) => app.dialog = :overwrite
+      ListChanged(_) => {
+        app.dialog = :overwrite_list
+        app.mark_save_failed()
+      }
       Problem(problem) => {
         app.notice = problem.message
         app.mark_save_failed()
@@ -64,6 +68,27 @@ pub fn overwrite(edit app: App, files: Files) {
   }
 
   _ = save(edit app, files)
+}
+
+// Replaces whatever list is there now, and finishes the save.
+pub fn overwrite_list(edit app: App, files: Files) {
+  app.dialog = none
+  files.save_list(app.harness.value, edit app.own_lists, :overwrite) catch e {
+    match e {
+      ListChanged(_) => app.dialog = :overwrite_list
+      Problem(problem) => app.notice = problem.message
+    }
+
+    return
+  }
+
+  // The robot's file may have changed while the question was open, and a save would notice that.
+  _ = save(edit app, files)
+}
+
+pub fn leave_list(edit app: App, files: Files) {
+  app.dialog = none
+  app.notice = "The robot is saved, but {files.list.display()} is out of date."
 }
 
 pub fn save_copy(edit app: App, files: Files) {

@@ -3,13 +3,23 @@ import file_changes { Snapshot }
 import io
 import ./design { Design, Problem }
 import ./harness { Harness }
-import ./wiring_list
+import ./wiring_list { without_mark }
 
 // `stem` is the robot file's name without its folder or `.json`. Copies are named after it.
 pub data Files { robot: Path, list: Path, stem: Text }
 
 // The robot's file isn't as this program last read or wrote it.
 pub data ChangedOnDisk {}
+
+// The wiring list isn't one of this run's own, so it may hold someone's notes.
+pub data ListChanged {}
+
+// The lists that hold nothing of anyone else's: that of the robot as it was opened, and the one
+// that this run last wrote.
+pub data OwnLists { opened: Frozen<Harness>, written: Frozen<Text> = Frozen.of("") }
+
+// What the engineer has said about replacing a list that isn't this run's own.
+pub type Consent = unasked | overwrite
 
 pub fn stem_of(path: Str) -> Text {
   (folder, name) = path.cut_last('/')
@@ -24,7 +34,7 @@ pub fn Files.read(self) -> Snapshot {
 
 // Saves the robot and then its list. `known` is what the robot's file should hold, and it's kept up
 // to date even if the list then fails.
-pub fn Files.save(self, harness: Harness, edit known: Snapshot) {
+pub fn Files.save(self, harness: Harness, edit known: Snapshot, edit own: OwnLists) {
   claim never uses files except [Snapshot.replace_if_unchanged, io.update]
   claim before io.update(path: path) { identical(path, @list) }
   claim before Snapshot.replace_if_unchanged(expected, path, contents) {
@@ -32,8 +42,8 @@ pub fn Files.save(self, harness: Harness, edit known: Snapshot) {
   }
 
   // A save that's refused leaves the list alone too.
-  claim before Files.save_list(_, listed) {
-    identical(listed, harness) and Snapshot.replace_if_unchanged returned _
+  claim before Files.save_list(_, listed, _, consent) {
+    identical(listed, harness) and consent is :unasked and Snapshot.replace_if_unchanged returned _
   }
 
   claim if succeeds {
@@ -54,23 +64,38 @@ pub fn Files.save(self, harness: Harness, edit known: Snapshot) {
   }
 
   known = Snapshot { bytes: json }
-  @save_list(harness) catch io.Error(e) {
-    fail Problem { message: "The robot is saved, but its list isn't: {e.unquoted()}" }
-  }
+  @save_list(harness, edit own, :unasked)
 }
 
-fn Files.save_list(self, harness: Harness) {
+// The robot has to be saved first. A file that isn't a list is left alone, whatever the consent.
+pub fn Files.save_list(self, harness: Harness, edit own: OwnLists, consent: Consent) {
+  list = wiring_list.to_csv(harness)
   io.update(@list, before => {
-    if before is some(contents)
-        and not contents.is_empty()
-        and not wiring_list.is_wiring_list(contents) {
-      fail Problem {
-        message: "The robot is saved, but {@list.display()} holds something other than a list.",
+    if before is some(there) and not is_expendable(there, list, own) {
+      if not wiring_list.is_wiring_list(there) {
+        fail Problem {
+          message: "The robot is saved, but {@list.display()} holds something other than a list.",
+        }
       }
+
+      if consent is :unasked { fail ListChanged {} }
     }
 
-    wiring_list.to_csv(harness).into_bytes()
-  })
+    copy list.bytes
+  }) catch io.Error(e) {
+    fail Problem { message: "The robot is saved, but its list isn't: {e.unquoted()}" }
+  }
+
+  own.written = Frozen.of(list)
+}
+
+// Whether nobody would lose anything if `list` replaced what's there.
+fn is_expendable(there: [u8], list: Str, own: OwnLists) -> Bool {
+  rows = without_mark(there)
+  rows.is_empty()
+    or rows == without_mark(list)
+    or rows == without_mark(own.written.value)
+    or rows == without_mark(wiring_list.to_csv(own.opened.value))
 }
 
 // Saves the design in the working folder, under a name that isn't taken, and returns that name.

@@ -18,11 +18,11 @@ expect stem_of("a/b.c/atlas.json") == "atlas" and stem_of("atlas") == "atlas"
 test "a power cut leaves each file whole, and a save that finished is kept" {
   files = robot_files()
   (earlier, later) = (with_chains(1), with_chains(2))
-  var known = files.read(), is_finished = true
-  files.save(earlier, edit known)
+  var known = files.read(), own = OwnLists { opened: Frozen.of(earlier) }, is_finished = true
+  files.save(earlier, edit known, edit own)
 
   Disk.power_loss_after = each(0..20)
-  files.save(later, edit known) catch _ { is_finished = false }
+  files.save(later, edit known, edit own) catch _ { is_finished = false }
   Disk.restart(each(0..4))
 
   (robot, list) = (Design.from_json(io.read("robot.json")), io.read_text("list.csv"))
@@ -35,8 +35,8 @@ test "of two runs that save at the same time, one wins and the other is told" {
   files = robot_files()
   opened = files.read()
   outcomes = simulate(only: [], () => tasks.map([1, 2], count => {
-    var known = copy opened
-    files.save(with_chains(count), edit known) catch ChangedOnDisk(_) { return false }
+    var known = copy opened, own = OwnLists { opened: Frozen.of(with_chains(count)) }
+    files.save(with_chains(count), edit known, edit own) catch ChangedOnDisk(_) { return false }
     true
   }))
 

@@ -3,6 +3,8 @@ import csv
 import ./bus
 import ./harness { Harness }
 
+const byte_order_mark = "\u{feff}"
+
 const heading: List<Text> = [
   "Chain",
   "Link",
@@ -43,5 +45,9 @@ pub fn to_csv(harness: Harness) -> Text {
   out.take_text()
 }
 
-// Whether a file holds a wiring list, and so can be replaced by a newer one.
-pub fn is_wiring_list(contents: [u8]) -> Bool { contents.starts_with(heading.join(",")) }
+// A spreadsheet may add a byte-order mark or drop one, and that changes nothing in the list.
+pub fn without_mark(contents: [u8]) -> [u8] { contents.strip_prefix(byte_order_mark) else contents }
+
+pub fn is_wiring_list(contents: [u8]) -> Bool {
+  without_mark(contents).starts_with(heading.join(","))
+}
