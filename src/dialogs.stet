@@ -52,6 +52,7 @@ fn confirm_overwrite_list(edit app: App, files: Files) {
     ui.text(
       "The robot is saved, but {files.list.display()} isn't its list as you opened or saved it. It may hold notes, or be another robot's."
     )
+    if ui.is_pressed(:char('k'), help: "keep a copy") { saving.keep_list(edit app, files) }
     if ui.is_pressed(:char('o'), help: "overwrite") { saving.overwrite_list(edit app, files) }
     if ui.is_pressed(:escape, help: "leave it") { saving.leave_list(edit app, files) }
     ui.key_help()

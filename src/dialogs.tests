@@ -86,6 +86,54 @@ test "another robot's list of the same name isn't replaced unasked" {
   expect io.read_text("robot-wiring.csv").contains(",imu,")
 }
 
+test "k keeps the old list byte for byte, and then the new one is the program's own" {
+  _ = saved_sample()
+  edited = add_notes()
+  var desk = open_r()
+  expect desk.press("{mend_knee}s\x1bs").contains(list_question)
+  expect desk.press("k").contains("The old list is in r-wiring-kept-1.csv. Saved r.json")
+  expect Fs.files["r-wiring-kept-1.csv"] == edited
+  expect Fs.files["r-wiring.csv"] == list_of(with_knee_mended())
+  expect not desk.press("").contains("(unsaved changes)")
+  expect desk.press("s").contains("Saved r.json") and Fs.files.size == 3
+}
+
+test "a kept list takes the first number that's free" {
+  var desk = saved_sample()
+  for number in [1, 3] { io.save("r-wiring-kept-{number}.csv", "earlier") }
+  edited = io.read_text("r-wiring.csv").replace("yaw,280", "yaw,300")
+  io.save("r-wiring.csv", edited)
+  expect desk.press("sk").contains("r-wiring-kept-2.csv")
+  expect Fs.files["r-wiring-kept-2.csv"] == edited
+  for number in [1, 3] { expect Fs.files["r-wiring-kept-{number}.csv"] == "earlier" }
+}
+
+test "k keeps the notes that were added while the question was open" {
+  var desk = saved_sample()
+  _ = add_notes()
+  _ = desk.press("s")
+  edited = add_notes()
+  expect desk.press("k").contains("Saved r.json") and Fs.files["r-wiring-kept-1.csv"] == edited
+}
+
+test "k just writes the list if the old one has been moved away" {
+  var desk = saved_sample()
+  _ = add_notes()
+  _ = desk.press("s")
+  io.rename("r-wiring.csv", "mine.csv")
+  expect desk.press("k").contains("Saved r.json") and not Fs.files.has("r-wiring-kept-1.csv")
+}
+
+test "if the copy fails, the list is left alone and the screen says why" {
+  var desk = saved_sample()
+  edited = add_notes()
+  _ = desk.press("{mend_knee}s")
+  Fs.denied = ["r-wiring-kept-1.csv"]
+  screen = squeezed(desk.press("k"))
+  expect screen.contains("couldn't be kept") and screen.contains("access is denied")
+  expect Fs.files["r-wiring.csv"] == edited and screen.contains("(unsaved changes)")
+}
+
 test "no other key answers the question about the list" {
   var desk = saved_sample()
   edited = add_notes()
@@ -98,7 +146,7 @@ test "a file that's no longer a list when the answer comes is left alone" {
   _ = add_notes()
   _ = desk.press("s")
   io.save("r-wiring.csv", "budget")
-  expect desk.press("o").contains("holds something other than a list")
+  expect desk.press(each("k", "o")).contains("holds something other than a list")
   expect Fs.files["r-wiring.csv"] == "budget" and Fs.files.size == 2
 }
 
@@ -109,7 +157,8 @@ test "leave to overwrite one file isn't leave to overwrite the other" {
   expect desk.press("{mend_knee}so").contains(list_question) and Fs.files["r-wiring.csv"] == edited
 
   io.save("r.json", "theirs")
-  expect desk.press("o").contains("Overwrite the file?") and Fs.files["r.json"] == "theirs"
+  expect desk.press(each("k", "o")).contains("Overwrite the file?")
+    and Fs.files["r.json"] == "theirs"
   expect desk.press("\x1b").contains("(unsaved changes)")
 }
 
@@ -124,7 +173,7 @@ type Tampering =
   | not_a_list
   | list_of_version(u8)
 
-type Answer = overwrite | escape
+type Answer = keep | overwrite | escape
 type Event = move | undo | reopen | tamper(Tampering) | save(Answer)
 
 fn tamper(tampering: Tampering, versions: [Design]) {
@@ -151,6 +200,7 @@ test "whatever is done to the list, a save replaces just what's its own or what 
   last_answer: Answer,
 ) {
   var desk = saved_sample(), versions: List<Design> = [Design.humanoid()]
+  var copies = List<Text>()
   var opened = list_of(Design.humanoid()), written = list_of(Design.humanoid())
   for event in events.first_items(12) + [:save(last_answer)] {
     robot = copy desk.app.harness.design
@@ -174,6 +224,7 @@ test "whatever is done to the list, a save replaces just what's its own or what 
         if is_asked {
           expect list_file() == before
           _ = desk.press(match answer {
+            :keep => "k"
             :overwrite => "o"
             :escape => "\x1b"
           })
@@ -183,6 +234,10 @@ test "whatever is done to the list, a save replaces just what's its own or what 
         expect desk.press("").contains("Saved r.json") == is_replaced
         expect list_file() == if is_replaced { list_of(robot) } else { before }
         if is_replaced { written = list_of(robot) }
+
+        if is_asked and answer is :keep and before is some(edited) { copies.push(edited) }
+        for at, kept in copies { expect Fs.files["r-wiring-kept-{at + 1}.csv"] == kept }
+        expect Fs.files.size == 2 + copies.size
       }
     }
   }

@@ -25,7 +25,14 @@ data Options {
 Options is cli.Cli { robot as "ROBOT", list as "--list FILE" }
 
 // Files are written only by a save, or as a copy under a name that's free.
-claim never uses files except [Files.read, Files.save, Files.save_list, io.save_new]
+claim never uses files except [
+  Files.read,
+  Files.save,
+  Files.save_list,
+  Files.copy_list,
+  io.save_new,
+]
+
 claim never uses Files.save except [saving.save]
 
 // Reading the robot's file again would hide someone else's change from the next save, so after
@@ -37,7 +44,8 @@ claim before saving.overwrite(app, _) { app.dialog is some(:overwrite) }
 claim never uses saving.overwrite except [dialogs.confirm_overwrite]
 
 // Beyond a save's own try, the list is written only in answer to the question about it.
-claim never uses Files.save_list except [Files.save, saving.overwrite_list]
+claim never uses Files.save_list except [Files.save, saving.keep_list, saving.overwrite_list]
+claim never uses saving.keep_list except [dialogs.confirm_overwrite_list]
 claim never uses saving.overwrite_list except [dialogs.confirm_overwrite_list]
 
 // Each of these says when it may quit.

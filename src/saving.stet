@@ -2,7 +2,7 @@
 import file_changes { Snapshot }
 import ./app { App }
 import ./design { Design, Problem }
-import ./storage { ChangedOnDisk, Files, ListChanged }
+import ./storage { ChangedOnDisk, Consent, Files, ListChanged }
 
 // A file that doesn't exist yet starts as `if_new`, and is only made by the first save.
 pub fn open(files: Files, take if_new: Design) -> App {
@@ -70,10 +70,26 @@ pub fn overwrite(edit app: App, files: Files) {
   _ = save(edit app, files)
 }
 
-// Replaces whatever list is there now, and finishes the save.
-pub fn overwrite_list(edit app: App, files: Files) {
+// Copies the list that's there now, and then replaces it and finishes the save.
+pub fn keep_list(edit app: App, files: Files) {
   app.dialog = none
-  files.save_list(app.harness.value, edit app.own_lists, :overwrite) catch e {
+  kept = files.copy_list() catch e {
+    app.notice =
+      "The robot is saved, but its list isn't, as the old one couldn't be kept: {e.unquoted()}"
+    return
+  }
+
+  (name, copied) = kept else return replace_list(edit app, files, :unasked)
+  replace_list(edit app, files, :kept(copied))
+  app.notice = "The old list is in {name}. {app.notice}"
+}
+
+// Replaces whatever list is there now, and finishes the save.
+pub fn overwrite_list(edit app: App, files: Files) { replace_list(edit app, files, :overwrite) }
+
+fn replace_list(edit app: App, files: Files, consent: Consent) {
+  app.dialog = none
+  files.save_list(app.harness.value, edit app.own_lists, consent) catch e {
     match e {
       ListChanged(_) => app.dialog = :overwrite_list
       Problem(problem) => app.notice = problem.message

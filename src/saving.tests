@@ -97,3 +97,40 @@ test "a copy that can't be saved says so" {
   save_copy(edit app, robot_files())
   expect app.notice.starts_with("Not saved: ")
 }
+
+// An app whose save has asked about the list, and what that list holds.
+fn asked_about_notes() -> (App, Text) {
+  var app = saved_app()
+  notes = io.read_text("list.csv") + "crimped\r\n"
+  io.save("list.csv", notes)
+  app.change(with_wires(2), Cursor {})
+  expect not save(edit app, robot_files())
+  (app, notes)
+}
+
+fn is_in_a_file(contents: Str) -> Bool {
+  ["list.csv", "robot-wiring-kept-1.csv"].any(name => Fs.files.get(name) == contents.bytes)
+}
+
+test "however the disk fails, a save doesn't replace an edited list unasked" {
+  var (app, notes) = asked_about_notes()
+  simulate(() => for _ in 0..2 { expect not save(edit app, robot_files()) })
+  expect Fs.files["list.csv"] == notes
+}
+
+test "however the disk fails, keeping a list never loses it" {
+  var (app, notes) = asked_about_notes()
+  simulate(() => keep_list(edit app, robot_files()))
+  expect is_in_a_file(notes)
+  if Fs.files["list.csv"] != notes { expect app.notice.contains("robot-wiring-kept-1.csv") }
+  if app.has_unsaved_changes() { return }
+  expect Fs.files["list.csv"] == wiring_list.to_csv(app.harness.value)
+}
+
+test "a power cut while a list is being kept never loses it" {
+  var (app, notes) = asked_about_notes()
+  Disk.power_loss_after = each(0..30)
+  keep_list(edit app, robot_files())
+  Disk.restart(each(0..4))
+  expect is_in_a_file(notes)
+}

@@ -18,8 +18,17 @@ pub data ListChanged {}
 // that this run last wrote.
 pub data OwnLists { opened: Frozen<Harness>, written: Frozen<Text> = Frozen.of("") }
 
-// What the engineer has said about replacing a list that isn't this run's own.
-pub type Consent = unasked | overwrite
+// What the engineer has said about replacing a list that isn't this run's own. `kept` allows it for
+// just these bytes, of which there's now a copy.
+pub type Consent = unasked | kept(List<u8>) | overwrite
+
+fn Consent.covers(self, there: [u8]) -> Bool {
+  match self {
+    :unasked => false
+    :kept(copied) => copied == there
+    :overwrite => true
+  }
+}
 
 pub fn stem_of(path: Str) -> Text {
   (folder, name) = path.cut_last('/')
@@ -78,7 +87,7 @@ pub fn Files.save_list(self, harness: Harness, edit own: OwnLists, consent: Cons
         }
       }
 
-      if consent is :unasked { fail ListChanged {} }
+      if not consent.covers(there) { fail ListChanged {} }
     }
 
     copy list.bytes
@@ -98,13 +107,29 @@ fn is_expendable(there: [u8], list: Str, own: OwnLists) -> Bool {
     or rows == without_mark(wiring_list.to_csv(own.opened.value))
 }
 
-// Saves the design in the working folder, under a name that isn't taken, and returns that name.
+// Copies the list that's there now, if there is one. Returns the copy's name and its bytes.
+pub fn Files.copy_list(self) -> (Text, List<u8>)? {
+  claim never uses files except [file_changes.snapshot, io.save_new]
+  claim before file_changes.snapshot(path: path) { identical(path, @list) }
+
+  there = try file_changes.snapshot(@list).bytes
+  if not wiring_list.is_wiring_list(there) { return none }
+  (save_numbered("{@stem}-wiring-kept", "csv", there), there)
+}
+
+// Returns the copy's name.
 pub fn Files.save_copy(self, robot: Design) -> Text {
+  save_numbered("{@stem}-unsaved", "json", robot.to_json())
+}
+
+// Saves a file in the working folder, under the first number that isn't taken, and returns its
+// name.
+fn save_numbered(stem: Str, extension: Str, contents: [u8]) -> Text {
   var number = 0
   loop {
     number += 1
-    name = "{@stem}-unsaved-{number}.json"
-    io.save_new("./{name}", robot.to_json()) catch io.Error { reason: :exists, .. } { continue }
+    name = "{stem}-{number}.{extension}"
+    io.save_new("./{name}", contents) catch io.Error { reason: :exists, .. } { continue }
     return name
   }
 }

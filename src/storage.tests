@@ -45,3 +45,27 @@ test "of two runs that save at the same time, one wins and the other is told" {
   expect Design.from_json(io.read("robot.json")) == winner.design
   expect io.read_text("list.csv") == wiring_list.to_csv(winner)
 }
+
+test "a copy of the list doesn't allow for notes that were added after it" {
+  files = robot_files()
+  var own = OwnLists { opened: Frozen.of(with_chains(1)) }
+  theirs = wiring_list.to_csv(with_chains(2))
+  io.save("list.csv", theirs)
+  (_, copied) = files.copy_list() else panic("there's a list to copy")
+  io.save("list.csv", "{theirs}crimped")
+  expect files.save_list(with_chains(1), edit own, :kept(copied)) fails ListChanged {}
+  expect io.read_text("list.csv") == "{theirs}crimped"
+}
+
+test "of two robots that are saved to one list at the same time, one wins and the other is told" {
+  outcomes = simulate(only: [], () => tasks.map([1, 2], count => {
+    files = Files { ..robot_files(), robot: "robot{count}.json" }
+    var known = files.read(), own = OwnLists { opened: Frozen.of(with_chains(count)) }
+    files.save(with_chains(count), edit known, edit own) catch ListChanged(_) { return false }
+    true
+  }))
+
+  expect outcomes.count(has_won => has_won) == 1
+  expect io.read_text("list.csv")
+    == wiring_list.to_csv(with_chains(if outcomes[0] { 1 } else { 2 }))
+}
