@@ -54,6 +54,8 @@ SPEC.md is a short brief. These are the readings that the program follows.
 - Esc at the question about the list counts as a save whose list failed. Any other answer is about
   the list that's there when the key is pressed, and is good for one save. If the robot's file
   changed while the question was open, the save then asks about that too.
+- A save that's begun from q quits once both files are written, whichever questions it had to ask.
+  If it kept the old list on the way out, the copy's name is printed.
 - A file that doesn't begin with the list's heading is left alone, and the screen says so.
 - A name that a spreadsheet would run as a formula, such as -x, has a ' before it in the list.
 - After Ctrl-C or a signal, unsaved changes go in a new NAME-unsaved-N.json in the working folder, or

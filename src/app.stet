@@ -18,7 +18,10 @@ pub table Page | title: Str {
   warnings     | "Warnings"
 }
 
-pub type Dialog = quit | overwrite | overwrite_list | help | form(Draft)
+// What follows once a save has written both files. It's carried through the save's questions.
+pub type AfterSave = stay | quit
+
+pub type Dialog = quit | overwrite(AfterSave) | overwrite_list(AfterSave) | help | form(Draft)
 
 // The state is copied for each key, so its large parts are Frozen.
 pub type App {
@@ -29,6 +32,8 @@ pub type App {
   pub readonly bone: Size = 0,
   pub page: Page = :chains,
   pub notice: Text = "",
+  // Printed after quitting, when a notice would be gone with the screen.
+  pub farewell: LogLine? = none,
   pub dialog: Dialog? = none,
   // What the robot's file held when it was last read or written.
   pub on_disk: Frozen<Snapshot> = Frozen.of(Snapshot { bytes: none }),

@@ -1,6 +1,6 @@
 // The program's questions, its forms and its help.
 import extra/term_ui as ui
-import ./app { App }
+import ./app { AfterSave, App }
 import ./design { Problem }
 import ./drafts { Draft }
 import ./form { BadField }
@@ -12,8 +12,8 @@ pub fn show(edit app: App, files: Files) {
   match app.dialog {
     none => {}
     some(:quit) => confirm_quit(edit app, files)
-    some(:overwrite) => confirm_overwrite(edit app, files)
-    some(:overwrite_list) => confirm_overwrite_list(edit app, files)
+    some(:overwrite(after)) => confirm_overwrite(edit app, files, after)
+    some(:overwrite_list(after)) => confirm_overwrite_list(edit app, files, after)
     some(:help) => help(edit app)
     some(:form(draft)) => fill_in(edit app, draft)
   }
@@ -26,34 +26,50 @@ fn confirm_quit(edit app: App, files: Files) {
 
   ui.dialog("quit", "Save before quitting?", () => {
     ui.text("Your latest changes aren't saved.")
-    if ui.is_pressed(:char('s'), help: "save") and saving.save(edit app, files) { ui.quit() }
+    if ui.is_pressed(:char('s'), help: "save") and saving.save(edit app, files, :quit) { ui.quit() }
     if ui.is_pressed(:char('d'), help: "discard") { ui.quit() }
     if ui.is_pressed(:escape, help: "stay") { app.dialog = none }
     ui.key_help()
   })
 }
 
-fn confirm_overwrite(edit app: App, files: Files) {
+fn confirm_overwrite(edit app: App, files: Files, after: AfterSave) {
   claim before saving.overwrite(_, _) { last ui.is_pressed(key: :char('o')) returned true }
+  claim before ui.quit() { after is :quit and last saving.save returned true }
 
   ui.dialog("overwrite", "Overwrite the file?", () => {
     ui.text("Something else has changed {files.robot.display()} since you opened or saved it.")
-    if ui.is_pressed(:char('o'), help: "overwrite") { saving.overwrite(edit app, files) }
+    if ui.is_pressed(:char('o'), help: "overwrite")
+        and saving.overwrite(edit app, files, after)
+        and after is :quit {
+      ui.quit()
+    }
+
     if ui.is_pressed(:char('c'), help: "save a copy") { saving.save_copy(edit app, files) }
     if ui.is_pressed(:escape, help: "cancel") { app.dialog = none }
     ui.key_help()
   })
 }
 
-fn confirm_overwrite_list(edit app: App, files: Files) {
+fn confirm_overwrite_list(edit app: App, files: Files, after: AfterSave) {
   claim before saving.overwrite_list(_, _) { last ui.is_pressed(key: :char('o')) returned true }
+  claim before ui.quit() { after is :quit and last saving.save returned true }
 
   ui.dialog("overwrite list", "Overwrite the wiring list?", width: :fixed(56), () => {
     ui.text(
       "The robot is saved, but {files.list.display()} isn't its list as you opened or saved it. It may hold notes, or be another robot's."
     )
-    if ui.is_pressed(:char('k'), help: "keep a copy") { saving.keep_list(edit app, files) }
-    if ui.is_pressed(:char('o'), help: "overwrite") { saving.overwrite_list(edit app, files) }
+
+    var is_saved = false
+    if ui.is_pressed(:char('k'), help: "keep a copy") {
+      is_saved = saving.keep_list(edit app, files, after)
+    }
+
+    if ui.is_pressed(:char('o'), help: "overwrite") {
+      is_saved = saving.overwrite_list(edit app, files, after)
+    }
+
+    if is_saved and after is :quit { ui.quit() }
     if ui.is_pressed(:escape, help: "leave it") { saving.leave_list(edit app, files) }
     ui.key_help()
   })

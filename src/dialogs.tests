@@ -162,6 +162,44 @@ test "leave to overwrite one file isn't leave to overwrite the other" {
   expect desk.press("\x1b").contains("(unsaved changes)")
 }
 
+test "a save quits once both files are written, if it was begun from q" {
+  var desk = saved_sample()
+  (is_from_q, has_their_robot, has_notes) =
+    (each(false, true), each(false, true), each(false, true))
+  var keys = if is_from_q { "qs" } else { "s" }
+  if has_their_robot {
+    io.save("r.json", "theirs")
+    keys.add("o")
+  }
+
+  if has_notes {
+    _ = add_notes()
+    keys.add(each("k", "o"))
+  }
+
+  _ = desk.press(mend_knee + keys)
+  expect desk.session.has_quit() == is_from_q
+  expect Design.from_json(Fs.files["r.json"]) == with_knee_mended()
+  expect Fs.files["r-wiring.csv"] == list_of(with_knee_mended())
+}
+
+test "a save from q that's given up doesn't quit, and nor does the next one" {
+  var desk = saved_sample()
+  _ = add_notes()
+  expect desk.press("{mend_knee}qs\x1b").contains("out of date")
+  expect desk.press(each("sk", "so")).contains("Saved r.json") and not desk.session.has_quit()
+}
+
+test "a save from q doesn't quit if the robot's file lost the changes during the question" {
+  var desk = saved_sample()
+  _ = add_notes()
+  _ = desk.press("{mend_knee}qs")
+  io.save("r.json", "theirs")
+  expect desk.press(each("k", "o")).contains("Overwrite the file?") and not desk.session.has_quit()
+  _ = desk.press("o")
+  expect desk.session.has_quit() and Design.from_json(Fs.files["r.json"]) == with_knee_mended()
+}
+
 // What someone else can leave in place of the list. `list_of_version` may well be one that this
 // run made earlier.
 type Tampering =

@@ -40,7 +40,7 @@ claim never uses Files.save except [saving.save]
 claim never uses Files.read except [saving.open, saving.overwrite]
 claim before saving.open(_, _) { not saving.open called }
 
-claim before saving.overwrite(app, _) { app.dialog is some(:overwrite) }
+claim before saving.overwrite(app, _) { app.dialog is some(:overwrite(_)) }
 claim never uses saving.overwrite except [dialogs.confirm_overwrite]
 
 // Beyond a save's own try, the list is written only in answer to the question about it.
@@ -49,7 +49,12 @@ claim never uses saving.keep_list except [dialogs.confirm_overwrite_list]
 claim never uses saving.overwrite_list except [dialogs.confirm_overwrite_list]
 
 // Each of these says when it may quit.
-claim never uses ui.quit except [view.browsing_keys, dialogs.confirm_quit]
+claim never uses ui.quit except [
+  view.browsing_keys,
+  dialogs.confirm_quit,
+  dialogs.confirm_overwrite,
+  dialogs.confirm_overwrite_list,
+]
 
 // How long the program has to finish after a signal such as SIGTERM.
 const time_to_stop = 5s
@@ -96,7 +101,10 @@ fn main() -> u8 {
   }
 
   match ending {
-    :quit => 0
+    :quit => {
+      if app.farewell is some(line) { Log.line("wiring: {line}") }
+      0
+    }
     :interrupted => {
       rescue(app, files)
       130  // as a shell reports Ctrl-C

@@ -70,6 +70,13 @@ test "a save writes the robot and its list, and the next run carries on from the
   expect Design.from_json(Fs.files["robot.json"]) == Design.humanoid()
 }
 
+test "a list that's kept on the way out is named once the screen has gone" {
+  notes = wiring_list.to_csv(Harness.new(Design.humanoid())) + "crimped"
+  Fs.files["robot-wiring.csv"] = copy notes.bytes
+  expect run_with_keys("{a_move}qsk") == 0 and Fs.files["robot-wiring-kept-1.csv"] == notes
+  expect Log.lines == ["wiring: the old list is in robot-wiring-kept-1.csv"]
+}
+
 test "discarding writes nothing" {
   expect run_with_keys("{a_move}qd") == 0 and Fs.files.is_empty()
 }

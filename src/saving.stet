@@ -1,6 +1,6 @@
 // Joins the interface to its files: opening, saving and quitting.
 import file_changes { Snapshot }
-import ./app { App }
+import ./app { AfterSave, App }
 import ./design { Design, Problem }
 import ./storage { ChangedOnDisk, Consent, Files, ListChanged }
 
@@ -16,8 +16,9 @@ pub fn open(files: Files, take if_new: Design) -> App {
   app
 }
 
-// Returns false if it didn't save everything, in which case the screen says why.
-pub fn save(edit app: App, files: Files) -> Bool {
+// Returns false if it didn't save everything, in which case the screen says why or asks a question.
+// So do the answers below, which each carry on with the save.
+pub fn save(edit app: App, files: Files, after: AfterSave = :stay) -> Bool {
   claim before Files.save(_, harness, expected) {
     harness.design == old app.harness.design and expected == old app.on_disk.value
   }
@@ -37,9 +38,9 @@ pub fn save(edit app: App, files: Files) -> Bool {
   files.save(app.harness.value, edit known, edit app.own_lists) catch e {
     app.on_disk = Frozen.of(known)
     match e {
-      ChangedOnDisk(_) => app.dialog = :overwrite
+      ChangedOnDisk(_) => app.dialog = :overwrite(after)
       ListChanged(_) => {
-        app.dialog = :overwrite_list
+        app.dialog = :overwrite_list(after)
         app.mark_save_failed()
       }
       Problem(problem) => {
@@ -60,46 +61,50 @@ pub fn save(edit app: App, files: Files) -> Bool {
 }
 
 // Saves over whatever the robot's file holds now.
-pub fn overwrite(edit app: App, files: Files) {
+pub fn overwrite(edit app: App, files: Files, after: AfterSave) -> Bool {
   app.dialog = none
   app.on_disk = Frozen.of(files.read()) catch problem {
     app.notice = "Not saved: {problem.message}"
-    return
+    return false
   }
 
-  _ = save(edit app, files)
+  save(edit app, files, after)
 }
 
-// Copies the list that's there now, and then replaces it and finishes the save.
-pub fn keep_list(edit app: App, files: Files) {
+// Copies the list that's there now, and then replaces it.
+pub fn keep_list(edit app: App, files: Files, after: AfterSave) -> Bool {
   app.dialog = none
   kept = files.copy_list() catch e {
     app.notice =
       "The robot is saved, but its list isn't, as the old one couldn't be kept: {e.unquoted()}"
-    return
+    return false
   }
 
-  (name, copied) = kept else return replace_list(edit app, files, :unasked)
-  replace_list(edit app, files, :kept(copied))
+  (name, copied) = kept else return replace_list(edit app, files, :unasked, after)
+  is_saved = replace_list(edit app, files, :kept(copied), after)
   app.notice = "The old list is in {name}. {app.notice}"
+  if is_saved and after is :quit { app.farewell = "the old list is in {name}" }
+  is_saved
 }
 
-// Replaces whatever list is there now, and finishes the save.
-pub fn overwrite_list(edit app: App, files: Files) { replace_list(edit app, files, :overwrite) }
+// Replaces whatever list is there now.
+pub fn overwrite_list(edit app: App, files: Files, after: AfterSave) -> Bool {
+  replace_list(edit app, files, :overwrite, after)
+}
 
-fn replace_list(edit app: App, files: Files, consent: Consent) {
+fn replace_list(edit app: App, files: Files, consent: Consent, after: AfterSave) -> Bool {
   app.dialog = none
   files.save_list(app.harness.value, edit app.own_lists, consent) catch e {
     match e {
-      ListChanged(_) => app.dialog = :overwrite_list
+      ListChanged(_) => app.dialog = :overwrite_list(after)
       Problem(problem) => app.notice = problem.message
     }
 
-    return
+    return false
   }
 
   // The robot's file may have changed while the question was open, and a save would notice that.
-  _ = save(edit app, files)
+  save(edit app, files, after)
 }
 
 pub fn leave_list(edit app: App, files: Files) {

@@ -59,8 +59,8 @@ test "a failed save can be tried again, and asks first only if its write landed 
   is_unconfirmed = has_landed and app.notice.starts_with("Not saved")
 
   expect save(edit app, robot_files()) == not is_unconfirmed
-  expect (app.dialog == :overwrite) == is_unconfirmed
-  if is_unconfirmed { overwrite(edit app, robot_files()) }
+  expect (app.dialog == :overwrite(:stay)) == is_unconfirmed
+  if is_unconfirmed { expect overwrite(edit app, robot_files(), :stay) }
   expect not app.has_unsaved_changes()
   expect Design.from_json(Fs.files["robot.json"]) == with_wires(2)
 }
@@ -68,18 +68,18 @@ test "a failed save can be tried again, and asks first only if its write landed 
 test "a file that was made or removed since the robot was opened counts as changed" {
   var app = open(robot_files(), with_wires(1))
   io.save("robot.json", "theirs")
-  expect not save(edit app, robot_files()) and app.dialog == :overwrite
+  expect not save(edit app, robot_files()) and app.dialog == :overwrite(:stay)
   expect Fs.files["robot.json"] == "theirs"
 
-  overwrite(edit app, robot_files())
+  expect overwrite(edit app, robot_files(), :stay)
   io.remove("robot.json")
-  expect not save(edit app, robot_files()) and app.dialog == :overwrite
+  expect not save(edit app, robot_files()) and app.dialog == :overwrite(:stay)
 }
 
 test "leave to overwrite is good for one save" {
   var app = saved_app()
   io.save("robot.json", "theirs")
-  overwrite(edit app, robot_files())
+  expect overwrite(edit app, robot_files(), :stay)
   expect Design.from_json(Fs.files["robot.json"]) == with_wires(1)
 
   io.save("robot.json", "theirs")
@@ -120,7 +120,8 @@ test "however the disk fails, a save doesn't replace an edited list unasked" {
 
 test "however the disk fails, keeping a list never loses it" {
   var (app, notes) = asked_about_notes()
-  simulate(() => keep_list(edit app, robot_files()))
+  is_saved = simulate(() => keep_list(edit app, robot_files(), :stay))
+  expect is_saved == not app.has_unsaved_changes()
   expect is_in_a_file(notes)
   if Fs.files["list.csv"] != notes { expect app.notice.contains("robot-wiring-kept-1.csv") }
   if app.has_unsaved_changes() { return }
@@ -130,7 +131,7 @@ test "however the disk fails, keeping a list never loses it" {
 test "a power cut while a list is being kept never loses it" {
   var (app, notes) = asked_about_notes()
   Disk.power_loss_after = each(0..30)
-  keep_list(edit app, robot_files())
+  _ = keep_list(edit app, robot_files(), :stay)
   Disk.restart(each(0..4))
   expect is_in_a_file(notes)
 }
