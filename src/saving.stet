@@ -1,5 +1,6 @@
 // Joins the interface to its files: opening, saving and quitting.
 import file_changes { Snapshot }
+import io
 import ./app { AfterSave, App }
 import ./design { Design, Problem }
 import ./storage { ChangedOnDisk, Consent, Files, ListChanged }
@@ -73,6 +74,11 @@ pub fn overwrite(edit app: App, files: Files, after: AfterSave) -> Bool {
 
 // Copies the list that's there now, and then replaces it.
 pub fn keep_list(edit app: App, files: Files, after: AfterSave) -> Bool {
+  claim before Files.save_list(_, _, _, consent) {
+    consent is :unasked
+      or (consent is :kept(copied) and any io.save_new(_, saved) returned _ { saved == copied })
+  }
+
   app.dialog = none
   kept = files.copy_list() catch e {
     app.notice =

@@ -78,8 +78,23 @@ pub fn Files.save(self, harness: Harness, edit known: Snapshot, edit own: OwnLis
 
 // The robot has to be saved first. A file that isn't a list is left alone, whatever the consent.
 pub fn Files.save_list(self, harness: Harness, edit own: OwnLists, consent: Consent) {
+  claim never uses files except [io.update]
+  claim before io.update(path: path) { identical(path, @list) }
+  claim io.update.calls.size <= 1 and succeeds == io.update returned _
+
+  // Nothing becomes this run's own but what it wrote.
+  claim identical(own.opened, old own.opened)
+  claim own.written.value
+    == if succeeds { wiring_list.to_csv(harness) } else { old own.written.value }
+
   list = wiring_list.to_csv(harness)
   io.update(@list, before => {
+    // What someone else put there is lost only if it has a copy, or the engineer chose that.
+    claim if succeeds and before is some(there) and not is_expendable(there, list, own) {
+      wiring_list.is_wiring_list(there)
+        and (consent is :overwrite or (consent is :kept(copied) and copied == there))
+    }
+
     if before is some(there) and not is_expendable(there, list, own) {
       if not wiring_list.is_wiring_list(there) {
         fail Problem {
