@@ -81,6 +81,17 @@ test "discarding writes nothing" {
   expect run_with_keys("{a_move}qd") == 0 and Fs.files.is_empty()
 }
 
+test "q and c keep the work if the robot's folder is missing" {
+  Env.arguments = ["nope/r.json"]
+  expect run_with_keys("jllllllllll h qc\x03") == 0  // Ctrl-C would end a run that hadn't quit.
+  expect Log.lines == ["wiring: your unsaved changes are in r-unsaved-1.json"]
+  expect Fs.files.keys() == ["r-unsaved-1.json"] and Terminal.mode is :normal
+
+  var expected = Design.humanoid()
+  expected.chains[1].devices.swap(3, 4)
+  expect Design.from_json(Fs.files["r-unsaved-1.json"]) == expected
+}
+
 test "the list can go elsewhere, but not over the robot" {
   Env.arguments = ["robot.json", "--list", each("links.csv", "robot.json")]
   expect run_with_keys("sq") == 0
