@@ -280,3 +280,32 @@ test "whatever is done to the list, a save replaces just what's its own or what 
     }
   }
 }
+
+type Trouble = no_folder | robot_denied | robot_changed | list_denied | list_edited | not_a_list
+
+test "whatever is wrong with the files, there's a way to quit, and none but d loses the work" (
+  troubles: List<Trouble>,
+  choices: List<u8>,
+) {
+  var desk = saved_sample()
+  for trouble in Trouble.all.filter(each => troubles.has(each)) {
+    match trouble {
+      :no_folder => desk = Desk.open("nope/r.json", "r")
+      :robot_denied => Fs.denied.push("r.json")
+      :robot_changed => Fs.files["r.json"] = copy "theirs".bytes
+      :list_denied => Fs.denied.push("r-wiring.csv")
+      :list_edited => Fs.files["r-wiring.csv"].extend("crimped")
+      :not_a_list => Fs.files["r-wiring.csv"] = copy "budget".bytes
+    }
+  }
+
+  keys = ["llll l ", "u", "s", "qs", "q", "c", "k", "o", "\x1b"]
+  drawn = choices.first_items(12).map(choice => Text(keys[choice % keys.size]))
+  for typed in [mend_knee] + drawn + ["\x1b", "q", "c"] {
+    if not desk.session.has_quit() { _ = desk.press(typed) }
+  }
+
+  robot = desk.app.harness.design
+  expect desk.session.has_quit()
+  expect robot == Design.humanoid() or Fs.files.any((_, contents) => contents == robot.to_json())
+}
