@@ -7,8 +7,9 @@ SPEC.md is a short brief. These are the readings that the program follows.
   that's encoded in two ways, are different groups, and no split between them is flagged.
 - **Who opens the wiring list?** It's plain UTF-8, which suits scripts. Excel would need a byte-order
   mark for names outside ASCII.
-- **What if the robot's file can't be written,** as when its folder is missing? The save fails, and
-  q offers only to try again or to discard. Ctrl-C keeps a copy, but the screen doesn't offer one.
+- **Should q check that a finished save is still there?** It doesn't. If something else replaces the
+  robot's file after a save, the title shows no unsaved changes, and q quits unasked. Asking would
+  also catch an engineer who has edited the JSON by hand, and quits in order to load it.
 
 ## Rules that must always hold
 1. Moving devices around never loses one, doubles one or changes one.
@@ -20,6 +21,7 @@ SPEC.md is a short brief. These are the readings that the program follows.
 6. Devices that must update together are flagged whenever they're on different chains.
 7. What I save is what I saw. A save never loses anything that someone else put in the robot's file
    or the wiring list, unless I chose to overwrite that file.
+8. The program never chooses to quit with changes that are in no file, unless I chose to discard them.
 
 ## Other rules
 - The bus is polled: one update sends each device's message in turn.
@@ -59,7 +61,8 @@ SPEC.md is a short brief. These are the readings that the program follows.
 - A file that doesn't begin with the list's heading is left alone, and the screen says so.
 - A name that a spreadsheet would run as a formula, such as -x, has a ' before it in the list.
 - After Ctrl-C or a signal, unsaved changes go in a new NAME-unsaved-N.json in the working folder, or
-  are printed if that fails.
+  are printed if that fails. q's `c` writes the same file, and names it on standard error in the same
+  way, but exits with 0. If that copy fails, the program stays open and says why.
 - Three limits are accepted. A change that's made in the instant between comparing a file and
   replacing it is lost. What's typed in an open form isn't kept at Ctrl-C. If a save reported an
   error but had written a file, the next one may ask needlessly whether to overwrite it.

@@ -18,7 +18,7 @@ pub table Page | title: Str {
   warnings     | "Warnings"
 }
 
-// What follows once a save has written both files. It's carried through the save's questions.
+// What follows a save or a copy that succeeds. It's carried through a save's questions.
 pub type AfterSave = stay | quit
 
 pub type Dialog = quit | overwrite(AfterSave) | overwrite_list(AfterSave) | help | form(Draft)

@@ -21,12 +21,18 @@ pub fn show(edit app: App, files: Files) {
 
 fn confirm_quit(edit app: App, files: Files) {
   claim before ui.quit() {
-    last saving.save returned true or last ui.is_pressed(key: :char('d')) returned true
+    last saving.save returned true
+      or last saving.save_copy returned true
+      or last ui.is_pressed(key: :char('d')) returned true
   }
 
-  ui.dialog("quit", "Save before quitting?", () => {
+  ui.dialog("quit", "Save before quitting?", width: :fixed(56), () => {
     ui.text("Your latest changes aren't saved.")
     if ui.is_pressed(:char('s'), help: "save") and saving.save(edit app, files, :quit) { ui.quit() }
+    if ui.is_pressed(:char('c'), help: "save a copy") and saving.save_copy(edit app, files, :quit) {
+      ui.quit()
+    }
+
     if ui.is_pressed(:char('d'), help: "discard") { ui.quit() }
     if ui.is_pressed(:escape, help: "stay") { app.dialog = none }
     ui.key_help()
@@ -45,7 +51,10 @@ fn confirm_overwrite(edit app: App, files: Files, after: AfterSave) {
       ui.quit()
     }
 
-    if ui.is_pressed(:char('c'), help: "save a copy") { saving.save_copy(edit app, files) }
+    if ui.is_pressed(:char('c'), help: "save a copy") {
+      _ = saving.save_copy(edit app, files, :stay)
+    }
+
     if ui.is_pressed(:escape, help: "cancel") { app.dialog = none }
     ui.key_help()
   })

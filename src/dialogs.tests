@@ -281,6 +281,15 @@ test "whatever is done to the list, a save replaces just what's its own or what 
   }
 }
 
+test "q offers a copy, and stays open to say why if that fails" {
+  var desk = saved_sample()
+  expect desk.press("{mend_knee}q").contains("s save  c save a copy  d discard  escape stay")
+  Fs.denied = ["r-unsaved-1.json"]
+  screen = desk.press("c")
+  expect screen.contains("Not saved: ./r-unsaved-1.json: access is denied")
+  expect screen.contains("(unsaved changes)") and not desk.session.has_quit()
+}
+
 type Trouble = no_folder | robot_denied | robot_changed | list_denied | list_edited | not_a_list
 
 test "whatever is wrong with the files, there's a way to quit, and none but d loses the work" (

@@ -118,9 +118,20 @@ pub fn leave_list(edit app: App, files: Files) {
   app.notice = "The robot is saved, but {files.list.display()} is out of date."
 }
 
-pub fn save_copy(edit app: App, files: Files) {
+// Saves the design in a file of its own. Returns false if it couldn't, and then the screen says
+// why.
+pub fn save_copy(edit app: App, files: Files, after: AfterSave) -> Bool {
+  claim before io.save_new(_, contents) { contents == (old app.harness.design).to_json().bytes }
+  claim app.harness.design == old app.harness.design
+  claim result == io.save_new returned _
+
   app.dialog = none
-  app.notice = "Your version is in {files.save_copy(app.harness.design)}." catch e {
-    "Not saved: {e.unquoted()}"
+  name = files.save_copy(app.harness.design) catch e {
+    app.notice = "Not saved: {e.unquoted()}"
+    return false
   }
+
+  app.notice = "Your version is in {name}."
+  if after is :quit { app.farewell = "your unsaved changes are in {name}" }
+  true
 }

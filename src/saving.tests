@@ -94,7 +94,7 @@ test "a file that can't be read isn't taken for a new one" {
 test "a copy that can't be saved says so" {
   var app = saved_app()
   Fs.free_bytes = 0
-  save_copy(edit app, robot_files())
+  expect not save_copy(edit app, robot_files(), :stay)
   expect app.notice.starts_with("Not saved: ")
 }
 
