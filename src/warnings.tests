@@ -47,6 +47,29 @@ test "a group of one is pointed out, even if its device lists it twice" {
     == ["Group gase has only imu in it. Is it misspelled?"]
 }
 
+// The sample with its two faults mended, and each leg in just one group.
+fn with_leg_groups(left: Name, right: Name) -> Harness {
+  var robot = Design.humanoid()
+  sole = robot.chains[3].devices.remove(4)
+  robot.chains[0].devices.push(sole)
+  robot.chains[1].devices.swap(3, 4)
+  for edit device in robot.chains[0].devices { device.groups = [left] }
+  for edit device in robot.chains[1].devices { device.groups = [right] }
+  Harness.new(robot)
+}
+
+test "groups that only look alike get one warning, and stay different groups" {
+  (left, right): (Name, Name) = each(("Step", "step"), ("\u{e9}", "e\u{301}"))
+  harness = with_leg_groups(left, right)
+  expect find(harness)
+    == ["Groups {left}, {right} differ only in case or encoding (see l-hip-yaw, r-hip-yaw)"]
+  expect harness.design.chains.all(
+    chain => chain.devices.all(device => not harness.is_flagged(device))
+  )
+}
+
+test "an accent makes a different name" { expect find(with_leg_groups("e", "\u{e9}")).is_empty() }
+
 // How each warning should begin, by the model.
 fn expected_warnings(robot: Design) -> List<Text> {
   var starts = List<Text>()
