@@ -1,5 +1,6 @@
 // What's wrong with a harness that could be built, but wouldn't do what the engineer asked.
-import ./design { Amps, Bus, Name }
+import unicode
+import ./design { Amps, Bus, Chain, Name }
 import ./bus { Timing }
 import ./cable { Cable }
 import ./groups
@@ -32,6 +33,16 @@ spec fn has_room(harness: Harness, joint: Size) -> Bool {
   harness.wires_through(joint) <= limit
 }
 
+spec fn has_no_look_alikes(chains: [Chain]) -> Bool {
+  every one: Name, other: Name {
+    if chains.any(chain => groups.has_member(chain.devices, one))
+        and chains.any(chain => groups.has_member(chain.devices, other))
+        and unicode.name_key(one) == unicode.name_key(other) {
+      one == other
+    }
+  }
+}
+
 // Returns a sentence for each thing that's wrong.
 pub fn find(harness: Harness) -> List<Text> {
   // The engineer is never told that all is well when it isn't.
@@ -42,6 +53,9 @@ pub fn find(harness: Harness) -> List<Text> {
       })
       and every joint in 0..harness.skeleton.bones.size { has_room(harness, joint) }
   }
+
+  // Nor while two groups' names differ only in case or encoding.
+  claim if result.is_empty() { has_no_look_alikes(harness.design.chains) }
 
   about_groups(harness) + about_chains(harness) + about_joints(harness)
 }

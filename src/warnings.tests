@@ -116,3 +116,35 @@ test "there's one warning for each thing that the model finds wrong" (sketch: Sk
     expect found.count(warning => warning.starts_with(start)) == 1
   }
 }
+
+// Each row has spellings of one name, and no two rows look alike.
+const spellings: List<List<Name>> = [
+  ["step", "Step", "STEP"],
+  ["\u{e9}", "e\u{301}", "\u{c9}", "E\u{301}"],
+  ["e", "E"],
+  ["fu\u{df}", "FUSS"],
+  ["\u{3bf}\u{3c2}", "\u{39f}\u{3a3}"],                // Greek has two small sigmas.
+  ["\u{1ec7}", "e\u{323}\u{302}", "e\u{302}\u{323}"],  // Two accents can come in either order.
+]
+
+// Each choice puts a device of the sample in a group, and is its chain, its position and the name.
+test "each set of look-alike groups gets one more warning, which names every spelling" (
+  choices: List<(u8, u8, u8)>,
+) {
+  names = spellings.flat_map(row => copy row)
+  var robot = Design.humanoid(), used = List<Name>()
+  for (chain, at, name) in choices {
+    robot.chains[chain % 4].devices[at % 5].groups.push(names[name % names.size])
+    used.push(names[name % names.size])
+  }
+
+  sets = spellings.map(row => row.filter(name => used.has(name))).filter(set => set.size > 1)
+  found = find(Harness.new(robot))
+  named = found.filter_map(warning => {
+    (listed, _) = (try warning.strip_prefix("Groups ")).cut_text(" differ only")
+    listed.split_text(", ").map(name => Text(name)).sorted()
+  })
+
+  expect named.sorted() == sets.map(set => set.map(name => Text(name)).sorted()).sorted()
+  expect found.size == expected_warnings(robot).size + sets.size
+}
