@@ -3,8 +3,6 @@
 ## Open questions
 SPEC.md is a short brief. These are the readings that the program follows.
 
-- **Are names that look alike the same?** Only if their bytes are. So "Step" and "step", or an é
-  that's encoded in two ways, are different groups, and no split between them is flagged.
 - **Who opens the wiring list?** It's plain UTF-8, which suits scripts. Excel would need a byte-order
   mark for names outside ASCII.
 - **Should q check that a finished save is still there?** It doesn't. If something else replaces the
@@ -22,6 +20,7 @@ SPEC.md is a short brief. These are the readings that the program follows.
 7. What I save is what I saw. A save never loses anything that someone else put in the robot's file
    or the wiring list, unless I chose to overwrite that file.
 8. The program never chooses to quit with changes that are in no file, unless I chose to discard them.
+9. "No warnings" never shows while two group names differ only in case or encoding.
 
 ## Other rules
 - The bus is polled: one update sends each device's message in turn.
@@ -41,6 +40,10 @@ SPEC.md is a short brief. These are the readings that the program follows.
 - While a device is being carried, keys that edit, undo, save or turn the page do nothing, nor does q.
 - A device that lists a group twice is in it once.
 - A group with one member is a warning too, since it's probably misspelled.
+- Group names that differ only in case, or in how an accented letter is encoded, stay different
+  groups. Each such set gets one more warning, even on one chain, which names every spelling and a
+  device that has it. Case follows Unicode's default rules, so ß matches SS, but Turkish ı doesn't
+  match I.
 - A chain with nothing to send is "idle", and is never too slow.
 - When a limb's length is edited, whatever was at its far end stays at that end. On a limb of
   length 0, everything stays at the start.

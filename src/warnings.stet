@@ -65,9 +65,12 @@ fn about_groups(harness: Harness) -> List<Text> {
     every group: Name { not harness.split_groups.has(group) }
   }
 
+  claim if result.is_empty() { has_no_look_alikes(harness.design.chains) }
+
+  members_of = groups.members(harness.design.chains)
   homes = groups.homes(harness.design.chains)
   var found = List<Text>()
-  for group, members in groups.members(harness.design.chains) {
+  for group, members in members_of {
     if harness.split_groups.has(group) {
       found.push("Group {group} is split among chains: {homes[group].join(", ")}")
     }
@@ -76,6 +79,46 @@ fn about_groups(harness: Harness) -> List<Text> {
     if members is [only] {
       found.push("Group {group} has only {only} in it. Is it misspelled?")
     }
+  }
+
+  found + about_spellings(members_of)
+}
+
+fn about_spellings(members_of: Map<Name, List<Name>>) -> List<Text> {
+  claim if result.is_empty() {
+    every one: Name, other: Name {
+      if members_of.has(one)
+          and members_of.has(other)
+          and unicode.name_key(one) == unicode.name_key(other) {
+        one == other
+      }
+    }
+  }
+
+  var spellings = Map<Text, List<Name>>()
+  for group, _ in members_of {
+    invariant every done: Name {
+      if members_of.has(done) and not _rest.has(done) {
+        spellings.get(unicode.name_key(done)) is some(names) and names.has(done)
+      }
+    }
+
+    spellings.get_or_insert(unicode.name_key(group), []).push(group)
+  }
+
+  var found = List<Text>()
+  for _, names in spellings {
+    invariant if found.is_empty() {
+      every key, done in spellings { _rest.has(key) or done.size < 2 }
+    }
+
+    if names.size < 2 { continue }
+
+    // Two encodings look the same on the screen, so this names a device that has each.
+    examples = names.map(group => members_of[group][0])
+    found.push(
+      "Groups {names.join(", ")} differ only in case or encoding (see {examples.join(", ")})"
+    )
   }
 
   found
