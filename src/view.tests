@@ -89,6 +89,29 @@ test "joints that don't fit are counted" {
   expect desk.press("").contains("and 8 more")
 }
 
+// The sample, with five fingers at the far end of each hand.
+fn with_fingers() -> Design {
+  var robot = Design.humanoid()
+  for side in ["l", "r"] {
+    for at in 0..5 {
+      place = design.Place { limb: "{side}-hand", mm: 120 }
+      joint = design.Joint { name: "{side}-knuckle{at}", place }
+      robot.limbs.push(design.Limb { name: "{side}-finger{at}", length_mm: 60, joint })
+    }
+  }
+
+  robot
+}
+
+test "fingers hide neither an overfull knee nor the selected link's joints" {
+  var desk = Desk.new(with_fingers())
+  shown = panel_rows(desk.press(""), 1).join(" ")
+  expect shown.contains("r-knee 12/8!") and shown.ends_with("and 11 more")
+
+  on_link = panel_rows(desk.press("j" + "l".repeat(11)), 1).join(" ")
+  expect on_link.contains("▸r-knee 12/8!") and on_link.contains("▸r-ankle 4/4")
+}
+
 test "a long name doesn't cut off the joints' counts" {
   var robot = Design.humanoid()
   if edit robot.limbs[3].joint is some(joint) { joint.name = "left_shoulder_pitch_actuator_joint1" }
