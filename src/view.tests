@@ -463,6 +463,39 @@ test "the lanes and the panels agree with the model, on every link" (sketch: rob
   }
 }
 
+// What the joints panel lists, down one column after another. The last may be such as "and 3".
+fn listed_joints(screen: Str) -> List<Text> {
+  rows = panel_rows(screen, 1).map(row => row.trim_suffix(" more").words().map(word => Text(word)))
+  range(rows[0].size / 2).flat_map(column => rows.filter_map(words => {
+    "{try words.get(2 * column)} {words[2 * column + 1]}"
+  }))
+}
+
+test "a full joints panel chooses the link's, then the overfull, then the rest, and keeps their order" (
+  limits: List<robots.Small?>,
+  size: (u8, u8),
+  chain: u8,
+  item: u8,
+) {
+  var robot = with_fingers()
+  for at, limit in limits.first_items(robot.limbs.size) {
+    if edit robot.limbs[at].joint is some(joint) { joint.max_wires = limit }
+  }
+
+  keys = "j".repeat(chain % 4) + "l".repeat(item % 12)
+  var small = Desk.new(robot, (40 + size.0 % 100, 15 + size.1 % 20))
+  var large = Desk.new(robot, (180, 50))
+  (shown, all) = (listed_joints(small.press(keys)), listed_joints(large.press(keys)))
+  expect all.size == 24
+  if shown == all { return }
+
+  on_link = all.filter(joint => joint.starts_with("▸"))
+  overfull = all.filter(joint => joint.ends_with("!") and not on_link.has(joint))
+  rest = all.filter(joint => not on_link.has(joint) and not overfull.has(joint))
+  chosen = (on_link + overfull + rest)[..shown.size - 1]
+  expect shown == all.filter(joint => chosen.has(joint)) + ["and {all.size - chosen.size}"]
+}
+
 // The same robot, with up to 99 more letters in the names of its joints, chains and devices.
 fn with_longer_names(take robot: Design, extra: (u8, u8, u8)) -> Design {
   var renamed = robot
