@@ -49,6 +49,9 @@ SPEC.md is a short brief. These are the readings that the program follows.
   length 0, everything stays at the start.
 - On a small screen, long names are shortened before figures are, and whatever is cut short ends in
   an ellipsis. On a very short one the panels are left out. The Skeleton page has every joint.
+- If the joints don't all fit in their panel, it chooses the selected link's first, then overfull
+  ones, then the rest. Among the link's own, the overfull come first too. Those chosen are drawn in
+  the Skeleton page's order, and "and N more" counts the others.
 - If something else has changed the robot's file, a save asks before it overwrites that.
 - A robot's file or a list in the working folder can't be a link that leads out of that folder.
   Give the path that it leads to.

@@ -45,17 +45,29 @@ fn draw(app: App, edit frame: Frame) {
     Set()
   }
 
-  for at, text in tallies.first_items(cells) {
+  shown = chosen(app.harness, on_link, cells)
+  for at in 0..min(tallies.size, cells) {
     (column, row) = (at / frame.rows * width, at % frame.rows)
-    if at == cells - 1 and tallies.size > cells {
+    if at == shown.size {
       return clipping.put(edit frame, column + 1, row, "and {tallies.size - at} more", styles.muted)
     }
 
-    joint = at + 1
+    joint = shown[at]
     usual = if on_link.has(joint) { styles.strong } else { styles.plain }
     style = if warnings.is_crowded(app.harness, joint) { styles.caution } else { usual }
     if on_link.has(joint) { frame.put(column, row, "▸", styles.broken) }
     frame.put(column + 1, row, tui.truncate(skeleton.joint_name(joint), name_width), style)
-    clipping.put(edit frame, column + name_width + 2, row, text, style)
+    clipping.put(edit frame, column + name_width + 2, row, tallies[joint - 1], style)
   }
+}
+
+// The joints to show, in the skeleton's order. If they don't all fit, a cell is left to say so.
+fn chosen(harness: Harness, on_link: Set<Size>, cells: Int) -> List<Size> {
+  joints = List<Size>.filled_by(harness.skeleton.bones.size - 1, at => at + 1)
+  if joints.size <= cells { return joints }
+
+  // False sorts first, so the link's joints lead, and the overfull ones lead each part.
+  ranks =
+    joints.map(joint => (not on_link.has(joint), not warnings.is_crowded(harness, joint), joint))
+  ranks.sorted().first_items(max(cells - 1, 0)).map(rank => rank.2).sorted()
 }

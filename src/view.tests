@@ -112,6 +112,16 @@ test "fingers hide neither an overfull knee nor the selected link's joints" {
   expect on_link.contains("▸r-knee 12/8!") and on_link.contains("▸r-ankle 4/4")
 }
 
+test "if even the link's joints don't fit, an overfull one is among those shown" {
+  var robot = with_fingers()
+  robot.chains[1].controller = design.Place { limb: "l-finger0", mm: 0 }
+  robot.chains[1].devices[0].place = design.Place { limb: "r-foot", mm: 0 }
+  var desk = Desk.new(robot, (44, 24))
+  shown = listed_joints(desk.press("jl"))
+  expect shown[..6].all(joint => joint.starts_with("▸")) and shown[6..] == ["and 18"]
+  expect shown.has("▸r-knee 20/8!")
+}
+
 test "a long name doesn't cut off the joints' counts" {
   var robot = Design.humanoid()
   if edit robot.limbs[3].joint is some(joint) { joint.name = "left_shoulder_pitch_actuator_joint1" }
@@ -489,10 +499,10 @@ test "a full joints panel chooses the link's, then the overfull, then the rest, 
   expect all.size == 24
   if shown == all { return }
 
-  on_link = all.filter(joint => joint.starts_with("▸"))
-  overfull = all.filter(joint => joint.ends_with("!") and not on_link.has(joint))
-  rest = all.filter(joint => not on_link.has(joint) and not overfull.has(joint))
-  chosen = (on_link + overfull + rest)[..shown.size - 1]
+  by_need =
+    all.filter(joint => joint.ends_with("!")) + all.filter(joint => not joint.ends_with("!"))
+  on_link = by_need.filter(joint => joint.starts_with("▸"))
+  chosen = (on_link + by_need.filter(joint => not on_link.has(joint)))[..shown.size - 1]
   expect shown == all.filter(joint => chosen.has(joint)) + ["and {all.size - chosen.size}"]
 }
 
