@@ -2,7 +2,7 @@
 import io
 import system { FakeDisk }
 import ./design { Design }
-import ./desks { Desk, squeezed }
+import ./desks { Desk, filled, squeezed }
 import ./harness { Harness }
 import ./wiring_list
 
@@ -132,6 +132,19 @@ test "if the copy fails, the list is left alone and the screen says why" {
   screen = squeezed(desk.press("k"))
   expect screen.contains("couldn't be kept") and screen.contains("access is denied")
   expect Fs.files["r-wiring.csv"] == edited and screen.contains("(unsaved changes)")
+}
+
+test "a list with a name outside ASCII is marked as UTF-8, and is still the program's own" {
+  var desk = saved_sample()
+  expect Fs.files["r-wiring.csv"].starts_with("Chain")
+  _ = desk.press("jjjlle" + filled(["hüfte"]) + "s")
+  expect Fs.files["r-wiring.csv"].starts_with(concat([[0xef, 0xbb, 0xbf], "Chain"]))
+
+  // An older version of the program wrote it without the mark.
+  if each(false, true) { Fs.files["r-wiring.csv"].remove_range(0, 3) }
+  desk = open_r()
+  expect desk.press("{mend_knee}s").contains("Saved r.json")
+  expect Fs.files["r-wiring.csv"].starts_with("{byte_order_mark}Chain")
 }
 
 test "no other key answers the question about the list" {
