@@ -84,3 +84,30 @@ test "the heading names the columns in the order that they're filled" {
     "Split groups: left step",
   ]
 }
+
+type Named = chain | device | joint | split_group | whole_group | limb
+
+test "the list has a byte-order mark just when it holds a character outside ASCII" (
+  named: Named,
+  letter: Char,
+) {
+  name = design.Name.of("x{letter}x") else return
+  var robot = Design.humanoid()
+  match named {
+    :chain => robot.chains[3].name = name
+    :device => robot.chains[3].devices[4].name = name
+    :joint => if edit robot.limbs[1].joint is some(joint) { joint.name = name }
+    :split_group => for at in 0..2 { robot.chains[at].devices[0].groups = [name] }
+    :whole_group => robot.chains[0].devices[0].groups = [name]
+    :limb => robot.limbs.push(design.Limb {
+      name,
+      length_mm: 1,
+      joint: design.Joint { name: "spare", place: robot.chains[0].controller },
+    })
+  }
+
+  is_listed = named is :chain | :device | :joint | :split_group
+  list = to_csv(Harness.new(robot))
+  expect list.starts_with(if is_listed and Int(letter) > 127 { "\u{feff}Chain" } else { "Chain" })
+  expect is_wiring_list(list) and list.contains("x{letter}x".replace(`"`, `""`)) == is_listed
+}
