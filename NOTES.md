@@ -3,8 +3,6 @@
 ## Open questions
 SPEC.md is a short brief. These are the readings that the program follows.
 
-- **Who opens the wiring list?** It's plain UTF-8, which suits scripts. Excel would need a byte-order
-  mark for names outside ASCII.
 - **Should q check that a finished save is still there?** It doesn't. If something else replaces the
   robot's file after a save, the title shows no unsaved changes, and q quits unasked. Asking would
   also catch an engineer who has edited the JSON by hand, and quits in order to load it.

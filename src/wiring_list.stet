@@ -42,7 +42,9 @@ pub fn to_csv(harness: Harness) -> Text {
     }
   }
 
-  out.take_text()
+  // Without the mark, a spreadsheet may not read it as UTF-8.
+  rows = out.take_text()
+  if rows.is_ascii() { rows } else { "{byte_order_mark}{rows}" }
 }
 
 // A spreadsheet may add a byte-order mark or drop one, and that changes nothing in the list.
