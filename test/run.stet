@@ -98,6 +98,16 @@ fn swarm(chain_count: Size, group_size: Size) -> Design {
   robot
 }
 
+// The same robot, but each chain spells the groups' names in its own way.
+fn with_look_alikes(take robot: Design) -> Design {
+  var renamed = robot
+  for number, edit chain in renamed.chains {
+    for at, edit device in chain.devices { device.groups = ["{["É", "e\u{301}"][number]}{at}"] }
+  }
+
+  renamed
+}
+
 fn main() {
   program = settings.program("PROGRAM") else panic("PROGRAM isn't set")
   play("{program} robot.json", [
@@ -118,10 +128,25 @@ fn main() {
   ])
   expect_row("centipede-wiring.csv", "c1,2,d0.0,d1.0,0,4,50.000,,500,49,g0")
 
+  // The JSON is edited between these runs, so the second finds a list that isn't its own.
+  io.save("large/alike.json", swarm(2, 2).to_json())
+  play("{program} large/alike.json", [("s", "Saved large/alike.json")])
+  theirs = io.read("alike-wiring.csv")
+  io.save("large/alike.json", with_look_alikes(swarm(2, 2)).to_json())
+  play("{program} large/alike.json", [
+    ("ll l ", "(unsaved changes)"),
+    ("\t", "The root of the skeleton"),
+    ("\t", "Group É0 has only d0"),
+    ("s", "Overwrite the wiring list?"),
+    ("k", "The old list is in alike-wiring-kept-1.csv. Saved"),
+  ])
+  if io.read("alike-wiring-kept-1.csv") != theirs { panic("the old list wasn't kept") }
+
   // Work that grows with the product of two of these numbers would run out of time.
   for chain_count in [2, 20_000] {
     for group_size in [2, 60_000] {
       io.save("large/swarm.json", swarm(chain_count, group_size).to_json())
+      io.remove("swarm-wiring.csv")  // It's the last robot's, so the save would ask about it.
       play("{program} large/swarm.json", [
         ("ll l ", "(unsaved changes)"),
         ("\t", "The root of the skeleton"),
