@@ -71,6 +71,10 @@ fn about_groups(harness: Harness) -> List<Text> {
   homes = groups.homes(harness.design.chains)
   var found = List<Text>()
   for group, members in members_of {
+    invariant if found.is_empty() {
+      every done, _ in members_of { _rest.has(done) or not harness.split_groups.has(done) }
+    }
+
     if harness.split_groups.has(group) {
       found.push("Group {group} is split among chains: {homes[group].join(", ")}")
     }
