@@ -1,11 +1,10 @@
 # Notes
 
 ## Open questions
-SPEC.md is a short brief. These are the readings that the program follows.
-
 - **Should q check that a finished save is still there?** It doesn't. If something else replaces the
-  robot's file after a save, the title shows no unsaved changes, and q quits unasked. Asking would
-  also catch an engineer who has edited the JSON by hand, and quits in order to load it.
+  robot's file after a save, the title shows no unsaved changes, and q quits unasked. Rule 8 could
+  be read to forbid that. But asking would also stop an engineer who has edited the JSON by hand, and
+  is quitting in order to load it.
 
 ## Rules that must always hold
 1. Moving devices around never loses one, doubles one or changes one.

@@ -18,7 +18,7 @@ pub fn open(files: Files, take if_new: Design) -> App {
 }
 
 // Returns false if it didn't save everything, in which case the screen says why or asks a question.
-// So do the answers below, which each carry on with the save.
+// The same goes for `overwrite`, `keep_list` and `overwrite_list`, which carry on with a save.
 pub fn save(edit app: App, files: Files, after: AfterSave = :stay) -> Bool {
   claim before Files.save(_, harness, expected) {
     harness.design == old app.harness.design and expected == old app.on_disk.value
