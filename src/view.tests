@@ -495,7 +495,15 @@ test "a full joints panel chooses the link's, then the overfull, then the rest, 
   keys = "j".repeat(chain % 4) + "l".repeat(item % 12)
   var small = Desk.new(robot, (40 + size.0 % 100, 15 + size.1 % 20))
   var large = Desk.new(robot, (180, 50))
-  (shown, all) = (listed_joints(small.press(keys)), listed_joints(large.press(keys)))
+  screen = small.press(keys)
+
+  // On 15 rows, the panels are left out if the help for the keys takes two of them.
+  if size.1 % 20 == 0 and not screen.lines()[14].starts_with("space move") {
+    expect panel_rows(screen, 1).is_empty()
+    return
+  }
+
+  (shown, all) = (listed_joints(screen), listed_joints(large.press(keys)))
   expect all.size == 24
   if shown == all { return }
 
