@@ -1,14 +1,12 @@
 # Notes
 
 ## Open questions
-- **Should q check that a finished save is still there?** It doesn't. If something else replaces the
-  robot's file after a save, the title shows no unsaved changes, and q quits unasked. Rule 8 could
-  be read to forbid that. But asking would also stop an engineer who has edited the JSON by hand, and
-  is quitting in order to load it.
+None.
 
 ## Rules that must always hold
 1. Moving devices around never loses one, doubles one or changes one.
-2. A cable is as long as its way along the limbs, and goes through just the joints on that way.
+2. A cable is as long as its way along the limbs, plus a joint's slack each time that it goes through
+   one, and goes through just the joints on that way.
 3. A joint's count has every wire that passes through it, and a cable that doubles back counts twice.
 4. Each link carries the total current of everything beyond it, and that is just what its failure
    silences.
@@ -18,17 +16,29 @@
    or the wiring list, unless I chose to overwrite that file.
 8. The program never chooses to quit with changes that are in no file, unless I chose to discard them.
 9. "No warnings" never shows while two group names differ only in case or encoding.
+10. A device's voltage is never shown or listed as higher than would reach it.
+11. "No warnings" never shows while a device gets too little or too much, or a wire is over its rating.
+12. The gauge that's chosen is the thinnest that works, whenever one does.
 
 ## Other rules
 - The bus is polled: one update sends each device's message in turn.
 - A broken link silences every device beyond it, and no other.
-- A length is the distance along the skeleton, with no slack.
+- A link's panel says how much of its length is slack, if any is. A slack of 0 isn't written in the
+  robot's file.
+- A gauge that the program chose is never written in the robot's file, or filled in on a form. A
+  chain with a supply and no devices gets 28 AWG, and has no lowest voltage.
+- The warnings about supplies come after all the others. A device can get two, for too little and
+  for too much, and has one `!` on its lane however many reasons there are. A limit that can't be
+  checked, for want of a supply, marks no device.
+- A new device starts with the voltage limits of the one before it, and a new chain with the selected
+  one's supply. A new joint starts with no slack.
+- The list has its two columns for supplies even if the only chain with a supply has no devices.
 - Groups that share a device aren't merged. If A shares a group with B, and B another with C on a
   different chain, B and C are flagged but A isn't.
 - The wiring list stays in the working folder, wherever its robot is. Names such as 3-4 or 007 go in
   as they are, though a spreadsheet may take them for dates or numbers.
-- Lengths are whole millimeters, and currents have at most three decimals. A number can be at most
-  1,000,000, so that no total overflows, and a byte takes 8 to 64 bits.
+- Lengths are whole millimeters, currents have at most three decimals, and voltages two. A number can
+  be at most 1,000,000, so that no total overflows, and a byte takes 8 to 64 bits.
 - Limbs, joints, chains and devices each have unique names. Case matters, in groups too. A name has no
   comma or control character.
 - A robot has at least one limb and one chain, and every device is on a chain.
@@ -45,7 +55,8 @@
 - When a limb's length is edited, whatever was at its far end stays at that end. On a limb of
   length 0, everything stays at the start.
 - On a small screen, long names are shortened before figures are, and whatever is cut short ends in
-  an ellipsis. On a very short one the panels are left out. The Skeleton page has every joint.
+  an ellipsis. On a very short one the panels are left out. The Skeleton page has every joint. If
+  a gauge would push a lane's other figures off the screen, the speed bars shrink to make room.
 - If the joints don't all fit in their panel, it chooses the selected link's first, then overfull
   ones, then the rest. Among the link's own, the overfull come first too. Those chosen are drawn in
   the Skeleton page's order, and "and N more" counts the others.
@@ -61,7 +72,9 @@
   changed while the question was open, the save then asks about that too.
 - A save that's begun from q quits once both files are written, whichever questions it had to ask.
   If it kept the old list on the way out, the copy's name is printed.
-- A file that doesn't begin with the list's heading is left alone, and the screen says so.
+- q doesn't check that a finished save is still there. For rule 8, those changes are in a file.
+- A file that doesn't begin with the list's heading, with or without the columns for supplies, is
+  left alone, and the screen says so.
 - A name that a spreadsheet would run as a formula, such as -x, has a ' before it in the list.
 - After Ctrl-C or a signal, unsaved changes go in a new NAME-unsaved-N.json in the working folder, or
   are printed if that fails. q's `c` writes the same file, and names it on standard error in the same
