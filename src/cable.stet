@@ -26,11 +26,14 @@ pub spec fn crossings(links: [Link], skeleton: Skeleton, joint: Int) -> Int {
   links.count(link => skeleton.separates(joint, link.from, link.to))
 }
 
-// Whether a link is as long as the way between its ends, and lists just the joints on that way.
+// Whether a link is as long as the way between its ends and the slack on that way, and lists just
+// the joints on it.
 pub spec fn Link.follows(self, skeleton: Skeleton) -> Bool {
-  @route.length_mm == skeleton.distance(@from, @to) and every joint: Size {
-    @route.joints.count_of(joint) == Int(skeleton.separates(joint, @from, @to))
-  }
+  @route.slack_mm == skeleton.slack(@from, @to)
+    and @route.length_mm == skeleton.distance(@from, @to) + skeleton.slack(@from, @to)
+    and every joint: Size {
+      @route.joints.count_of(joint) == Int(skeleton.separates(joint, @from, @to))
+    }
 }
 
 // Whether this is the right cable for the chain.
@@ -83,10 +86,13 @@ fn count_passes(edit passes: [Int], joints: [Size]) {
 
 pub fn Cable.length_mm(self) -> Int { @links.sum(link => link.route.length_mm) }
 
-// The length on a lane is the way along the limbs from the controller to each device in turn.
+// The length on a lane is the way along the limbs from the controller to each device in turn, and
+// the slack on that way.
 pub proof fn length_follows_the_skeleton(cable: Cable, skeleton: Skeleton, chain: Chain) {
   require cable.is_laid_for(skeleton, chain)
-  claim cable.length_mm() == cable.links.sum(link => skeleton.distance(link.from, link.to))
+  claim cable.length_mm() == cable.links.sum(
+    link => skeleton.distance(link.from, link.to) + skeleton.slack(link.from, link.to)
+  )
 
   // However it wanders, it's never too short to reach one of its devices.
   claim every link in cable.links {

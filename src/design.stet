@@ -21,8 +21,9 @@ pub type Current = Amps where 0 <= it <= max_number
 // A point on a limb, measured from the end at which that limb is attached.
 pub data Place { limb: Name, mm: Millimeters }
 
-// `place` is on the limb that this joint's own limb hangs from.
-pub data Joint { name: Name, place: Place, max_wires: Quantity? = none }
+// `place` is on the limb that this joint's own limb hangs from. Each link through the joint is
+// longer by `slack_mm`, so that it can bend.
+pub data Joint { name: Name, place: Place, max_wires: Quantity? = none, slack_mm: Millimeters = 0 }
 
 // The root of the skeleton is the one limb that has no joint.
 pub data Limb { name: Name, length_mm: Millimeters, joint: Joint? = none }
@@ -56,6 +57,7 @@ pub data Design { limbs: List<Limb>, chains: List<Chain> }
 
 pub Design is Json { is_saved = true }
 Limb is Json
+Joint is Json { omits_defaults = true }
 Place is Json
 Bus is Json
 Device is Json

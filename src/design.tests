@@ -50,3 +50,9 @@ test "each device is written on a line of its own" {
     .lines()
     .has(`        {"name":"imu","place":{"limb":"body","mm":5},"bytes":6,"amps":0.250,"groups":[]}`)
 }
+
+test "a joint with no slack is written without that field" {
+  expect Design.humanoid()
+    .to_json()
+    .contains(`{"name":"r-knee","place":{"limb":"r-thigh","mm":400},"max_wires":8}`)
+}

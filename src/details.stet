@@ -52,6 +52,10 @@ fn about_link(app: App, at: Size) {
   silenced = bus.beyond(chain.devices, at)
   ui.text("{chain.source_of(at)} → {chain.devices[at].name}")
   ui.text("{units.millimeters(link.route.length_mm)}, carrying {units.amps(link.amps)}")
+  if link.route.slack_mm > 0 {
+    ui.text("Includes {units.millimeters(link.route.slack_mm)} of slack")
+  }
+
   ui.text("If it breaks, {silenced.size} of {chain.devices.size} go silent:", style: styles.broken)
   ui.text(silenced.map(device => device.name).join(", "), style: Style { color: :red })
 

@@ -12,6 +12,7 @@ pub table Field | label: Str        | hint: Str {
   controller    | "Controller on"   | ""
   mm            | "Along it (mm)"   | "from that limb's own joint"
   max_wires     | "Room for wires"  | "no limit"
+  slack         | "Slack (mm)"      | "none"
   bytes         | "Message (bytes)" | "both ways, for one update"
   amps          | "Current (A)"     | ""
   groups        | "Update groups"   | "names, with commas between"
@@ -104,6 +105,7 @@ pub fn Form.of_limb(limb: Limb) -> Form {
     values[:parent] = joint.place.limb
     values[:mm] = "{joint.place.mm}"
     values[:max_wires] = optional_text(joint.max_wires)
+    values[:slack] = if joint.slack_mm == 0 { "" } else { "{joint.slack_mm}" }
   }
 
   Form { values }
@@ -116,6 +118,7 @@ pub fn Form.limb(self) -> Limb {
       name: @name(:joint),
       place: @place(:parent),
       max_wires: @optional_quantity(:max_wires),
+      slack_mm: @optional_quantity(:slack) else 0,
     }
   }
 

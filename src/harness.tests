@@ -55,6 +55,7 @@ test "routes and wire counts agree with a search of the skeleton" (sketch: Sketc
     expect harness.cables[number].links.size == chain.devices.size
     for at, link in harness.cables[number].links {
       expect link.route.length_mm == expected[at].length_mm
+      expect link.route.slack_mm == expected[at].slack_mm
       expect link.route.joints.map(joint => Text(harness.skeleton.joint_name(joint)))
         == expected[at].joints
     }

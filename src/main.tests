@@ -46,6 +46,21 @@ test "a file that isn't a robot is refused, and left alone" {
   expect Log.lines == [`wiring: robot.json: line 1: "chains": is needed`]
 }
 
+// Each row is some of the sample's file, a bad field to put after it, and part of the refusal.
+const bad_fields: List<(Text, Text, Text)> = [
+  (`"name":"r-knee","place":{"limb":"r-thigh","mm":400}`, `"slack_mm":-1`, "slack_mm"),
+  (`"name":"r-knee","place":{"limb":"r-thigh","mm":400}`, `"slack_mm":1.5`, "slack_mm"),
+]
+
+test "a file with a bad slack is refused, and left alone" {
+  run_as_written()
+  (after, field, reason) = bad_fields[each(0..bad_fields.size)]
+  source = Design.humanoid().to_json().replace(after, "{after},{field}")
+  Fs.files["robot.json"] = copy source.bytes
+  expect main() == 1 and Fs.files["robot.json"] == source
+  expect Log.lines is [line] and line.contains(reason)
+}
+
 // Swaps the left leg's first two devices.
 const a_move = "ll l "
 

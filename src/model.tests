@@ -3,15 +3,25 @@
 import ./design { Chain, Design, Device, Limb, Name, Place }
 
 // `silenced` names the devices that lose their way to the controller if the link breaks.
-pub data Link { length_mm: Int, joints: List<Text>, milliamps: Int, silenced: List<Text> }
+pub data Link {
+  length_mm: Int,
+  slack_mm: Int,
+  joints: List<Text>,
+  milliamps: Int,
+  silenced: List<Text>,
+}
 
 pub fn links(robot: Design, chain: Chain) -> List<Link> {
   stops = [chain.controller] + chain.devices.map(device => device.place)
   List.filled_by(chain.devices.size, at => {
-    (length_mm, joints) = explore(robot.limbs, stops[at], stops[at + 1])
+    (way_mm, joints) = explore(robot.limbs, stops[at], stops[at + 1])
+    slack_mm = robot.limbs
+      .filter_map(limb => limb.joint)
+      .sum(joint => joint.slack_mm * joints.count(name => name == joint.name))
     lost = unreached(chain, at)
     Link {
-      length_mm,
+      length_mm: way_mm + slack_mm,
+      slack_mm,
       joints,
       milliamps: lost.sum(device => device.amps.units),
       silenced: lost.map(device => Text(device.name)),

@@ -6,7 +6,7 @@ pub type Group = red | green | blue
 
 // Generated numbers, which `build` turns into a robot that's always valid.
 pub data Sketch { limbs: List<LimbSketch>, chain: ChainSketch, more_chains: List<ChainSketch> }
-pub data LimbSketch { length_mm: Small, on: PlaceSketch, max_wires: Small? }
+pub data LimbSketch { length_mm: Small, on: PlaceSketch, max_wires: Small?, slack_mm: u8 }
 pub data PlaceSketch { limb: u8, mm: Small }
 pub data ChainSketch { controller: PlaceSketch, bus: Bus, devices: List<DeviceSketch> }
 pub data DeviceSketch { place: PlaceSketch, bytes: u8, milliamps: u16, groups: List<Group> }
@@ -19,7 +19,12 @@ fn PlaceSketch.among(self, limbs: [Limb]) -> Place {
 pub fn Sketch.build(self) -> Design {
   var limbs: List<Limb> = [Limb { name: "root", length_mm: 5 }]
   for at, sketch in @limbs.first_items(12) {
-    joint = Joint { name: "j{at}", place: sketch.on.among(limbs), max_wires: sketch.max_wires }
+    joint = Joint {
+      name: "j{at}",
+      place: sketch.on.among(limbs),
+      max_wires: sketch.max_wires,
+      slack_mm: sketch.slack_mm,
+    }
 
     // A limb goes in anywhere, so it's often listed before the one that it hangs from.
     limbs.insert(sketch.on.limb % (at + 2), Limb {

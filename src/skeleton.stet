@@ -71,8 +71,8 @@ spec fn reaches_root(limbs: [Limb], limb: Limb, steps: Int) -> Bool {
   }
 }
 
-// `joints` are in the order that the cable meets them.
-pub data Route { joints: List<Size>, length_mm: Int }
+// `joints` are in the order that the cable meets them. `length_mm` includes `slack_mm`.
+pub data Route { joints: List<Size>, length_mm: Int, slack_mm: Int }
 
 pub fn Skeleton.new(limbs: [Limb]) -> Skeleton {
   claim succeeds == is_tree(limbs)
@@ -320,6 +320,16 @@ pub spec fn Skeleton.distance(self, a: Spot, b: Spot) -> Int {
   range_list(0, @bones.size).sum(bone => @stretch(bone, a, b))
 }
 
+// The slack that one joint adds to a cable between two spots.
+spec fn Skeleton.slack_at(self, joint: Int, a: Spot, b: Spot) -> Int {
+  if not 0 <= joint < @bones.size or not @separates(joint, a, b) { return 0 }
+  @bones[joint].limb.joint?.slack_mm else 0
+}
+
+pub spec fn Skeleton.slack(self, a: Spot, b: Spot) -> Int {
+  range_list(0, @bones.size).sum(joint => @slack_at(joint, a, b))
+}
+
 // Returns the only way between two spots that stays on the limbs and never turns back.
 pub fn Skeleton.route(self, from: Spot, to: Spot) -> Route {
   require from.bone < @bones.size and to.bone < @bones.size
@@ -327,11 +337,12 @@ pub fn Skeleton.route(self, from: Spot, to: Spot) -> Route {
     result.joints.count_of(joint) == Int(@separates(joint, from, to))
   }
 
-  claim result.length_mm == @distance(from, to)
+  claim result.slack_mm == @slack(from, to)
+  claim result.length_mm == @distance(from, to) + @slack(from, to)
 
   // Both ends climb toward the root until they meet. A later bone is never above an earlier one,
   // so the later end is the one that has to climb.
-  var start = from, end = to, length_mm = 0
+  var start = from, end = to, length_mm = 0, slack_mm = 0
   var climbed = List<Size>(), descended = List<Size>()
   while start.bone != end.bone {
     invariant start.bone < @bones.size and end.bone < @bones.size
@@ -341,24 +352,30 @@ pub fn Skeleton.route(self, from: Spot, to: Spot) -> Route {
     }
 
     invariant length_mm + @distance(start, end) == @distance(from, to)
+    invariant slack_mm + @slack(start, end) == @slack(from, to)
 
     if start.bone > end.bone {
       // The distance that's left shrinks by just the stretch that's climbed.
       proof climbing_shortens(self, start, end)
       climbed.push(start.bone)
       length_mm += start.mm
+      slack_mm += @bones[start.bone].slack_mm()
       start = @bones[start.bone].mount else panic("only the first bone is the root")
     } else {
       proof climbing_shortens(self, end, start)
       descended.push(end.bone)
       length_mm += end.mm
+      slack_mm += @bones[end.bone].slack_mm()
       end = @bones[end.bone].mount else panic("only the first bone is the root")
     }
   }
 
   proof distance_on_one_bone(self, start, end)
-  Route { joints: climbed + descended.reversed(), length_mm: length_mm + (start.mm - end.mm).abs() }
+  length_mm += (start.mm - end.mm).abs() + slack_mm
+  Route { joints: climbed + descended.reversed(), length_mm, slack_mm }
 }
+
+fn Bone.slack_mm(self) -> Millimeters { @limb.joint?.slack_mm else panic("the root has no joint") }
 
 pub proof fn no_detour_is_shorter(skeleton: Skeleton, from: Spot, via: Spot, to: Spot) {
   claim 0 <= skeleton.distance(via, to)

@@ -447,15 +447,18 @@ fn check_screen(screen: Str, robot: Design, chain: Chain, selected: model.Link?)
   link = selected else return
   details = panel_rows(screen, 0)
   at = chain.devices.size - silenced.size
-  expect details[..4] == [
+  slack: List<Text> = if link.slack_mm > 0 { ["Includes {link.slack_mm} mm of slack"] } else { [] }
+  top: List<Text> = [
     "{if at == 0 { "controller" } else { chain.devices[at - 1].name }} → {silenced[0]}",
     "{link.length_mm} mm, carrying {amps_text(link.milliamps)} A",
-    "If it breaks, {silenced.size} of {chain.devices.size} go silent:",
-    silenced.join(", "),
   ]
+    + slack
+    + ["If it breaks, {silenced.size} of {chain.devices.size} go silent:", silenced.join(", ")]
+
+  expect details[..top.size] == top
 
   hit = Set.of(chain.devices[at..].flat_map(device => device.groups)).keys()
-  expect details[4..details.size - 1].join("\n")
+  expect details[top.size..details.size - 1].join("\n")
     == if hit.is_empty() { "" } else { "Groups hit: {hit.join(", ")}" }
 
   expect details.last()
