@@ -17,6 +17,11 @@ pub type Positive = Int where 1 <= it <= max_number
 pub type BitsPerByte = Int where 8 <= it <= max_bits_per_byte
 pub type Amps = Decimal(3)
 pub type Current = Amps where 0 <= it <= max_number
+pub type Volts = Decimal(2)
+pub type Voltage = Volts where 0 < it <= max_number
+
+// A wire's gauge. A higher number is a thinner wire.
+pub type Awg = Int where 10 <= it <= 28 and it % 2 == 0, "must be an even number from 10 to 28"
 
 // A point on a limb, measured from the end at which that limb is attached.
 pub data Place { limb: Name, mm: Millimeters }
@@ -36,10 +41,15 @@ pub data Device {
   bytes: Quantity,
   amps: Current,
   groups: List<Name> = [],
+  min_volts: Voltage? = none,
+  max_volts: Voltage? = none,
 }
+  where if min_volts is some(low) and max_volts is some(high) { low <= high },
+    "min_volts can't be above max_volts"
 
 // A chain's cable and protocol. Each device's message costs `overhead_bits` on top of its bytes,
-// and is followed by a pause of `gap_us`.
+// and is followed by a pause of `gap_us`. `volts` is the supply at the controller, and `awg` is the
+// gauge of the two wires that carry it, unless that's left for the program to choose.
 pub data Bus {
   kbit_per_s: Positive,
   bits_per_byte: BitsPerByte = 8,
@@ -48,7 +58,11 @@ pub data Bus {
   wires: Positive,
   max_amps: Current? = none,
   min_hz: Quantity? = none,
+  volts: Voltage? = none,
+  awg: Awg? = none,
 }
+  where awg is none or volts is not none, "awg needs volts",
+    volts is none or wires >= 2, "volts needs at least 2 wires"
 
 // The cable starts at the controller, and visits the devices in this order.
 pub data Chain { name: Name, controller: Place, bus: Bus, devices: List<Device> = [] }

@@ -1,6 +1,8 @@
 // A device, a chain or a limb as text that's being typed, and the way back to a record.
 import unicode
-import ./design { Amps, Bus, Chain, Current, Device, Joint, Limb, Name, Place, Quantity }
+import ./design {
+  Amps, Awg, Bus, Chain, Current, Device, Joint, Limb, Name, Place, Quantity, Voltage, Volts,
+}
 
 // `hint` shows while the field is empty.
 pub table Field | label: Str        | hint: Str {
@@ -16,6 +18,8 @@ pub table Field | label: Str        | hint: Str {
   bytes         | "Message (bytes)" | "both ways, for one update"
   amps          | "Current (A)"     | ""
   groups        | "Update groups"   | "names, with commas between"
+  min_volts     | "Minimum (V)"     | "95% of the supply"
+  max_volts     | "Maximum (V)"     | "no limit"
   kbit_per_s    | "Speed (kbit/s)"  | ""
   bits_per_byte | "Bits a byte"     | "10 on a serial line"
   overhead_bits | "Overhead (bits)" | "for each message"
@@ -23,6 +27,8 @@ pub table Field | label: Str        | hint: Str {
   wires         | "Wires"           | ""
   max_amps      | "Rated for (A)"   | "no limit"
   min_hz        | "Needs (Hz)"      | "any rate"
+  volts         | "Supply (V)"      | "none"
+  awg           | "Wire (AWG)"      | "the thinnest that works"
 }
 
 // The fields are shown in the order that they were added.
@@ -38,6 +44,10 @@ fn amps_text(amps: Current?) -> Text {
   if amps is some(known) { known.text().without_trailing_zeros() } else { "" }
 }
 
+fn volts_text(volts: Voltage?) -> Text {
+  if volts is some(known) { known.text().without_trailing_zeros() } else { "" }
+}
+
 pub fn Form.of_device(device: Device) -> Form {
   Form {
     values: Map.of_pairs([
@@ -47,18 +57,27 @@ pub fn Form.of_device(device: Device) -> Form {
       (:bytes, "{device.bytes}"),
       (:amps, amps_text(device.amps)),
       (:groups, device.groups.join(", ")),
+      (:min_volts, volts_text(device.min_volts)),
+      (:max_volts, volts_text(device.max_volts)),
     ]),
   }
 }
 
 pub fn Form.device(self) -> Device {
-  Device {
+  device = Device {
     name: @name(:called),
     place: @place(:limb),
     bytes: @quantity(:bytes),
     amps: @current(:amps),
     groups: @groups(),
   }
+
+  (min_volts, max_volts) = (@optional_voltage(:min_volts), @optional_voltage(:max_volts))
+  if min_volts is some(low) and max_volts is some(high) and low > high {
+    fail BadField { field: :min_volts, reason: "can't be above the maximum" }
+  }
+
+  Device { ..device, min_volts, max_volts }
 }
 
 pub fn Form.of_chain(chain: Chain) -> Form {
@@ -74,25 +93,34 @@ pub fn Form.of_chain(chain: Chain) -> Form {
       (:wires, "{chain.bus.wires}"),
       (:max_amps, amps_text(chain.bus.max_amps)),
       (:min_hz, optional_text(chain.bus.min_hz)),
+      (:volts, volts_text(chain.bus.volts)),
+      (:awg, optional_text(chain.bus.awg)),
     ]),
   }
 }
 
 pub fn Form.chain(self, take devices: List<Device>) -> Chain {
-  Chain {
-    name: @name(:called),
-    controller: @place(:controller),
-    bus: Bus {
-      kbit_per_s: @number(:kbit_per_s, 1),
-      bits_per_byte: @number(:bits_per_byte, 8, design.max_bits_per_byte),
-      overhead_bits: @quantity(:overhead_bits),
-      gap_us: @quantity(:gap_us),
-      wires: @number(:wires, 1),
-      max_amps: if @text(:max_amps).is_empty() { none } else { @current(:max_amps) },
-      min_hz: @optional_quantity(:min_hz),
-    },
-    devices,
+  Chain { name: @name(:called), controller: @place(:controller), bus: @bus(), devices }
+}
+
+fn Form.bus(self) -> Bus {
+  bus = Bus {
+    kbit_per_s: @number(:kbit_per_s, 1),
+    bits_per_byte: @number(:bits_per_byte, 8, design.max_bits_per_byte),
+    overhead_bits: @quantity(:overhead_bits),
+    gap_us: @quantity(:gap_us),
+    wires: @number(:wires, 1),
+    max_amps: if @text(:max_amps).is_empty() { none } else { @current(:max_amps) },
+    min_hz: @optional_quantity(:min_hz),
   }
+
+  (volts, awg) = (@optional_voltage(:volts), @optional_awg())
+  if awg is not none and volts is none { fail BadField { field: :awg, reason: "needs a supply" } }
+  if volts is not none and bus.wires < 2 {
+    fail BadField { field: :wires, reason: "must be at least 2 to carry a supply" }
+  }
+
+  Bus { ..bus, volts, awg }
 }
 
 // The root's form has no fields for a joint.
@@ -160,4 +188,22 @@ fn Form.optional_quantity(self, field: Field) -> Quantity? {
 fn Form.current(self, field: Field) -> Current {
   if Amps.read(@text(field)) is some(amps) and Current.of(amps) is some(current) { return current }
   fail BadField { field, reason: "must be from 0 to {design.max_number}, with at most 3 decimals" }
+}
+
+fn Form.optional_voltage(self, field: Field) -> Voltage? {
+  if @text(field).is_empty() { return none }
+  if Volts.read(@text(field)) is some(volts) and Voltage.of(volts) is some(voltage) {
+    return voltage
+  }
+
+  fail BadField {
+    field,
+    reason: "must be from 0.01 to {design.max_number}, with at most 2 decimals",
+  }
+}
+
+fn Form.optional_awg(self) -> Awg? {
+  if @text(:awg).is_empty() { return none }
+  if @text(:awg).to_int() is some(number) and Awg.of(number) is some(awg) { return awg }
+  fail BadField { field: :awg, reason: "must be an even number from 10 to 28" }
 }

@@ -46,16 +46,26 @@ test "a file that isn't a robot is refused, and left alone" {
   expect Log.lines == [`wiring: robot.json: line 1: "chains": is needed`]
 }
 
-// Each row is some of the sample's file, a bad field to put after it, and part of the refusal.
+// Each row is some of the sample's file, what to put in its place, and part of the refusal.
 const bad_fields: List<(Text, Text, Text)> = [
-  (`"name":"r-knee","place":{"limb":"r-thigh","mm":400}`, `"slack_mm":-1`, "slack_mm"),
-  (`"name":"r-knee","place":{"limb":"r-thigh","mm":400}`, `"slack_mm":1.5`, "slack_mm"),
+  (`"max_wires":16`, `"slack_mm":-1`, "slack_mm"),
+  (`"max_wires":16`, `"slack_mm":1.5`, "slack_mm"),
+  (`"wires":4`, `"wires":4,"volts":24,"awg":19`, "must be an even number from 10 to 28"),
+  (`"wires":4`, `"wires":4,"volts":24,"awg":8`, "must be an even number from 10 to 28"),
+  (`"wires":4`, `"wires":4,"volts":24,"awg":30`, "must be an even number from 10 to 28"),
+  (`"wires":4`, `"wires":4,"awg":18`, "awg needs volts"),
+  (`"wires":4`, `"wires":4,"volts":0`, "bus.volts"),
+  (`"wires":4`, `"wires":4,"volts":12.345`, "bus.volts"),
+  (`"wires":4`, `"wires":1,"volts":24`, "volts needs at least 2 wires"),
+  (`"bytes":36`, `"bytes":36,"min_volts":6,"max_volts":5`, "min_volts can't be above max_volts"),
+  (`"bytes":36`, `"bytes":36,"min_volts":0`, "min_volts"),
+  (`"bytes":36`, `"bytes":36,"max_volts":5.001`, "max_volts"),
 ]
 
-test "a file with a bad slack is refused, and left alone" {
+test "a file with a bad slack, supply or limit is refused, and left alone" {
   run_as_written()
-  (after, field, reason) = bad_fields[each(0..bad_fields.size)]
-  source = Design.humanoid().to_json().replace(after, "{after},{field}")
+  (good, bad, reason) = bad_fields[each(0..bad_fields.size)]
+  source = Design.humanoid().to_json().replace(good, bad)
   Fs.files["robot.json"] = copy source.bytes
   expect main() == 1 and Fs.files["robot.json"] == source
   expect Log.lines is [line] and line.contains(reason)

@@ -48,7 +48,8 @@ pub fn Sketch.build(self) -> Design {
     }
 
     // With few wires, a joint is as likely to have room as not.
-    bus = Bus { ..sketch.bus, wires: sketch.bus.wires % 6 + 1 }
+    wires = max(sketch.bus.wires % 6 + 1, if sketch.bus.volts is none { 1 } else { 2 })
+    bus = Bus { ..sketch.bus, wires }
     chains.push(Chain {
       name: "chain{number}",
       controller: sketch.controller.among(limbs),

@@ -23,6 +23,14 @@ fn limb_form(row: Size) -> Text { "\t" + "k".repeat(15) + "j".repeat(row) + "e" 
 
 fn give_slack(row: Size, mm: Str) -> Text { limb_form(row) + filled_last([mm]) + "\t\t" }
 
+fn give_supply(chain: Size, volts: Str, awg: Str = "") -> Text {
+  to_chain(chain) + "e" + filled_last([volts, awg])
+}
+
+fn give_limits(chain: Size, device: Size, low: Str, high: Str) -> Text {
+  to_device(chain, device) + "e" + filled_last([low, high])
+}
+
 const left_leg = 0
 const right_leg = 1
 const r_shin = 13
@@ -59,4 +67,30 @@ fn check_refused(keys: Str, reason: Str) {
 
 test "a form refuses a bad slack" {
   check_refused(limb_form(r_shin) + filled_last([each("-1", "1.5")]), "Slack (mm) must be a whole")
+}
+
+test "a form refuses a bad supply or gauge" {
+  check_refused(
+    give_supply(left_leg, "24", each("19", "8", "30", "18.5")),
+    "Wire (AWG) must be an even number from 10 to 28.",
+  )
+  check_refused(give_supply(left_leg, "", "18"), "Wire (AWG) needs a supply.")
+  check_refused(give_supply(left_leg, each("0", "-5", "12.345")), "Supply (V) must be from 0.01 to")
+  check_refused("e" + filled_last(["1", "20", "1000", "24", ""]), "Wires must be at least 2")
+}
+
+test "a form refuses bad limits" {
+  check_refused(give_limits(left_leg, 0, "6", "5"), "Minimum (V) can't be above the maximum.")
+  check_refused(give_limits(left_leg, 0, "0", ""), "Minimum (V) must be from 0.01 to")
+  check_refused(give_limits(left_leg, 0, "", "5.001"), "Maximum (V) must be from 0.01 to")
+}
+
+test "a supply on two wires, and limits that are equal, are accepted and saved" {
+  var desk = open(), expected = Design.humanoid()
+  _ = desk.press("e" + filled_last(["2", "20", "1000", "11.1", "28"]))
+  _ = desk.press(give_limits(left_leg, 0, "5.25", "5.25") + "s")
+  edit chain = expected.chains[left_leg]
+  chain.bus = design.Bus { ..chain.bus, wires: 2, volts: 11.1, awg: 28 }
+  chain.devices[0] = design.Device { ..chain.devices[0], min_volts: 5.25, max_volts: 5.25 }
+  expect Desk.open("r.json", "r").app.harness.design == expected
 }
