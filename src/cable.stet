@@ -1,13 +1,14 @@
 // One chain's cable, laid along the skeleton.
 import ./bus { Timing }
 import ./design { Amps, Chain }
+import ./power { Power }
 import ./skeleton { Route, Skeleton, Spot, no_detour_is_shorter }
 
 // The stretch of cable that leads to one device, from the device before it or from the controller.
 pub data Link { from: Spot, to: Spot, route: Route, amps: Amps }
 
 // `passes` says how many times the cable goes through each joint.
-pub data Cable { links: List<Link>, passes: List<Int>, timing: Timing? }
+pub data Cable { links: List<Link>, passes: List<Int>, timing: Timing?, power: Power? }
 
 // Whether the links join the controller to each device in turn.
 pub spec fn visits_in_order(links: [Link], skeleton: Skeleton, chain: Chain) -> Bool {
@@ -45,6 +46,7 @@ pub spec fn Cable.is_laid_for(self, skeleton: Skeleton, chain: Chain) -> Bool {
       link.amps.units == chain.devices[at..].sum(device => device.amps.units)
     })
     and bus.is_pace_of(@timing, chain.bus, chain.devices)
+    and power.is_power_of(@power, chain, @links)
     and @passes.size == skeleton.bones.size
     and every joint, count in @passes { count == crossings(@links, skeleton, joint) }
 }
@@ -75,7 +77,12 @@ pub fn Cable.lay(skeleton: Skeleton, chain: Chain) -> Cable {
     from = to
   }
 
-  Cable { links, passes, timing: bus.timing(chain.bus, chain.devices) }
+  Cable {
+    links,
+    passes,
+    timing: bus.timing(chain.bus, chain.devices),
+    power: power.feed(chain, links),
+  }
 }
 
 fn count_passes(edit passes: [Int], joints: [Size]) {

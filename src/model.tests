@@ -1,6 +1,6 @@
 // A slow, plain account of a robot's wiring, for other modules' tests to compare with. It's written
 // from the spec, and must call none of the program's calculations.
-import ./design { Chain, Design, Device, Limb, Name, Place }
+import ./design { Amps, Chain, Design, Device, Limb, Name, Place }
 
 // `silenced` names the devices that lose their way to the controller if the link breaks.
 pub data Link {
@@ -111,4 +111,57 @@ fn fits_in_a_second(chain: Chain, updates: i128) -> Bool {
 pub fn split_groups(robot: Design, chain: Chain, device: Device) -> List<Name> {
   elsewhere = robot.chains.filter(other => other != chain).flat_map(other => other.devices)
   Set.of(device.groups).keys().filter(group => elsewhere.any(other => other.groups.has(group)))
+}
+
+pub type Milliohms = Decimal(1)
+
+// A gauge, its resistance for a meter, and its rating.
+pub const wire_table: List<(Int, Milliohms, Amps)> = [
+  (10, 3.3, 55),
+  (12, 5.3, 41),
+  (14, 8.3, 32),
+  (16, 13.2, 22),
+  (18, 21, 16),
+  (20, 33.4, 11),
+  (22, 53, 7),
+  (24, 84.3, 3.5),
+  (26, 134, 2.2),
+  (28, 213, 1.4),
+]
+
+// `gets` and `needs` are in hundredths of a volt, and have one for each device.
+pub data Power { awg: Int, is_over_rating: Bool, gets: List<Int>, needs: List<Int> }
+
+// Tries every wire. Returns none if the chain has no supply.
+pub fn power(robot: Design, chain: Chain) -> Power? {
+  supply = (try chain.bus.volts).units
+  cable = links(robot, chain)
+  needs: List<Int> = chain.devices.map(device => device.min_volts?.units else supply - supply / 20)
+  tries = wire_table.map(((awg, milliohms, rating)) => Power {
+    awg,
+    is_over_rating: chain.devices.sum(device => device.amps.units) > rating.units,
+    gets: List.filled_by(
+      cable.size,
+      at => max(supply - lost_on_way(chain, cable, at, milliohms), 0),
+    ),
+    needs,
+  })
+
+  if chain.bus.awg is some(awg) { return tries.first_where(tried => tried.awg == awg) }
+  tries.last_where(tried => {
+    is_short = List.filled_by(needs.size, at => tried.gets[at] < needs[at]).has(true)
+    not tried.is_over_rating and not is_short
+  }) else tries[0]
+}
+
+// Each device's current causes a drop along the wire that it shares with this one. Returns the sum
+// in hundredths of a volt, rounded up.
+fn lost_on_way(chain: Chain, cable: [Link], device: Size, milliohms: Milliohms) -> Int {
+  var milliamp_mm = 0
+  for at, other in chain.devices {
+    shared_mm = cable[..min(at, device) + 1].sum(link => link.length_mm)
+    milliamp_mm += other.amps.units * (shared_mm + shared_mm)
+  }
+
+  (milliamp_mm * milliohms.units).ceil_div(100_000_000)
 }

@@ -1,5 +1,5 @@
 // Robots for the other modules' tests.
-import ./design { Bus, Chain, Design, Device, Joint, Limb, Place }
+import ./design { Awg, Bus, Chain, Current, Design, Device, Joint, Limb, Place, Voltage, Volts }
 
 pub type Small = Int where 0 <= it <= 5
 pub type Group = red | green | blue
@@ -9,7 +9,27 @@ pub data Sketch { limbs: List<LimbSketch>, chain: ChainSketch, more_chains: List
 pub data LimbSketch { length_mm: Small, on: PlaceSketch, max_wires: Small?, slack_mm: u8 }
 pub data PlaceSketch { limb: u8, mm: Small }
 pub data ChainSketch { controller: PlaceSketch, bus: Bus, devices: List<DeviceSketch> }
-pub data DeviceSketch { place: PlaceSketch, bytes: u8, milliamps: u16, groups: List<Group> }
+
+pub data DeviceSketch {
+  place: PlaceSketch,
+  bytes: u8,
+  milliamps: u16,
+  groups: List<Group>,
+  limits: LimitsSketch,
+}
+
+// Hundredths of a volt from the supply, so that a limit is as likely to be met as not.
+pub data LimitsSketch { low: Small?, high: Small? }
+
+fn LimitsSketch.around(self, supply: Voltage) -> (Voltage?, Voltage?) {
+  low = @low.map(step => near(supply, 1 - step * step))
+  high = @high.map(step => max(near(supply, step - 2), low else 0.01))
+  (low, high)
+}
+
+fn near(supply: Voltage, offset: Int) -> Voltage {
+  Voltage.of(supply + Volts.units(offset)) else supply
+}
 
 fn PlaceSketch.among(self, limbs: [Limb]) -> Place {
   limb = limbs[@limb % limbs.size]
@@ -38,12 +58,15 @@ pub fn Sketch.build(self) -> Design {
   for number, sketch in [@chain] + @more_chains.first_items(3) {
     var devices = List<Device>()
     for at, device in sketch.devices.first_items(10) {
+      (min_volts, max_volts) = device.limits.around(sketch.bus.volts else 5)
       devices.push(Device {
         name: "d{number}.{at}",
         place: device.place.among(limbs),
         bytes: device.bytes,
         amps: design.Amps.units(device.milliamps),
         groups: device.groups.first_items(2).map(group => group.name),
+        min_volts,
+        max_volts,
       })
     }
 
@@ -59,4 +82,27 @@ pub fn Sketch.build(self) -> Design {
   }
 
   Design { limbs, chains }
+}
+
+// One device, a meter from a controller that supplies 5 V.
+pub fn on_a_rod(awg: Awg?, amps: Current, min_volts: Voltage? = none) -> Design {
+  device = Device {
+    name: "motor",
+    place: Place { limb: "rod", mm: 1000 },
+    bytes: 1,
+    amps,
+    min_volts,
+  }
+
+  Design {
+    limbs: [Limb { name: "rod", length_mm: 1000 }],
+    chains: [
+      Chain {
+        name: "main",
+        controller: Place { limb: "rod", mm: 0 },
+        bus: Bus { kbit_per_s: 1000, wires: 4, volts: 5, awg },
+        devices: [device],
+      },
+    ],
+  }
 }
