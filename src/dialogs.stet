@@ -136,7 +136,7 @@ const help_text = """
 
   ■ controller   ● device   ─2A─ a link, with its current
   ╳ the selected link, as if it broke   ○ what that silences
-  ! apart from its group, too slow, or over a limit
+  ! apart from its group, too slow, short of volts, or over a limit
   """
 
 fn help(edit app: App) {

@@ -174,7 +174,7 @@ fn Lane.stop_runs(self, stop: Size) -> (Run, Run) {
 
   device = @chain.devices[at]
   is_selected = @selected == :device(at)
-  is_flagged = @app.harness.is_flagged(device)
+  is_flagged = @app.harness.is_flagged(device) or @has_wrong_voltage(at)
   name = if is_flagged { "{device.name}!" } else { device.name }
   if @is_cut_off(at) {
     return (Run { text: "○", style: styles.broken }, Run { text: name, style: styles.silenced })
@@ -193,6 +193,12 @@ fn Lane.is_cut_off(self, at: Size) -> Bool {
   claim result == (@selected is some(:link(broken)) and not bus.is_reached(at, broken))
 
   @selected is some(:link(broken)) and bus.is_silenced(at, broken)
+}
+
+fn Lane.has_wrong_voltage(self, at: Size) -> Bool {
+  fed = @cable.power else return false
+  device = @chain.devices[at]
+  warnings.gets_too_little(device, fed, at) or warnings.gets_too_much(device, fed)
 }
 
 fn Lane.is_overloaded(self, link: Size) -> Bool {

@@ -165,3 +165,9 @@ fn lost_on_way(chain: Chain, cable: [Link], device: Size, milliohms: Milliohms) 
 
   (milliamp_mm * milliohms.units).ceil_div(100_000_000)
 }
+
+pub fn is_too_much(chain: Chain, device: Device) -> Bool {
+  chain.bus.volts is some(supply) and device.max_volts is some(most) and most < supply
+}
+
+pub fn volts_text(hundredths: Int) -> Text { "{hundredths / 100}.{(hundredths % 100).zero_pad(2)}" }

@@ -40,6 +40,10 @@ const carry_knee = to_device(right_leg, 4) + " h"
 
 fn Desk.lane(edit self, chain: Size) -> Text { @press("").lines()[1 + 3 * chain] }
 
+fn Desk.names(edit self, chain: Size) -> Text { squeezed(@press("").lines()[3 + 3 * chain]) }
+
+fn Desk.warnings(self) -> [Text] { @app.warnings.value }
+
 test "a joint's slack lengthens each link that goes through it, and is saved" {
   var desk = open()
   expect desk.press(give_slack(r_shin, "40")).contains("r-knee     12/8!")
@@ -93,4 +97,46 @@ test "a supply on two wires, and limits that are equal, are accepted and saved" 
   chain.bus = design.Bus { ..chain.bus, wires: 2, volts: 11.1, awg: 28 }
   chain.devices[0] = design.Device { ..chain.devices[0], min_volts: 5.25, max_volts: 5.25 }
   expect Desk.open("r.json", "r").app.harness.design == expected
+}
+
+test "devices that get too little are marked, until a move mends that" {
+  var desk = open()
+  expect desk.press(give_supply(right_leg, "12", "20")).contains("! 6 warnings")
+  expect desk.warnings()[2..] == [
+    "Chain right leg draws 16.05 A, and its 20 AWG wire is rated for 11 A",
+    "Device r-ankle gets 11.29 V, and needs 11.40 V",
+    "Device r-knee gets 11.19 V, and needs 11.40 V",
+    "Device r-sole gets 11.18 V, and needs 11.40 V",
+  ]
+
+  expect desk.names(right_leg) == "ctrl r-hip-yaw r-hip-roll r-hip-lift r-ankle! r-knee! r-sole!"
+  expect desk.press("s").contains("despite 6 warnings")
+
+  _ = desk.press("{carry_knee} ")
+  expect not desk.names(right_leg).contains("!")
+  expect desk.warnings() == [
+    "Group left step is split among chains: left leg, trunk",
+    "Chain right leg draws 16.05 A, and its 20 AWG wire is rated for 11 A",
+  ]
+}
+
+test "a maximum is compared with the supply, and can't be checked without one" {
+  var desk = open()
+  _ = desk.press(give_limits(left_leg, 4, "", "23.9"))
+  expect desk.warnings()[2..]
+    == ["Chain left leg has no supply to check that l-ankle gets at most 23.9 V"]
+
+  _ = desk.press(give_supply(left_leg, "24"))
+  expect desk.warnings()[2..]
+    == ["Device l-ankle takes at most 23.9 V, and its supply of 24 V is too much"]
+
+  expect desk.press(give_limits(left_leg, 4, "", "24")).contains("! 2 warnings")
+}
+
+test "a device is marked if its supply is too much, but not for want of a supply" {
+  var desk = open()
+  _ = desk.press(give_limits(right_leg, 5, "", "5"))
+  expect not desk.names(right_leg).contains("!")
+  _ = desk.press(give_supply(right_leg, "24"))
+  expect desk.names(right_leg).ends_with("r-ankle r-knee r-sole!")
 }

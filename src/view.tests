@@ -385,6 +385,11 @@ fn rate_text(chain: Chain) -> Text {
   if hz == 0 { "under 1 Hz{mark}" } else { "{hz} Hz{mark}" }
 }
 
+fn has_wrong_voltage(chain: Chain, power: model.Power?, at: Size) -> Bool {
+  fed = power else return false
+  fed.gets[at] < fed.needs[at] or model.is_too_much(chain, chain.devices[at])
+}
+
 // Checks a lane's three rows against the model. `silenced` names the devices that are cut off.
 fn check_lane(rows: [Str], robot: Design, chain: Chain, silenced: [Text]) {
   links = model.links(robot, chain)
@@ -393,13 +398,16 @@ fn check_lane(rows: [Str], robot: Design, chain: Chain, silenced: [Text]) {
   expect squeezed(without(rows[0], "▸▰▱"))
     == "{chain.name} {rate_text(chain)}{need} · {wires} · {links.sum(link => link.length_mm)} mm"
 
+  power = model.power(robot, chain)
   var cable = "■", names = "ctrl"
   for at, device in chain.devices {
     is_over = chain.bus.max_amps is some(limit) and links[at].milliamps > limit.units
     cable.add("{amps_text(links[at].milliamps)}A{if is_over { "!" } else { "" }}")
     cable.add(if silenced.has(device.name) { "○" } else { "●" })
     is_apart = not model.split_groups(robot, chain, device).is_empty()
-    names.add(" {device.name}{if is_apart { "!" } else { "" }}")
+    names.add(
+      " {device.name}{if is_apart or has_wrong_voltage(chain, power, at) { "!" } else { "" }}"
+    )
   }
 
   expect without(rows[1], " ─╌╳") == cable and squeezed(rows[2]) == names

@@ -1,10 +1,11 @@
 // What's wrong with a harness that could be built, but wouldn't do what the engineer asked.
 import unicode
-import ./design { Amps, Bus, Chain, Name }
+import ./design { Amps, Bus, Chain, Device, Name }
 import ./bus { Timing }
 import ./cable { Cable }
 import ./groups
 import ./harness { Harness }
+import ./power { Power }
 import ./units
 
 pub fn is_too_slow(bus: Bus, timing: Timing?) -> Bool {
@@ -20,12 +21,33 @@ pub fn is_crowded(harness: Harness, joint: Size) -> Bool {
     and harness.wires_through(joint) > limit
 }
 
+pub fn gets_too_little(device: Device, fed: Power, at: Size) -> Bool {
+  fed.reaching[at] < power.need(device, fed.supply)
+}
+
+// An idle chain drops nothing, so any device may get the whole supply.
+pub fn gets_too_much(device: Device, fed: Power) -> Bool {
+  device.max_volts is some(limit) and fed.supply > limit
+}
+
 // Whether the chain updates as often as it needs to, and no link carries more than its rating.
 spec fn is_within_limits(bus: Bus, cable: Cable) -> Bool {
   (if bus.min_hz is some(wanted) and cable.timing is some(pace) { pace.hz >= wanted })
     and if bus.max_amps is some(limit) {
       every link in cable.links { link.amps <= limit }
     }
+}
+
+// Whether the wire is within its rating, and every device gets what it needs and no more than it
+// can take. With no supply, that's only known if no device has a limit.
+spec fn is_well_supplied(chain: Chain, cable: Cable) -> Bool {
+  fed = cable.power else return every device in chain.devices {
+    device.min_volts is none and device.max_volts is none
+  }
+
+  power.works(fed.supply, fed.gauge, cable.links, chain.devices) and every device in chain.devices {
+    if device.max_volts is some(limit) { fed.supply <= limit }
+  }
 }
 
 spec fn has_room(harness: Harness, joint: Size) -> Bool {
@@ -57,7 +79,12 @@ pub fn find(harness: Harness) -> List<Text> {
   // Nor while two groups' names differ only in case or encoding.
   claim if result.is_empty() { has_no_look_alikes(harness.design.chains) }
 
-  about_groups(harness) + about_chains(harness) + about_joints(harness)
+  // Nor while a device gets too little or too much, or a wire is over its rating.
+  claim if result.is_empty() {
+    every at, cable in harness.cables { is_well_supplied(harness.design.chains[at], cable) }
+  }
+
+  about_groups(harness) + about_chains(harness) + about_joints(harness) + about_supplies(harness)
 }
 
 fn about_groups(harness: Harness) -> List<Text> {
@@ -166,4 +193,50 @@ fn about_joints(harness: Harness) -> List<Text> {
   }
 
   found
+}
+
+fn about_supplies(harness: Harness) -> List<Text> {
+  claim result.is_empty()
+    == every at, cable in harness.cables { is_well_supplied(harness.design.chains[at], cable) }
+
+  var found = List<Text>()
+  for at, chain in harness.design.chains { found.append(about_supply(chain, harness.cables[at])) }
+  found
+}
+
+fn about_supply(chain: Chain, cable: Cable) -> List<Text> {
+  proved require cable.links.size == chain.devices.size
+  proved require power.is_power_of(cable.power, chain, cable.links)
+  claim result.is_empty() == is_well_supplied(chain, cable)
+
+  fed = cable.power else return about_unchecked_limits(chain)
+  var found = List<Text>()
+  if cable.links.map(link => link.amps).max() is some(draw) and draw > fed.gauge.rating {
+    found.push(
+      "Chain {chain.name} draws {units.amps(draw)}, and its {units.gauge(fed.gauge.awg)} wire is rated for {units.amps(fed.gauge.rating)}"
+    )
+  }
+
+  for at, device in chain.devices {
+    if gets_too_little(device, fed, at) {
+      found.push(
+        "Device {device.name} gets {units.volts(fed.reaching[at])}, and needs {units.volts(power.need(device, fed.supply))}"
+      )
+    }
+
+    if gets_too_much(device, fed) and device.max_volts is some(limit) {
+      found.push(
+        "Device {device.name} takes at most {units.supply(limit)}, and its supply of {units.supply(fed.supply)} is too much"
+      )
+    }
+  }
+
+  found
+}
+
+fn about_unchecked_limits(chain: Chain) -> List<Text> {
+  device = chain.devices.first_where(
+    each => each.min_volts is not none or each.max_volts is not none
+  ) else return []
+  ["Chain {chain.name} has no supply to check that {device.name} gets {units.limits(device)}"]
 }

@@ -1,6 +1,6 @@
 import ./design { Design }
 import ./model
-import ./robots { Sketch }
+import ./robots { Sketch, on_a_rod }
 
 // The warnings that begin with `start`, after a change to the sample humanoid.
 fn warnings_after(start: Str, change: fn(edit Design)) -> List<Text> {
@@ -70,6 +70,80 @@ test "groups that only look alike get one warning, and stay different groups" {
 
 test "an accent makes a different name" { expect find(with_leg_groups("e", "\u{e9}")).is_empty() }
 
+test "a voltage that's just enough isn't a warning" {
+  expect find(Harness.new(on_a_rod(18, 1, 4.95))).is_empty()
+  expect find(Harness.new(on_a_rod(18, 10, 4.58))).is_empty()
+  expect find(Harness.new(on_a_rod(18, 1, 4.96))) == ["Device motor gets 4.95 V, and needs 4.96 V"]
+}
+
+test "when no wire is enough, the thickest gets the warning" {
+  expect find(Harness.new(on_a_rod(none, 1, 5))) == ["Device motor gets 4.99 V, and needs 5.00 V"]
+  expect find(Harness.new(on_a_rod(none, 55.001, 1)))
+    == ["Chain main draws 55.001 A, and its 10 AWG wire is rated for 55 A"]
+}
+
+test "a current that's just within the wire's rating isn't a warning" {
+  expect find(Harness.new(on_a_rod(18, 16, 1))).is_empty()
+  expect find(Harness.new(on_a_rod(18, 1_000_000))) == [
+    "Chain main draws 1000000 A, and its 18 AWG wire is rated for 16 A",
+    "Device motor gets 0.00 V, and needs 4.75 V",
+  ]
+}
+
+test "each rating and each limit gets its own warning" {
+  var robot = on_a_rod(18, 17)
+  robot.chains[0].bus.max_amps = 10
+  robot.chains[0].devices[0].max_volts = 4.99
+  expect find(Harness.new(robot)) == [
+    "Chain main draws 17 A, and is rated for 10 A",
+    "Chain main draws 17 A, and its 18 AWG wire is rated for 16 A",
+    "Device motor gets 4.28 V, and needs 4.75 V",
+    "Device motor takes at most 4.99 V, and its supply of 5 V is too much",
+  ]
+}
+
+test "a chain with limits and no supply gets one warning, however many devices have them" {
+  expect warnings_after(
+    "Chain",
+    robot => for edit device in robot.chains[2].devices { device.min_volts = 4.5 },
+  ) == ["Chain arms has no supply to check that l-shoulder gets at least 4.5 V"]
+  expect warnings_after("Chain", robot => {
+    robot.chains[3].devices[4] = Device {
+      ..robot.chains[3].devices[4],
+      min_volts: 3,
+      max_volts: 5.5,
+    }
+  }) == ["Chain trunk has no supply to check that l-sole gets 3 V to 5.5 V"]
+}
+
+fn draws(chain: Chain) -> Text {
+  total = chain.devices.sum(device => Amps(device.amps))
+  "Chain {chain.name} draws {total.text().without_trailing_zeros()} A"
+}
+
+fn expected_about_supply(robot: Design, chain: Chain) -> List<Text> {
+  fed = model.power(robot, chain) else {
+    has_limits = chain.devices.any(device => (device.min_volts else device.max_volts) is not none)
+    return if has_limits { ["Chain {chain.name} has no supply"] } else { [] }
+  }
+
+  var starts = List<Text>()
+  if fed.is_over_rating {
+    starts.push("{draws(chain)}, and its {fed.awg} AWG wire is rated for")
+  }
+
+  for at, device in chain.devices {
+    if fed.gets[at] < fed.needs[at] {
+      (gets, needs) = (model.volts_text(fed.gets[at]), model.volts_text(fed.needs[at]))
+      starts.push("Device {device.name} gets {gets} V, and needs {needs} V")
+    }
+
+    if model.is_too_much(chain, device) { starts.push("Device {device.name} takes at most") }
+  }
+
+  starts
+}
+
 // How each warning should begin, by the model.
 fn expected_warnings(robot: Design) -> List<Text> {
   var starts = List<Text>()
@@ -81,8 +155,10 @@ fn expected_warnings(robot: Design) -> List<Text> {
 
     if chain.bus.max_amps is some(limit)
         and model.links(robot, chain).any(link => link.milliamps > limit.units) {
-      starts.push("Chain {chain.name} draws")
+      starts.push("{draws(chain)}, and is rated for")
     }
+
+    starts.append(expected_about_supply(robot, chain))
 
     for device in chain.devices {
       for group in model.split_groups(robot, chain, device) {
