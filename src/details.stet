@@ -6,17 +6,16 @@ import ./bus
 import ./design { Device }
 import ./groups
 import ./harness { Harness }
+import ./power { Power }
 import ./styles
 import ./units
+import ./warnings
 
 pub fn show(app: App) {
   match app.cursor.item {
     :controller => panel("Chain {app.chain().name}", () => about_chain(app))
     :link(at) => panel("Link {at + 1} of {app.chain().name}", () => about_link(app, at))
-    :device(at) => panel(
-      "Device {app.chain().devices[at].name}",
-      () => about_device(app.harness, app.chain().devices[at]),
-    )
+    :device(at) => panel("Device {app.chain().devices[at].name}", () => about_device(app, at))
   }
 }
 
@@ -32,6 +31,13 @@ fn about_chain(app: App) {
   cable = app.harness.cables[app.cursor.chain]
   if cable.timing is some(pace) {
     ui.text("{units.rate(pace)}, or {pace.cycle_us} µs an update", style: styles.strong)
+  }
+
+  if cable.power is some(fed) {
+    lowest = if fed.reaching.min() is some(volts) { ", lowest {units.volts(volts)}" } else { "" }
+    ui.text("Supply {units.supply(fed.supply)}{lowest}")
+    origin = if chain.bus.awg is none { "chosen by the program" } else { "as you gave it" }
+    ui.text("Wire {units.gauge(fed.gauge.awg)}, {origin}")
   }
 
   bytes = chain.devices.sum(device => device.bytes)
@@ -69,9 +75,12 @@ fn about_link(app: App, at: Size) {
   )
 }
 
-fn about_device(harness: Harness, device: Device) {
+fn about_device(app: App, at: Size) {
+  harness = app.harness
+  device = app.chain().devices[at]
   ui.text(units.place(device.place))
   ui.text("{device.bytes.with_noun("byte", "bytes")} an update, {units.amps(device.amps)}")
+  about_voltage(device, harness.cables[app.cursor.chain].power, at)
   for group in Set.of(device.groups) {
     if not harness.split_groups.has(group) {
       ui.text("Group {group} is all on this chain", style: styles.good)
@@ -89,4 +98,26 @@ fn about_device(harness: Harness, device: Device) {
       if not names.is_empty() { ui.text("{chain.name}: {names.join(", ")}") }
     }
   }
+}
+
+fn about_voltage(device: Device, chain_power: Power?, at: Size) {
+  fed = chain_power else {
+    limits = units.limits(device)
+    if not limits.is_empty() { ui.text("Takes {limits}, but has no supply") }
+    return
+  }
+
+  figures =
+    "Gets {units.volts(fed.reaching[at])}, needs {units.volts(power.need(device, fed.supply))}"
+  text_with_mark(figures, warnings.gets_too_little(device, fed, at))
+  if device.max_volts is some(limit) {
+    text_with_mark(
+      "At most {units.supply(limit)}, supply {units.supply(fed.supply)}",
+      warnings.gets_too_much(device, fed),
+    )
+  }
+}
+
+fn text_with_mark(text: Str, is_wrong: Bool) {
+  if is_wrong { ui.text("! {text}", style: styles.caution) } else { ui.text(text) }
 }

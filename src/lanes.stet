@@ -13,7 +13,7 @@ import ./units
 import ./warnings
 
 pub const rows_per_lane = 3
-const bar_width = 12
+const full_bar_width = 12
 const least_name_width = 10
 
 // The room at each end of a lane, for the mark that says there's more.
@@ -30,6 +30,9 @@ type Lane {
   more: Text,
 }
 
+// The widths of the parts of a heading that give way to its figures.
+type Widths { name: Size, bar: Size }
+
 pub fn show(app: App, rows: Size) {
   ui.canvas(height: :fixed(rows), (edit frame) => {
     count = app.harness.cables.size
@@ -42,9 +45,9 @@ pub fn show(app: App, rows: Size) {
     shown = min(max(frame.rows / pitch, 1), count)
     first = (app.cursor.chain - shown / 2).clamp(0, count - shown)
     lanes = List.filled_by(shown, at => Lane.new(app, first + at, first, first + shown))
-    name_width = room_for_names(app, lanes, frame.columns)
+    widths = fit_headings(app, lanes, frame.columns)
     for at, lane in lanes {
-      lane.draw_heading(edit frame, at * pitch, name_width)
+      lane.draw_heading(edit frame, at * pitch, widths)
       lane.draw_cable(edit frame, at * pitch + 1)
     }
   })
@@ -66,11 +69,16 @@ fn Lane.new(app: App, number: Size, first: Size, end: Size) -> Lane {
   }
 }
 
-// The chains' names line up, and long ones give way to the figures that follow them.
-fn room_for_names(app: App, lanes: [Lane], columns: Size) -> Size {
+// The chains' names line up, and long ones give way to the figures that follow them. If that isn't
+// enough, the bars give up as much room as a gauge takes.
+fn fit_headings(app: App, lanes: [Lane], columns: Size) -> Widths {
   longest = app.harness.design.chains.map(chain => tui.display_width(chain.name)).max() else 0
-  rest = lanes.map(lane => width_of(lane.heading(0)) + tui.display_width(lane.more)).max() else 0
-  min(longest, max(columns - rest, least_name_width))
+  nameless = Widths { name: 0, bar: full_bar_width }
+  rest =
+    lanes.map(lane => width_of(lane.heading(nameless)) + tui.display_width(lane.more)).max() else 0
+  name = min(longest, max(columns - rest, least_name_width))
+  gauge = lanes.map(lane => tui.display_width(lane.gauge())).max() else 0
+  Widths { name, bar: full_bar_width - (name + rest - columns).clamp(0, gauge) }
 }
 
 fn width_of(runs: [Run]) -> Int { runs.sum(run => tui.display_width(run.text)) }
@@ -79,36 +87,40 @@ fn put_right(edit frame: Frame, row: Int, text: Str) {
   frame.put(frame.columns - tui.display_width(text), row, text, styles.strong)
 }
 
-fn Lane.draw_heading(self, edit frame: Frame, row: Int, name_width: Size) {
-  heading = @heading(name_width)
+fn Lane.draw_heading(self, edit frame: Frame, row: Int, widths: Widths) {
+  heading = @heading(widths)
   frame.put_row(0, row, heading)
   is_cut = width_of(heading) + tui.display_width(@more) > frame.columns
   put_right(edit frame, row, if is_cut { "…{@more}" } else { @more })
 }
 
-fn Lane.heading(self, name_width: Size) -> List<Run> {
+fn Lane.heading(self, widths: Widths) -> List<Run> {
   color = styles.of_chain(@number)
   is_too_slow = warnings.is_too_slow(@chain.bus, @cable.timing)
   need = if @chain.bus.min_hz is some(hz) { " needs {hz}" } else { "" }
-  name = tui.truncate(@chain.name, name_width)
+  name = tui.truncate(@chain.name, widths.name)
   [
     Run { text: if @selected is none { "  " } else { "▸ " }, style: styles.strong },
     Run { text: name, style: tui.Style { ..color, bold: true } },
-    Run { text: " ".repeat(name_width - tui.display_width(name) + 2) },
-    Run { text: @speed_bar(), style: color },
+    Run { text: " ".repeat(widths.name - tui.display_width(name) + 2) },
+    Run { text: @speed_bar(widths.bar), style: color },
     Run {
       text: " {units.rate(@cable.timing).pad_start(7)}{if is_too_slow { " !" } else { "" }}",
       style: if is_too_slow { styles.caution } else { styles.strong },
     },
     Run {
-      text: "{need} · {@chain.bus.wires.with_noun("wire", "wires")} · {units.millimeters(@cable.length_mm())}",
+      text: "{need}{@gauge()} · {@chain.bus.wires.with_noun("wire", "wires")} · {units.millimeters(@cable.length_mm())}",
       style: styles.muted,
     },
   ]
 }
 
+fn Lane.gauge(self) -> Text {
+  if @cable.power is some(fed) { " · {units.gauge(fed.gauge.awg)}" } else { "" }
+}
+
 // The fastest chain has a full bar.
-fn Lane.speed_bar(self) -> Text {
+fn Lane.speed_bar(self, bar_width: Size) -> Text {
   fastest = @app.harness.cables.filter_map(cable => cable.timing?.hz).max() else 0
   filled = if @cable.timing is some(pace) and fastest > 0 {
     (pace.hz * bar_width).ceil_div(fastest)

@@ -3,6 +3,7 @@ import io
 import system { FakeDisk }
 import ./design { Design }
 import ./desks { Desk, filled_last, squeezed }
+import ./robots { on_a_rod }
 
 with Fs, Disk, FileInfo, FileControl = FakeDisk.new()
 
@@ -33,6 +34,7 @@ fn give_limits(chain: Size, device: Size, low: Str, high: Str) -> Text {
 
 const left_leg = 0
 const right_leg = 1
+const torso = 1
 const r_shin = 13
 
 // Picks r-knee up and carries it to before r-ankle.
@@ -41,6 +43,10 @@ const carry_knee = to_device(right_leg, 4) + " h"
 fn Desk.lane(edit self, chain: Size) -> Text { @press("").lines()[1 + 3 * chain] }
 
 fn Desk.names(edit self, chain: Size) -> Text { squeezed(@press("").lines()[3 + 3 * chain]) }
+
+fn Desk.device_panel(edit self, chain: Size, device: Size) -> Text {
+  @press(to_device(chain, device))
+}
 
 fn Desk.warnings(self) -> [Text] { @app.warnings.value }
 
@@ -110,9 +116,20 @@ test "devices that get too little are marked, until a move mends that" {
   ]
 
   expect desk.names(right_leg) == "ctrl r-hip-yaw r-hip-roll r-hip-lift r-ankle! r-knee! r-sole!"
+  for at, volts in ["11.69", "11.64", "11.58", "11.29", "11.19", "11.18"] {
+    expect desk.device_panel(right_leg, at).contains("Gets {volts} V, needs 11.40 V")
+  }
+
+  chain_panel = desk.press(to_chain(right_leg))
+  expect chain_panel.contains("Supply 12 V, lowest 11.18 V")
+    and chain_panel.contains("Wire 20 AWG, as you gave it")
   expect desk.press("s").contains("despite 6 warnings")
 
   _ = desk.press("{carry_knee} ")
+  for at, volts in ["11.46", "11.40", "11.40"] {
+    expect desk.device_panel(right_leg, 3 + at).contains("│ Gets {volts} V, needs 11.40 V")
+  }
+
   expect not desk.names(right_leg).contains("!")
   expect desk.warnings() == [
     "Group left step is split among chains: left leg, trunk",
@@ -122,7 +139,8 @@ test "devices that get too little are marked, until a move mends that" {
 
 test "a maximum is compared with the supply, and can't be checked without one" {
   var desk = open()
-  _ = desk.press(give_limits(left_leg, 4, "", "23.9"))
+  expect desk.press(give_limits(left_leg, 4, "", "23.9"))
+    .contains("Takes at most 23.9 V, but has no")
   expect desk.warnings()[2..]
     == ["Chain left leg has no supply to check that l-ankle gets at most 23.9 V"]
 
@@ -130,6 +148,8 @@ test "a maximum is compared with the supply, and can't be checked without one" {
   expect desk.warnings()[2..]
     == ["Device l-ankle takes at most 23.9 V, and its supply of 24 V is too much"]
 
+  panel = desk.device_panel(left_leg, 4)
+  expect panel.contains("│ Gets 23.62 V") and panel.contains("! At most 23.9 V, supply 24 V")
   expect desk.press(give_limits(left_leg, 4, "", "24")).contains("! 2 warnings")
 }
 
@@ -139,4 +159,41 @@ test "a device is marked if its supply is too much, but not for want of a supply
   expect not desk.names(right_leg).contains("!")
   _ = desk.press(give_supply(right_leg, "24"))
   expect desk.names(right_leg).ends_with("r-ankle r-knee r-sole!")
+}
+
+test "the choice of wire follows a carried device, an edit and an undo" {
+  var desk = open()
+  expect desk.press(give_supply(right_leg, "5")).contains("Wire 14 AWG, chosen by the program")
+  expect desk.lane(right_leg).contains("14 AWG") and not desk.lane(left_leg).contains("AWG")
+  expect desk.device_panel(right_leg, 5).contains("Gets 4.79 V")
+
+  _ = desk.press(carry_knee)
+  expect desk.app.is_carrying() and desk.lane(right_leg).contains("16 AWG")
+  _ = desk.press(" ")
+  expect desk.device_panel(right_leg, 5).contains("Gets 4.76 V")
+
+  expect desk.press(give_slack(torso, "60")).contains("Gets 4.83 V")
+  expect desk.lane(right_leg).contains("14 AWG")
+  _ = desk.press("u")
+  expect desk.lane(right_leg).contains("16 AWG")
+}
+
+test "applying a chain's form doesn't fix the gauge that was chosen" {
+  var desk = open()
+  _ = desk.press(give_supply(right_leg, "5") + "e\r")
+  expect desk.app.dialog is none and desk.app.harness.design.chains[right_leg].bus.awg is none
+}
+
+fn check_rod(robot: Design, gauge: Str, figures: Str, status: Str) {
+  var desk = open(robot)
+  screen = desk.press("ll")
+  expect desk.lane(0).contains(gauge) and screen.contains(figures) and screen.contains(status)
+}
+
+test "a voltage is shown rounded down, and is fine exactly at its minimum" {
+  check_rod(on_a_rod(18, 1, 4.95), "18 AWG", "Gets 4.95 V, needs 4.95 V", "No warnings")
+  check_rod(on_a_rod(18, 1, 4.96), "18 AWG", "! Gets 4.95 V, needs 4.96 V", "! 1 warning")
+  check_rod(on_a_rod(18, 10, 4.58), "18 AWG", "Gets 4.58 V, needs 4.58 V", "No warnings")
+  check_rod(on_a_rod(18, 1_000_000, 4.58), "18 AWG", "! Gets 0.00 V, needs 4.58 V", "! 2 warnings")
+  check_rod(on_a_rod(none, 1, 5), "10 AWG", "! Gets 4.99 V, needs 5.00 V", "! 1 warning")
 }

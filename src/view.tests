@@ -394,11 +394,12 @@ fn has_wrong_voltage(chain: Chain, power: model.Power?, at: Size) -> Bool {
 fn check_lane(rows: [Str], robot: Design, chain: Chain, silenced: [Text]) {
   links = model.links(robot, chain)
   need = if chain.bus.min_hz is some(hz) { " needs {hz}" } else { "" }
+  power = model.power(robot, chain)
+  gauge = if power is some(fed) { " · {fed.awg} AWG" } else { "" }
   wires = chain.bus.wires.with_noun("wire", "wires")
   expect squeezed(without(rows[0], "▸▰▱"))
-    == "{chain.name} {rate_text(chain)}{need} · {wires} · {links.sum(link => link.length_mm)} mm"
+    == "{chain.name} {rate_text(chain)}{need}{gauge} · {wires} · {links.sum(link => link.length_mm)} mm"
 
-  power = model.power(robot, chain)
   var cable = "■", names = "ctrl"
   for at, device in chain.devices {
     is_over = chain.bus.max_amps is some(limit) and links[at].milliamps > limit.units
@@ -482,6 +483,62 @@ test "the lanes and the panels agree with the model, on every link" (sketch: rob
       check_screen(desk.press(if at == 0 { "l" } else { "ll" }), robot, chain, link)
     }
   }
+}
+
+fn supply_text(volts: design.Voltage) -> Text { "{volts.text().without_trailing_zeros()} V" }
+
+test "the panels' voltages and gauges agree with the model, at 80x24" (sketch: robots.Sketch) {
+  robot = sketch.build()
+  for number, chain in robot.chains {
+    var desk = Desk.new(robot)
+    rows = panel_rows(without(desk.press("j".repeat(number)), "┃"), 0)
+    (some(supply), some(fed)) = (chain.bus.volts, model.power(robot, chain)) else {
+      expect not rows.any(row => row.contains("Supply") or row.contains("AWG"))
+      continue
+    }
+
+    lowest = if fed.gets.min() is some(least) { ", lowest {model.volts_text(least)} V" } else { "" }
+    origin = if chain.bus.awg is none { "chosen by the program" } else { "as you gave it" }
+    expect rows.join(" ")
+      .contains("Supply {supply_text(supply)}{lowest} Wire {fed.awg} AWG, {origin}")
+    for at, device in chain.devices {
+      (gets, needs) = (model.volts_text(fed.gets[at]), model.volts_text(fed.needs[at]))
+      var expected =
+        " A {if fed.gets[at] < fed.needs[at] { "! " } else { "" }}Gets {gets} V, needs {needs} V"
+      if device.max_volts is some(most) {
+        expected.add(if model.is_too_much(chain, device) { " !" } else { "" })
+        expected.add(" At most {supply_text(most)}, supply {supply_text(supply)}")
+      }
+
+      expect detail_words(desk.press("ll")).join(" ").contains(expected)
+    }
+  }
+}
+
+test "at 80x24, no name and no other figure hides a lane's gauge" (
+  sketch: robots.Sketch,
+  extra: (u8, u8, u8),
+) {
+  var robot = with_longer_names(sketch.build(), extra)
+  for at in 0..10 {
+    robot.chains.push(Chain { ..robot.chains[0], name: "spare{at}", devices: [] })
+  }
+
+  var desk = Desk.new(robot)
+  screen = desk.press("")
+  for lane, chain in robot.chains[..4] {
+    fed = model.power(robot, chain) else continue
+    expect screen.lines()[1 + 3 * lane].contains(" {fed.awg} AWG")
+  }
+}
+
+test "the bars make room for a gauge, so that it doesn't cut off a length" {
+  var robot = Design.humanoid()
+  robot.chains[3].bus.volts = 24
+  robot.chains.push(Chain { ..robot.chains[0], name: "spare", devices: [] })
+  var desk = Desk.new(robot)
+  expect desk.press("").lines()[10]
+    == "  trunk      ▰▰▰▰▱▱▱▱▱▱▱  555 Hz needs 500 · 22 AWG · 4 wires · 2020 mm ↓ 1 more"
 }
 
 // What the joints panel lists, down one column after another. The last may be such as "and 3".
