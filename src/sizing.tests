@@ -197,3 +197,37 @@ test "a voltage is shown rounded down, and is fine exactly at its minimum" {
   check_rod(on_a_rod(18, 1_000_000, 4.58), "18 AWG", "! Gets 0.00 V, needs 4.58 V", "! 2 warnings")
   check_rod(on_a_rod(none, 1, 5), "10 AWG", "! Gets 4.99 V, needs 5.00 V", "! 1 warning")
 }
+
+fn list_row(device: Str) -> Text {
+  list = io.read_text("r-wiring.csv")
+  list.lines().first_where(line => line.split(',').get(3) == device) else panic("it has no row")
+}
+
+test "the list gains the gauges and voltages unasked, and the robot's file doesn't" {
+  var desk = open()
+  _ = desk.press("s" + give_supply(left_leg, "24") + give_supply(right_leg, "24"))
+  expect desk.lane(left_leg).contains("18 AWG") and desk.lane(right_leg).contains("16 AWG")
+  expect desk.press("s").contains("Saved r.json and ./r-wiring.csv, despite 2 warnings.")
+  expect list_row("l-ankle").ends_with(",18,23.62") and list_row("r-sole").ends_with(",16,23.67")
+  for device in Design.humanoid().chains[2].devices {
+    expect list_row(device.name).ends_with(",543,,,")
+  }
+
+  expect not io.read_text("r.json").contains("awg")
+
+  noted = io.read_text("r-wiring.csv").replace("device (V)", "device (V),Notes")
+  io.save("r-wiring.csv", noted)
+  expect desk.press("s").contains("Overwrite the wiring list?")
+    and Fs.files["r-wiring.csv"] == noted
+  expect desk.press("k").contains("Saved r.json") and Fs.files["r-wiring-kept-1.csv"] == noted
+}
+
+test "the list loses those columns with the last supply, unasked in a later run too" {
+  var desk = open()
+  _ = desk.press("s")
+  plain = io.read_text("r-wiring.csv")
+  _ = desk.press(give_supply(left_leg, "24") + "s")
+  desk = Desk.open("r.json", "r")
+  expect desk.press(give_supply(left_leg, "") + "s").contains("Saved r.json")
+  expect Fs.files["r-wiring.csv"] == plain
+}

@@ -2,6 +2,7 @@
 import csv
 import ./bus
 import ./harness { Harness }
+import ./power { Power }
 
 const byte_order_mark = "\u{feff}"
 
@@ -19,14 +20,18 @@ const heading: List<Text> = [
   "Split groups",
 ]
 
+// These are added if any chain has a supply.
+const supply_heading: List<Text> = ["Wire (AWG)", "Voltage at device (V)"]
+
 pub fn to_csv(harness: Harness) -> Text {
+  has_supply = harness.cables.any(cable => cable.power is not none)
   var out = csv.Writer.for_people(',')
-  out.write_row(heading)
+  out.write_row(if has_supply { heading + supply_heading } else { heading })
   for number, chain in harness.design.chains {
     cable = harness.cables[number]
     for at, link in cable.links {
       device = chain.devices[at]
-      out.write_row([
+      var row: List<Text> = [
         chain.name,
         "{at + 1}",
         chain.source_of(at),
@@ -38,7 +43,10 @@ pub fn to_csv(harness: Harness) -> Text {
         "{bus.beyond(chain.devices, at).size}",
         if cable.timing is some(pace) { "{pace.hz}" } else { "" },
         Set.of(device.groups).keys().filter(group => harness.split_groups.has(group)).join(", "),
-      ])
+      ]
+
+      if has_supply { row.append(supply_cells(cable.power, at)) }
+      out.write_row(row)
     }
   }
 
@@ -47,9 +55,15 @@ pub fn to_csv(harness: Harness) -> Text {
   if rows.is_ascii() { rows } else { "{byte_order_mark}{rows}" }
 }
 
+fn supply_cells(power: Power?, device: Size) -> List<Text> {
+  fed = power else return ["", ""]
+  ["{fed.gauge.awg}", fed.reaching[device].text()]
+}
+
 // A spreadsheet may add a byte-order mark or drop one, and that changes nothing in the list.
 pub fn without_mark(contents: [u8]) -> [u8] { contents.strip_prefix(byte_order_mark) else contents }
 
+// The longer heading begins with the shorter one, so this accepts either.
 pub fn is_wiring_list(contents: [u8]) -> Bool {
   without_mark(contents).starts_with(heading.join(","))
 }

@@ -41,6 +41,7 @@ fn expected_rows(robot: Design) -> List<List<Text>> {
   var rows = List<List<Text>>()
   for chain in robot.chains {
     var source = "controller"
+    power = model.power(robot, chain)
     for at, link in model.links(robot, chain) {
       device = chain.devices[at]
       rows.push([
@@ -56,6 +57,13 @@ fn expected_rows(robot: Design) -> List<List<Text>> {
         if model.rate(chain) is some(hz) { "{hz}" } else { "" },
         model.split_groups(robot, chain, device).join(", "),
       ])
+
+      if robot.chains.any(any_chain => any_chain.bus.volts is not none) {
+        edit row = rows[rows.size - 1]
+        row.push(power.map(fed => "{fed.awg}") else "")
+        row.push(power.map(fed => model.volts_text(fed.gets[at])) else "")
+      }
+
       source = device.name
     }
   }
@@ -83,6 +91,16 @@ test "the heading names the columns in the order that they're filled" {
     "Chain rate (Hz): 1666",
     "Split groups: left step",
   ]
+}
+
+test "any supply adds two columns, even on a chain with no devices" {
+  var robot = Design.humanoid()
+  plain = to_csv(Harness.new(robot)).lines().map(line => Text(line))
+  bus = design.Bus { ..robot.chains[0].bus, volts: 5 }
+  robot.chains.push(design.Chain { ..robot.chains[0], name: "spare", bus, devices: [] })
+  list = to_csv(Harness.new(robot))
+  expect is_wiring_list(list) and list.lines()[0] == "{plain[0]},Wire (AWG),Voltage at device (V)"
+  expect list.lines()[1..].map(line => Text(line)) == plain[1..].map(line => "{line},,")
 }
 
 type Named = chain | device | joint | split_group | whole_group | limb
