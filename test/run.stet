@@ -108,6 +108,32 @@ fn with_look_alikes(take robot: Design) -> Design {
   renamed
 }
 
+// The same robot, with the most slack and current that it can have, so that no wire is enough.
+fn with_supplies(take robot: Design) -> Design {
+  var supplied = robot
+  for edit limb in supplied.limbs {
+    if edit limb.joint is some(joint) { joint.slack_mm = 1_000_000 }
+  }
+
+  for edit chain in supplied.chains {
+    chain.bus.volts = 1_000_000
+    for edit device in chain.devices { device.amps = 1_000_000 }
+  }
+
+  supplied
+}
+
+// Every wire is rated for these chains, and each is tried as far as the last device.
+fn with_needy_ends(take robot: Design) -> Design {
+  var needy = robot
+  for edit chain in needy.chains {
+    chain.bus.volts = 5
+    chain.devices[chain.devices.size - 1].min_volts = 6
+  }
+
+  needy
+}
+
 fn main() {
   program = settings.program("PROGRAM") else panic("PROGRAM isn't set")
   play("{program} robot.json", [
@@ -127,6 +153,24 @@ fn main() {
     ("s", "Saved large/centipede.json"),
   ])
   expect_row("centipede-wiring.csv", "c1,2,d0.0,d1.0,0,4,50.000,,500,49,g0")
+
+  io.save("large/heavy.json", with_supplies(centipede()).to_json())
+  play("{program} large/heavy.json", [
+    ("l", "Includes 10000000 mm of slack"),
+    ("l j ", "! Gets 0.00 V, needs 950000.00 V"),
+    ("s", "Saved large/heavy.json"),
+  ])
+  expect_row("heavy-wiring.csv", "c1,2,d0.0,d1.0,0,4,500000000.000,,500,49,g0,10,0.00")
+
+  for chain_count in [1, 20_000] {
+    io.save("large/needy.json", with_needy_ends(swarm(chain_count, 2)).to_json())
+    io.remove("needy-wiring.csv")
+    play("{program} large/needy.json", [
+      ("", "Wire 10 AWG, chosen by the program"),
+      ("ll l ", "Gets 5.00 V, needs 4.75 V"),
+      ("s", "Saved large/needy.json"),
+    ])
+  }
 
   // The JSON is edited between these runs, so the second finds a list that isn't its own.
   io.save("large/alike.json", swarm(2, 2).to_json())
