@@ -106,6 +106,7 @@ pub proof fn length_follows_the_skeleton(cable: Cable, skeleton: Skeleton, chain
     cable.length_mm() >= skeleton.distance(cable.links[0].from, link.to)
   }
 
+  sum_le(cable.links, link => skeleton.distance(link.from, link.to), link => link.route.length_mm)
   if cable.links.size > 0 { reaches_every_device(cable.links, skeleton) }
 }
 

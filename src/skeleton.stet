@@ -327,6 +327,8 @@ spec fn Skeleton.slack_at(self, joint: Int, a: Spot, b: Spot) -> Int {
 }
 
 pub spec fn Skeleton.slack(self, a: Spot, b: Spot) -> Int {
+  claim result >= 0
+
   range_list(0, @bones.size).sum(joint => @slack_at(joint, a, b))
 }
 
@@ -357,12 +359,14 @@ pub fn Skeleton.route(self, from: Spot, to: Spot) -> Route {
     if start.bone > end.bone {
       // The distance that's left shrinks by just the stretch that's climbed.
       proof climbing_shortens(self, start, end)
+      proof climbing_passes_slack(self, start, end)
       climbed.push(start.bone)
       length_mm += start.mm
       slack_mm += @bones[start.bone].slack_mm()
       start = @bones[start.bone].mount else panic("only the first bone is the root")
     } else {
       proof climbing_shortens(self, end, start)
+      proof climbing_passes_slack(self, end, start)
       descended.push(end.bone)
       length_mm += end.mm
       slack_mm += @bones[end.bone].slack_mm()
@@ -402,6 +406,31 @@ proof fn climbing_shortens(skeleton: Skeleton, later: Spot, earlier: Spot) {
     later.bone,
     bone => skeleton.stretch(bone, earlier, later),
     bone => skeleton.stretch(bone, earlier, mount),
+  )
+}
+
+proof fn climbing_passes_slack(skeleton: Skeleton, later: Spot, earlier: Spot) {
+  require earlier.bone < later.bone < skeleton.bones.size
+
+  spec bone = skeleton.bones[later.bone]
+  claim if bone.mount is some(mount) and bone.limb.joint is some(joint) {
+    skeleton.slack(later, earlier) == joint.slack_mm + skeleton.slack(mount, earlier)
+      and skeleton.slack(earlier, later) == joint.slack_mm + skeleton.slack(earlier, mount)
+  }
+
+  mount = bone.mount else return
+  joints = range_list(0, skeleton.bones.size)
+  sum_differs_at(
+    joints,
+    later.bone,
+    joint => skeleton.slack_at(joint, later, earlier),
+    joint => skeleton.slack_at(joint, mount, earlier),
+  )
+  sum_differs_at(
+    joints,
+    later.bone,
+    joint => skeleton.slack_at(joint, earlier, later),
+    joint => skeleton.slack_at(joint, earlier, mount),
   )
 }
 
