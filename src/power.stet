@@ -1,6 +1,7 @@
 // What a chain's supply comes to at each device, and which wire it takes.
-import ./cable { Link }
+import ./cable { Cable, Link }
 import ./design { Amps, Awg, Chain, Device, Voltage, Volts }
+import ./skeleton { Skeleton }
 
 // Single copper wires at 20 °C in free air, from the thinnest to the thickest.
 pub table Gauge | awg: Awg | micro_ohms_a_meter: Int | rating: Amps {
@@ -134,4 +135,38 @@ pub fn need(device: Device, supply: Voltage) -> Volts {
   claim result.units * 10_000_000_000 == needs(device, supply)
 
   device.min_volts else Volts.units((supply.units * 95).ceil_div(100))
+}
+
+// The engineer is never left with a wire that fails when another would have worked, or with a
+// thicker one than was needed.
+pub proof fn the_thinnest_that_works_is_chosen(
+  fed: Power,
+  chain: Chain,
+  links: [Link],
+  other: Gauge,
+) {
+  require is_power_of(fed, chain, links), chain.bus.awg is none
+  require works(fed.supply, other, links, chain.devices)
+  claim works(fed.supply, fed.gauge, links, chain.devices) and fed.gauge.awg >= other.awg
+}
+
+// Whatever its figures, the table never makes a thicker wire the worse one.
+claim every thick: Gauge, thin: Gauge {
+  if thick.awg < thin.awg {
+    thick.rating > thin.rating and 0 < thick.micro_ohms_a_meter < thin.micro_ohms_a_meter
+  }
+}
+
+// A cable never makes voltage: no figure is above the supply, or above one that's nearer to it.
+pub proof fn voltage_only_falls(
+  cable: Cable,
+  skeleton: Skeleton,
+  chain: Chain,
+  near: Size,
+  far: Size,
+) {
+  require cable.is_laid_for(skeleton, chain), near <= far < cable.links.size
+  claim if cable.power is some(fed) { 0 <= fed.reaching[far] <= fed.reaching[near] <= fed.supply }
+
+  prove every link in cable.links { link.amps >= 0 and link.route.length_mm >= 0 }
 }
