@@ -5,8 +5,8 @@ None.
 
 ## Rules that must always hold
 1. Moving devices around never loses one, doubles one or changes one.
-2. A cable is as long as its way along the limbs, plus a joint's slack each time that it goes through
-   one, and goes through just the joints on that way.
+2. A link is as long as its way along the limbs, plus a joint's slack each time that it goes through
+   one, and goes through just the joints on that way. A step changes neither.
 3. A joint's count has every wire that passes through it, and a cable that doubles back counts twice.
 4. Each link carries the total current of everything beyond it, and that is just what its failure
    silences.
@@ -16,9 +16,13 @@ None.
    or the wiring list, unless I chose to overwrite that file.
 8. The program never chooses to quit with changes that are in no file, unless I chose to discard them.
 9. "No warnings" never shows while two group names differ only in case or encoding.
-10. A device's voltage is never shown or listed as higher than would reach it.
+10. A device's voltage is never shown or listed as higher than would reach it. On a chain with a
+    step, that's through the whole of each cable to fit, with its coiled spare.
 11. "No warnings" never shows while a device gets too little or too much, or a wire is over its rating.
 12. The gauge that's chosen is the thinnest that works, whenever one does.
+13. A cable to fit is never shorter than its link, and no shorter cable of that step would do.
+14. A step shows nowhere in a robot that has none: its figures, warnings, file and list are those of
+    the links' own lengths, with no field or column added.
 
 ## Other rules
 - The bus is polled: one update sends each device's message in turn.
@@ -31,8 +35,12 @@ None.
   for too much, and has one `!` on its lane however many reasons there are. A limit that can't be
   checked, for want of a supply, marks no device.
 - A new device starts with the voltage limits of the one before it, and a new chain with the selected
-  one's supply. A new joint starts with no slack.
+  one's supply and step. A new joint starts with no slack.
 - The list has its two columns for supplies even if the only chain with a supply has no devices.
+  The same goes for a step and its column. Such a chain's cables to fit total 0 mm.
+- A link's panel gives its spare even if that's 0 mm.
+- No link or chain can be selected while a device is carried. So on a chain with a step, the carried
+  device's panel gives the cable to fit that leads to it, and the chain's step and total.
 - Groups that share a device aren't merged. If A shares a group with B, and B another with C on a
   different chain, B and C are flagged but A isn't.
 - The wiring list stays in the working folder, wherever its robot is. Names such as 3-4 or 007 go in
@@ -73,8 +81,8 @@ None.
 - A save that's begun from q quits once both files are written, whichever questions it had to ask.
   If it kept the old list on the way out, the copy's name is printed.
 - q doesn't check that a finished save is still there. For rule 8, those changes are in a file.
-- A file that doesn't begin with the list's heading, with or without the columns for supplies, is
-  left alone, and the screen says so.
+- A file that doesn't begin with the list's heading, with or without the columns for supplies and
+  steps, is left alone, and the screen says so.
 - A name that a spreadsheet would run as a formula, such as -x, has a ' before it in the list.
 - After Ctrl-C or a signal, unsaved changes go in a new NAME-unsaved-N.json in the working folder, or
   are printed if that fails. q's `c` writes the same file, and names it on standard error in the same
