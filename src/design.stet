@@ -49,7 +49,8 @@ pub data Device {
 
 // A chain's cable and protocol. Each device's message costs `overhead_bits` on top of its bytes,
 // and is followed by a pause of `gap_us`. `volts` is the supply at the controller, and `awg` is the
-// gauge of the two wires that carry it, unless that's left for the program to choose.
+// gauge of the two wires that carry it, unless that's left for the program to choose. With
+// `step_mm`, the chain is built from ready-made cables, whose lengths are multiples of that.
 pub data Bus {
   kbit_per_s: Positive,
   bits_per_byte: BitsPerByte = 8,
@@ -60,6 +61,7 @@ pub data Bus {
   min_hz: Quantity? = none,
   volts: Voltage? = none,
   awg: Awg? = none,
+  step_mm: Positive? = none,
 }
   where awg is none or volts is not none, "awg needs volts",
     volts is none or wires >= 2, "volts needs at least 2 wires"

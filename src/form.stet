@@ -1,7 +1,8 @@
 // A device, a chain or a limb as text that's being typed, and the way back to a record.
 import unicode
 import ./design {
-  Amps, Awg, Bus, Chain, Current, Device, Joint, Limb, Name, Place, Quantity, Voltage, Volts,
+  Amps, Awg, Bus, Chain, Current, Device, Joint, Limb, Name, Place, Positive, Quantity, Voltage,
+  Volts,
 }
 
 // `hint` shows while the field is empty.
@@ -29,6 +30,7 @@ pub table Field | label: Str        | hint: Str {
   min_hz        | "Needs (Hz)"      | "any rate"
   volts         | "Supply (V)"      | "none"
   awg           | "Wire (AWG)"      | "the thinnest that works"
+  step          | "Cable step (mm)" | "none, if it's cut to length"
 }
 
 // The fields are shown in the order that they were added.
@@ -95,6 +97,7 @@ pub fn Form.of_chain(chain: Chain) -> Form {
       (:min_hz, optional_text(chain.bus.min_hz)),
       (:volts, volts_text(chain.bus.volts)),
       (:awg, optional_text(chain.bus.awg)),
+      (:step, optional_text(chain.bus.step_mm)),
     ]),
   }
 }
@@ -120,7 +123,8 @@ fn Form.bus(self) -> Bus {
     fail BadField { field: :wires, reason: "must be at least 2 to carry a supply" }
   }
 
-  Bus { ..bus, volts, awg }
+  step_mm: Positive? = if @text(:step).is_empty() { none } else { @number(:step, 1) }
+  Bus { ..bus, volts, awg, step_mm }
 }
 
 // The root's form has no fields for a joint.

@@ -60,9 +60,13 @@ const bad_fields: List<(Text, Text, Text)> = [
   (`"bytes":36`, `"bytes":36,"min_volts":6,"max_volts":5`, "min_volts can't be above max_volts"),
   (`"bytes":36`, `"bytes":36,"min_volts":0`, "min_volts"),
   (`"bytes":36`, `"bytes":36,"max_volts":5.001`, "max_volts"),
+  (`"wires":4`, `"wires":4,"step_mm":0`, "bus.step_mm"),
+  (`"wires":4`, `"wires":4,"step_mm":-50`, "bus.step_mm"),
+  (`"wires":4`, `"wires":4,"step_mm":12.5`, "bus.step_mm"),
+  (`"wires":4`, `"wires":4,"step_mm":1000001`, "bus.step_mm"),
 ]
 
-test "a file with a bad slack, supply or limit is refused, and left alone" {
+test "a file with a bad slack, supply, limit or step is refused, and left alone" {
   run_as_written()
   (good, bad, reason) = bad_fields[each(0..bad_fields.size)]
   source = Design.humanoid().to_json().replace(good, bad)

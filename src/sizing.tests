@@ -1,4 +1,4 @@
-// Slack, supplies and gauges, as the engineer meets them: by key, on the sample, at 80x24.
+// Slack, supplies, gauges and steps, as the engineer meets them: by key, on the sample, at 80x24.
 import io
 import system { FakeDisk }
 import ./design { Design }
@@ -24,9 +24,12 @@ fn limb_form(row: Size) -> Text { "\t" + "k".repeat(15) + "j".repeat(row) + "e" 
 
 fn give_slack(row: Size, mm: Str) -> Text { limb_form(row) + filled_last([mm]) + "\t\t" }
 
+// The first arrow goes up past the step, which is the form's last field.
 fn give_supply(chain: Size, volts: Str, awg: Str = "") -> Text {
-  to_chain(chain) + "e" + filled_last([volts, awg])
+  to_chain(chain) + "e\x1b[A" + filled_last([volts, awg])
 }
+
+fn give_step(chain: Size, mm: Str) -> Text { to_chain(chain) + "e" + filled_last([mm]) }
 
 fn give_limits(chain: Size, device: Size, low: Str, high: Str) -> Text {
   to_device(chain, device) + "e" + filled_last([low, high])
@@ -86,7 +89,7 @@ test "a form refuses a bad supply or gauge" {
   )
   check_refused(give_supply(left_leg, "", "18"), "Wire (AWG) needs a supply.")
   check_refused(give_supply(left_leg, each("0", "-5", "12.345")), "Supply (V) must be from 0.01 to")
-  check_refused("e" + filled_last(["1", "20", "1000", "24", ""]), "Wires must be at least 2")
+  check_refused("e" + filled_last(["1", "20", "1000", "24", "", ""]), "Wires must be at least 2")
 }
 
 test "a form refuses bad limits" {
@@ -97,7 +100,7 @@ test "a form refuses bad limits" {
 
 test "a supply on two wires, and limits that are equal, are accepted and saved" {
   var desk = open(), expected = Design.humanoid()
-  _ = desk.press("e" + filled_last(["2", "20", "1000", "11.1", "28"]))
+  _ = desk.press("e" + filled_last(["2", "20", "1000", "11.1", "28", ""]))
   _ = desk.press(give_limits(left_leg, 0, "5.25", "5.25") + "s")
   edit chain = expected.chains[left_leg]
   chain.bus = design.Bus { ..chain.bus, wires: 2, volts: 11.1, awg: 28 }
@@ -230,4 +233,24 @@ test "the list loses those columns with the last supply, unasked in a later run 
   desk = Desk.open("r.json", "r")
   expect desk.press(give_supply(left_leg, "") + "s").contains("Saved r.json")
   expect Fs.files["r-wiring.csv"] == plain
+}
+
+test "a step is saved, a new chain starts with it, and it can be cleared" {
+  step = each(1, 50, 1_000_000)
+  var desk = open()
+  _ = desk.press(give_step(left_leg, "{step}") + "cspare\rs")
+  desk = Desk.open("r.json", "r")
+  expect desk.app.harness.design.chains.map(chain => chain.bus.step_mm)
+    == [step, step, none, none, none]
+
+  _ = desk.press("jd" + give_step(left_leg, "") + "s")
+  expect Fs.files["r.json"] == Design.humanoid().to_json()
+  expect not io.read_text("r.json").contains("step_mm")
+}
+
+test "a form refuses a bad step" {
+  check_refused(
+    give_step(left_leg, each("0", "-50", "12.5", "1000001")),
+    "Cable step (mm) must be a whole number from 1 to",
+  )
 }
