@@ -1,11 +1,12 @@
 // One chain's cable, laid along the skeleton.
 import ./bus { Timing }
-import ./design { Amps, Chain }
+import ./design { Amps, Chain, Positive }
 import ./power { Power }
 import ./skeleton { Route, Skeleton, Spot, no_detour_is_shorter }
 
 // The stretch of cable that leads to one device, from the device before it or from the controller.
-pub data Link { from: Spot, to: Spot, route: Route, amps: Amps }
+// On a chain with a step, `fit_mm` is the length of the ready-made cable to fit there.
+pub data Link { from: Spot, to: Spot, route: Route, amps: Amps, fit_mm: Int? }
 
 // `passes` says how many times the cable goes through each joint.
 pub data Cable { links: List<Link>, passes: List<Int>, timing: Timing?, power: Power? }
@@ -37,11 +38,22 @@ pub spec fn Link.follows(self, skeleton: Skeleton) -> Bool {
     }
 }
 
+// Whether a link has a cable to fit just if there's a step. It's one or more whole steps, it
+// reaches, and with a step less it either wouldn't reach or would be no cable at all.
+pub spec fn Link.is_fitted(self, step_mm: Positive?) -> Bool {
+  step = step_mm else return @fit_mm is none
+  @fit_mm is some(fit)
+    and fit >= step
+    and fit % step == 0
+    and fit >= @route.length_mm
+    and (fit - step < @route.length_mm or fit == step)
+}
+
 // Whether this is the right cable for the chain.
 pub spec fn Cable.is_laid_for(self, skeleton: Skeleton, chain: Chain) -> Bool {
   @links.size == chain.devices.size
     and visits_in_order(@links, skeleton, chain)
-    and (every link in @links { link.follows(skeleton) })
+    and (every link in @links { link.follows(skeleton) and link.is_fitted(chain.bus.step_mm) })
     and (every at, link in @links {
       link.amps.units == chain.devices[at..].sum(device => device.amps.units)
     })
@@ -73,7 +85,8 @@ pub fn Cable.lay(skeleton: Skeleton, chain: Chain) -> Cable {
     to = skeleton.locate(device.name, device.place)
     route = skeleton.route(from, to)
     count_passes(edit passes, route.joints)
-    links.push(Link { from, to, route, amps: currents[at] })
+    fit_mm = chain.bus.step_mm.map(step => cable_to_fit(route.length_mm, step))
+    links.push(Link { from, to, route, amps: currents[at], fit_mm })
     from = to
   }
 
@@ -85,6 +98,9 @@ pub fn Cable.lay(skeleton: Skeleton, chain: Chain) -> Cable {
   }
 }
 
+// A link of 0 mm still needs a cable.
+fn cable_to_fit(length_mm: Int, step_mm: Positive) -> Int { max(length_mm, 1).round_up(step_mm) }
+
 fn count_passes(edit passes: [Int], joints: [Size]) {
   claim every joint, count in passes { count == (old passes)[joint] + joints.count_of(joint) }
 
@@ -92,6 +108,11 @@ fn count_passes(edit passes: [Int], joints: [Size]) {
 }
 
 pub fn Cable.length_mm(self) -> Int { @links.sum(link => link.route.length_mm) }
+
+// The length that's really there. A cable to fit goes in whole, with its spare coiled.
+pub fn Link.fitted_mm(self) -> Int { @fit_mm else @route.length_mm }
+
+pub fn Cable.fitted_mm(self) -> Int { @links.sum(link => link.fitted_mm()) }
 
 // The length on a lane is the way along the limbs from the controller to each device in turn, and
 // the slack on that way.

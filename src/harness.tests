@@ -35,6 +35,25 @@ test "a cable's length is that of its links" {
   expect left_leg.length_mm() == 1030
 }
 
+test "a cable to fit is its link rounded up to the step, which changes no route" {
+  var robot = Design.humanoid()
+  robot.chains[0].bus.step_mm = 50
+  (stepped, plain) = (Harness.new(robot), Harness.new(Design.humanoid()))
+  left_leg = stepped.cables[0]
+  expect left_leg.links.map(link => link.fit_mm) == [300, 100, 100, 300, 350]
+  expect left_leg.fitted_mm() == 1150 and left_leg.passes == plain.cables[0].passes
+  expect left_leg.links.map(link => link.route) == plain.cables[0].links.map(link => link.route)
+  expect stepped.cables[1..] == plain.cables[1..]
+}
+
+test "a link of 0 mm gets one step" {
+  var robot = robots.on_a_rod(none, 1)
+  robot.chains[0].devices[0].place.mm = 0
+  step = each(1, 300, 1_000_000)
+  robot.chains[0].bus.step_mm = step
+  expect Harness.new(robot).cables[0].links[0].fit_mm == step
+}
+
 test "a design that couldn't be built is refused" {
   expect refusal(robot => robot.chains = []) == "a robot needs at least one chain"
   expect refusal(robot => robot.chains[1].name = "arms") == "two chains are named arms"
@@ -47,7 +66,7 @@ test "a design that couldn't be built is refused" {
     == "imu is 401 mm along torso, which is only 400 mm long"
 }
 
-test "routes and wire counts agree with a search of the skeleton" (sketch: Sketch) {
+test "routes, cables to fit and wire counts agree with a search of the skeleton" (sketch: Sketch) {
   robot = sketch.build()
   harness = Harness.new(robot)
   for number, chain in robot.chains {
@@ -56,6 +75,7 @@ test "routes and wire counts agree with a search of the skeleton" (sketch: Sketc
     for at, link in harness.cables[number].links {
       expect link.route.length_mm == expected[at].length_mm
       expect link.route.slack_mm == expected[at].slack_mm
+      expect link.fit_mm == expected[at].fit_mm
       expect link.route.joints.map(joint => Text(harness.skeleton.joint_name(joint)))
         == expected[at].joints
     }

@@ -6,6 +6,7 @@ import ./design { Amps, Chain, Design, Device, Limb, Name, Place }
 pub data Link {
   length_mm: Int,
   slack_mm: Int,
+  fit_mm: Int?,
   joints: List<Text>,
   milliamps: Int,
   silenced: List<Text>,
@@ -22,11 +23,19 @@ pub fn links(robot: Design, chain: Chain) -> List<Link> {
     Link {
       length_mm: way_mm + slack_mm,
       slack_mm,
+      fit_mm: chain.bus.step_mm.map(step => first_that_reaches(step, way_mm + slack_mm)),
       joints,
       milliamps: lost.sum(device => device.amps.units),
       silenced: lost.map(device => Text(device.name)),
     }
   })
+}
+
+// Tries each cable that's sold, from the shortest up.
+fn first_that_reaches(step_mm: Int, length_mm: Int) -> Int {
+  var sold_mm = step_mm
+  while sold_mm < length_mm { sold_mm += step_mm }
+  sold_mm
 }
 
 // This knows nothing of trees. It spreads out from one place, a millimeter or a joint at a time,
