@@ -163,12 +163,12 @@ pub fn power(robot: Design, chain: Chain) -> Power? {
   }) else tries[0]
 }
 
-// Each device's current causes a drop along the wire that it shares with this one. Returns the sum
-// in hundredths of a volt, rounded up.
+// Each device's current causes a drop along the wire that it shares with this one, coils and all.
+// Returns the sum in hundredths of a volt, rounded up.
 fn lost_on_way(chain: Chain, cable: [Link], device: Size, milliohms: Milliohms) -> Int {
   var milliamp_mm = 0
   for at, other in chain.devices {
-    shared_mm = cable[..min(at, device) + 1].sum(link => link.length_mm)
+    shared_mm = cable[..min(at, device) + 1].sum(link => link.fit_mm else link.length_mm)
     milliamp_mm += other.amps.units * (shared_mm + shared_mm)
   }
 

@@ -23,9 +23,12 @@ pub data Power { supply: Voltage, gauge: Gauge, reaching: List<Volts> }
 // Drops are counted exactly, in picovolts: milliamps × millimeters × micro-ohms a meter.
 const picovolts_per_unit = 10_000_000_000
 
-// The picovolts that are lost in these links. The current goes out and back.
+// The picovolts that are lost in these links. The current goes out and back, through the whole of
+// any cable to fit.
 spec fn drop(links: [Link], gauge: Gauge) -> Int {
-  links.sum(link => link.amps.units * 2 * link.route.length_mm * gauge.micro_ohms_a_meter)
+  links.sum(link => {
+    link.amps.units * 2 * (link.fit_mm else link.route.length_mm) * gauge.micro_ohms_a_meter
+  })
 }
 
 // The picovolts that reach a device, with no rounding.
@@ -124,7 +127,7 @@ fn voltages(supply: Voltage, gauge: Gauge, links: [Link]) -> List<Volts> {
   for at, link in links {
     invariant left == supply.units * picovolts_per_unit - drop(links[..at], gauge)
 
-    left -= link.amps.units * 2 * link.route.length_mm * gauge.micro_ohms_a_meter
+    left -= link.amps.units * 2 * link.fitted_mm() * gauge.micro_ohms_a_meter
     reaching.push(Volts.units(Int(max(left, 0)) / picovolts_per_unit))
   }
 
@@ -168,5 +171,5 @@ pub proof fn voltage_only_falls(
   require cable.is_laid_for(skeleton, chain), near <= far < cable.links.size
   claim if cable.power is some(fed) { 0 <= fed.reaching[far] <= fed.reaching[near] <= fed.supply }
 
-  prove every link in cable.links { link.amps >= 0 and link.route.length_mm >= 0 }
+  prove every link in cable.links { link.amps >= 0 and link.fitted_mm() >= 0 }
 }

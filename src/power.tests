@@ -48,6 +48,18 @@ test "a wire that gives just what's needed is chosen, and 10 AWG if none does" {
   expect power_of(on_a_rod(none, 1, 5)) == Power { supply: 5, gauge: :awg10, reaching: [4.99] }
 }
 
+test "the coiled spare of a cable to fit drops voltage too, and can decide the wire" {
+  var named = on_a_rod(18, 10), chosen = on_a_rod(none, 10, 4.58)
+  named.chains[0].bus.step_mm = 300
+  chosen.chains[0].bus.step_mm = 300
+  expect power_of(named).reaching == [4.49]
+  expect power_of(chosen) == Power { supply: 5, gauge: :awg16, reaching: [4.68] }
+
+  // So does the cable of a link of 0 mm.
+  named.chains[0].devices[0].place.mm = 0
+  expect power_of(named).reaching == [4.87]
+}
+
 test "a device near the controller can decide the wire" {
   var robot = on_a_rod(none, 1, 1)
   near = Device {
@@ -95,10 +107,12 @@ test "gauges and voltages agree with the model" (sketch: Sketch) {
 test "on long cables with small currents, they agree too" (
   centivolts: u8,
   stops: List<(u16, u8, robots.Small?)>,
+  step: u8?,
 ) {
   var robot = on_a_rod(none, 0)
   supply = 300 + Int(centivolts)
   robot.chains[0].bus.volts = Volts.units(supply)
+  robot.chains[0].bus.step_mm = step.map(mm => 1 + 3 * Int(mm))
   robot.chains[0].devices = List.filled_by(min(stops.size, 4), at => Device {
     name: "d{at}",
     place: Place { limb: "rod", mm: 1000 - stops[at].0 % 1001 },

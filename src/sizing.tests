@@ -201,6 +201,14 @@ test "a voltage is shown rounded down, and is fine exactly at its minimum" {
   check_rod(on_a_rod(none, 1, 5), "10 AWG", "! Gets 4.99 V, needs 5.00 V", "! 1 warning")
 }
 
+test "a device that gets too little only through the spare cable is warned of" {
+  var desk = open(on_a_rod(18, 10, 4.58))
+  expect desk.press("").contains("No warnings")
+  expect desk.press(give_step(0, "300")).contains("lowest 4.49 V")
+  expect desk.warnings() == ["Device motor gets 4.49 V, and needs 4.58 V"]
+  expect desk.names(0) == "ctrl motor!" and desk.press("u").contains("No warnings")
+}
+
 fn list_row(device: Str) -> Text {
   list = io.read_text("r-wiring.csv")
   list.lines().first_where(line => line.split(',').get(3) == device) else panic("it has no row")
