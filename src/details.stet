@@ -3,7 +3,8 @@ import extra/term_ui as ui
 import extra/tui { Style }
 import ./app { App }
 import ./bus
-import ./design { Device }
+import ./cable { Cable, Link }
+import ./design { Chain, Device }
 import ./groups
 import ./harness { Harness }
 import ./power { Power }
@@ -40,6 +41,7 @@ fn about_chain(app: App) {
     ui.text("Wire {units.gauge(fed.gauge.awg)}, {origin}")
   }
 
+  about_step(chain, cable)
   bytes = chain.devices.sum(device => device.bytes)
   ui.text(
     "{chain.devices.size.with_noun("device", "devices")}, {bytes.with_noun("byte", "bytes")}, {chain.bus.kbit_per_s} kbit/s"
@@ -52,6 +54,17 @@ fn about_chain(app: App) {
   ui.text("Starts {units.place(chain.controller)}")
 }
 
+fn about_step(chain: Chain, cable: Cable) {
+  step = chain.bus.step_mm else return
+  ui.text("Cables to fit {units.millimeters(cable.fitted_mm())}, step {units.millimeters(step)}")
+}
+
+fn about_fit(link: Link) {
+  fit = link.fit_mm else return
+  spare = fit - link.route.length_mm
+  ui.text("Cable to fit {units.millimeters(fit)}, {units.millimeters(spare)} spare")
+}
+
 fn about_link(app: App, at: Size) {
   chain = app.chain()
   link = app.harness.cables[app.cursor.chain].links[at]
@@ -62,6 +75,7 @@ fn about_link(app: App, at: Size) {
     ui.text("Includes {units.millimeters(link.route.slack_mm)} of slack")
   }
 
+  about_fit(link)
   ui.text("If it breaks, {silenced.size} of {chain.devices.size} go silent:", style: styles.broken)
   ui.text(silenced.map(device => device.name).join(", "), style: Style { color: :red })
 
@@ -78,9 +92,17 @@ fn about_link(app: App, at: Size) {
 fn about_device(app: App, at: Size) {
   harness = app.harness
   device = app.chain().devices[at]
+  cable = harness.cables[app.cursor.chain]
   ui.text(units.place(device.place))
   ui.text("{device.bytes.with_noun("byte", "bytes")} an update, {units.amps(device.amps)}")
-  about_voltage(device, harness.cables[app.cursor.chain].power, at)
+  about_voltage(device, cable.power, at)
+
+  // The link's and the chain's own panels can't be reached until it's put down.
+  if app.is_carrying() {
+    about_fit(cable.links[at])
+    about_step(app.chain(), cable)
+  }
+
   for group in Set.of(device.groups) {
     if not harness.split_groups.has(group) {
       ui.text("Group {group} is all on this chain", style: styles.good)

@@ -37,6 +37,7 @@ fn give_limits(chain: Size, device: Size, low: Str, high: Str) -> Text {
 
 const left_leg = 0
 const right_leg = 1
+const trunk = 3
 const torso = 1
 const r_shin = 13
 
@@ -261,4 +262,89 @@ test "a form refuses a bad step" {
     give_step(left_leg, each("0", "-50", "12.5", "1000001")),
     "Cable step (mm) must be a whole number from 1 to",
   )
+}
+
+// Checks the panels of a chain and of each of its links.
+fn Desk.check_fits(edit self, chain: Size, lengths: [Int], fits: [Int], total: Int, step: Int) {
+  expect @press(to_chain(chain)).contains("Cables to fit {total} mm, step {step} mm")
+  for at, fit in fits {
+    panel = @press(to_link(chain, at))
+    expect panel.contains("│ {lengths[at]} mm, carrying")
+    expect panel.contains("Cable to fit {fit} mm, {fit - lengths[at]} mm spare")
+  }
+}
+
+test "a step gives each link a cable to fit, and leaves the lengths as they were" {
+  var desk = open()
+  expect desk.press(give_step(left_leg, "50")).contains("! 2 warnings")
+  expect desk.lane(left_leg).ends_with("1030 mm")
+  desk.check_fits(left_leg, [280, 60, 80, 260, 350], [300, 100, 100, 300, 350], 1150, 50)
+  expect desk.press(to_link(left_leg, 1)).contains("40 mm spare")
+}
+
+test "the cables to fit follow a carried device, and an undo" {
+  var desk = open()
+  carried = desk.press(give_step(left_leg, "50") + to_device(trunk, 4) + " kkkl")
+  expect desk.app.is_carrying() and desk.lane(left_leg).ends_with("1200 mm")
+  expect carried.contains("Cable to fit 200 mm, 30 mm spare")
+  expect carried.contains("Cables to fit 1350 mm, step 50 mm")
+
+  _ = desk.press(" ")
+  desk.check_fits(left_leg, [280, 60, 80, 260, 350, 170], [300, 100, 100, 300, 350, 200], 1350, 50)
+
+  expect desk.press("u" + to_chain(left_leg)).contains("Cables to fit 1150 mm")
+  panel = desk.press(to_link(trunk, 4))
+  expect panel.contains("neck-tilt → l-sole") and not panel.contains("to fit")
+}
+
+test "the spare goes through no joint, and a better order needs less cable" {
+  var desk = open()
+  expect desk.press(give_step(right_leg, "100")).contains("r-knee     12/8!")
+  desk.check_fits(
+    right_leg,
+    [280, 60, 80, 610, 350, 520],
+    [300, 100, 100, 700, 400, 600],
+    2200,
+    100,
+  )
+  _ = desk.press("{carry_knee} ")
+  desk.check_fits(
+    right_leg,
+    [280, 60, 80, 260, 350, 170],
+    [300, 100, 100, 300, 400, 200],
+    1400,
+    100,
+  )
+}
+
+test "slack is added before a link is rounded up" {
+  var desk = open()
+  _ = desk.press(give_step(right_leg, "50") + give_slack(r_shin, "40"))
+  desk.check_fits(right_leg, [280, 60, 80, 650, 390, 560], [300, 100, 100, 650, 400, 600], 2150, 50)
+  _ = desk.press(give_slack(r_shin, "41"))
+  desk.check_fits(right_leg, [280, 60, 80, 651, 391, 561], [300, 100, 100, 700, 400, 600], 2200, 50)
+}
+
+// A device at each end of a meter's rod, with the controller at the first and no supply.
+fn at_both_ends() -> Design {
+  var robot = on_a_rod(none, 1)
+  edit chain = robot.chains[0]
+  chain.bus.volts = none
+  chain.devices.insert(0, design.Device {
+    name: "near",
+    place: chain.controller,
+    bytes: 1,
+    amps: 1,
+  })
+
+  robot
+}
+
+test "a link of 0 mm needs a cable, but a chain with no devices needs none" {
+  var desk = open(at_both_ends())
+  _ = desk.press(give_step(0, "300"))
+  desk.check_fits(0, [0, 1000], [300, 1200], 1500, 300)
+  _ = desk.press(give_step(0, "1"))
+  desk.check_fits(0, [0, 1000], [1, 1000], 1001, 1)
+  expect desk.press("cspare\r").contains("Cables to fit 0 mm, step 1 mm")
 }

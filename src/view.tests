@@ -443,6 +443,10 @@ fn joint_rows(robot: Design, marked: [Text]) -> List<Text> {
   })
 }
 
+fn fit_text(fit_mm: Int, link: model.Link) -> Text {
+  "Cable to fit {fit_mm} mm, {fit_mm - link.length_mm} mm spare"
+}
+
 // Checks a screen on which this link is selected, or else a controller.
 fn check_screen(screen: Str, robot: Design, chain: Chain, selected: model.Link?) {
   silenced = selected?.silenced else []
@@ -457,11 +461,13 @@ fn check_screen(screen: Str, robot: Design, chain: Chain, selected: model.Link?)
   details = panel_rows(screen, 0)
   at = chain.devices.size - silenced.size
   slack: List<Text> = if link.slack_mm > 0 { ["Includes {link.slack_mm} mm of slack"] } else { [] }
+  fit: List<Text> = if link.fit_mm is some(mm) { [fit_text(mm, link)] } else { [] }
   top: List<Text> = [
     "{if at == 0 { "controller" } else { chain.devices[at - 1].name }} → {silenced[0]}",
     "{link.length_mm} mm, carrying {amps_text(link.milliamps)} A",
   ]
     + slack
+    + fit
     + ["If it breaks, {silenced.size} of {chain.devices.size} go silent:", silenced.join(", ")]
 
   expect details[..top.size] == top
@@ -512,6 +518,49 @@ test "the panels' voltages and gauges agree with the model, at 80x24" (sketch: r
 
       expect detail_words(desk.press("ll")).join(" ").contains(expected)
     }
+  }
+}
+
+// What a panel should say of the chain's step.
+fn step_text(robot: Design, chain: Chain) -> Text? {
+  step = try chain.bus.step_mm
+  total = model.links(robot, chain).filter_map(link => link.fit_mm).sum()
+  "Cables to fit {total} mm, step {step} mm"
+}
+
+// Checks that the panel shows this without paging, or else says nothing of cables to fit.
+fn check_fit(screen: Str, expected: Text?) {
+  shown = detail_words(screen).join(" ")
+  expect if expected is some(text) { shown.contains(text) } else { not shown.contains("to fit") }
+}
+
+test "the panels' cables to fit agree with the model, at 80x24" (sketch: robots.Sketch) {
+  robot = sketch.build()
+  for number, chain in robot.chains {
+    var desk = Desk.new(robot)
+    check_fit(desk.press("j".repeat(number)), step_text(robot, chain))
+    for link in model.links(robot, chain) {
+      check_fit(desk.press("l"), link.fit_mm.map(mm => fit_text(mm, link)))
+      check_fit(desk.press("l"), none)
+    }
+  }
+}
+
+test "so do those of a device that's being carried" (
+  sketch: robots.Sketch,
+  choice: u8,
+  directions: List<Direction>,
+) {
+  var desk = Desk.new(sketch.build())
+  if desk.find_device(choice) is none { return }
+  _ = desk.press(" ")
+  for direction in directions.first_items(6) {
+    screen = desk.press(letters([direction]))
+    (robot, chain) = (desk.app.harness.design, desk.app.chain())
+    slot = desk.app.cursor.slot() else panic("a device is being carried")
+    link = model.links(robot, chain)[slot.at]
+    check_fit(screen, link.fit_mm.map(mm => fit_text(mm, link)))
+    check_fit(screen, step_text(robot, chain))
   }
 }
 
