@@ -1,4 +1,5 @@
 // Slack, supplies, gauges and steps, as the engineer meets them: by key, on the sample, at 80x24.
+import csv
 import io
 import system { FakeDisk }
 import ./design { Design }
@@ -37,6 +38,7 @@ fn give_limits(chain: Size, device: Size, low: Str, high: Str) -> Text {
 
 const left_leg = 0
 const right_leg = 1
+const arms = 2
 const trunk = 3
 const torso = 1
 const r_shin = 13
@@ -347,4 +349,41 @@ test "a link of 0 mm needs a cable, but a chain with no devices needs none" {
   _ = desk.press(give_step(0, "1"))
   desk.check_fits(0, [0, 1000], [1, 1000], 1001, 1)
   expect desk.press("cspare\r").contains("Cables to fit 0 mm, step 1 mm")
+}
+
+fn list_heading() -> Text { io.read_text("r-wiring.csv").lines()[0] }
+
+test "the list gains a column of cables to fit, and keeps the links' own lengths" {
+  var desk = open()
+  expect desk.press(give_step(left_leg, "50") + "s").contains("despite 2 warnings")
+  expect list_heading().split(',').count() == 12
+  expect list_row("l-hip-roll").ends_with(",60,4,14.000,l-hip,4,1666,left step,100")
+  expect list_row("l-ankle").ends_with(",350")
+  for row in csv.rows(io.read_text("r-wiring.csv"), ',')[6..] {
+    expect row.size == 12 and row[11] == ""
+  }
+
+  expect Desk.open("r.json", "r").app.harness.design.chains[left_leg].bus.step_mm == 50
+}
+
+test "the list loses that column with the last step, unasked in a later run too" {
+  var desk = open(at_both_ends())
+  _ = desk.press(give_step(0, "300") + "s")
+  expect list_row("near").ends_with(",300") and list_row("motor").ends_with(",1200")
+  desk = Desk.open("r.json", "r")
+  expect desk.press(give_step(0, "") + "s").contains("Saved r.json")
+  expect list_heading().split(',').count() == 11
+}
+
+test "the cables to fit come after the voltages, and notes beside them aren't lost" {
+  var desk = open()
+  screen = desk.press("s" + give_supply(left_leg, "24") + give_step(arms, "50") + "s")
+  expect screen.contains("Saved r.json and ./r-wiring.csv")
+  expect list_heading().ends_with("Wire (AWG),Voltage at device (V),Cable to fit (mm)")
+  expect list_row("l-ankle").ends_with(",18,23.62,") and list_row("r-shoulder").ends_with(",,,650")
+
+  noted = io.read_text("r-wiring.csv").replace("to fit (mm)", "to fit (mm),Notes")
+  io.save("r-wiring.csv", noted)
+  expect desk.press("s").contains("Overwrite the wiring list?")
+    and Fs.files["r-wiring.csv"] == noted
 }

@@ -23,10 +23,18 @@ const heading: List<Text> = [
 // These are added if any chain has a supply.
 const supply_heading: List<Text> = ["Wire (AWG)", "Voltage at device (V)"]
 
+// This comes last, if any chain has a step.
+const fit_heading = "Cable to fit (mm)"
+
 pub fn to_csv(harness: Harness) -> Text {
   has_supply = harness.cables.any(cable => cable.power is not none)
+  has_step = harness.design.chains.any(chain => chain.bus.step_mm is not none)
+  var columns = copy heading
+  if has_supply { columns.extend(supply_heading) }
+  if has_step { columns.push(fit_heading) }
+
   var out = csv.Writer.for_people(',')
-  out.write_row(if has_supply { heading + supply_heading } else { heading })
+  out.write_row(columns)
   for number, chain in harness.design.chains {
     cable = harness.cables[number]
     for at, link in cable.links {
@@ -46,6 +54,10 @@ pub fn to_csv(harness: Harness) -> Text {
       ]
 
       if has_supply { row.append(supply_cells(cable.power, at)) }
+      if has_step {
+        row.push(if link.fit_mm is some(fit) { "{fit}" } else { "" })
+      }
+
       out.write_row(row)
     }
   }
@@ -63,7 +75,7 @@ fn supply_cells(power: Power?, device: Size) -> List<Text> {
 // A spreadsheet may add a byte-order mark or drop one, and that changes nothing in the list.
 pub fn without_mark(contents: [u8]) -> [u8] { contents.strip_prefix(byte_order_mark) else contents }
 
-// The longer heading begins with the shorter one, so this accepts either.
+// The longer headings begin with the shortest one, so this accepts any of them.
 pub fn is_wiring_list(contents: [u8]) -> Bool {
   without_mark(contents).starts_with(heading.join(","))
 }

@@ -64,6 +64,10 @@ fn expected_rows(robot: Design) -> List<List<Text>> {
         row.push(power.map(fed => model.volts_text(fed.gets[at])) else "")
       }
 
+      if robot.chains.any(any_chain => any_chain.bus.step_mm is not none) {
+        rows[rows.size - 1].push(link.fit_mm.map(mm => "{mm}") else "")
+      }
+
       source = device.name
     }
   }
@@ -101,6 +105,17 @@ test "any supply adds two columns, even on a chain with no devices" {
   list = to_csv(Harness.new(robot))
   expect is_wiring_list(list) and list.lines()[0] == "{plain[0]},Wire (AWG),Voltage at device (V)"
   expect list.lines()[1..].map(line => Text(line)) == plain[1..].map(line => "{line},,")
+}
+
+test "any step adds one column, even on a chain with no devices" {
+  var robot = Design.humanoid()
+  robot.chains[0].bus.volts = each(none, 24)
+  plain = to_csv(Harness.new(robot)).lines().map(line => Text(line))
+  bus = design.Bus { ..robot.chains[1].bus, step_mm: 50 }
+  robot.chains.push(design.Chain { ..robot.chains[1], name: "spare", bus, devices: [] })
+  list = to_csv(Harness.new(robot))
+  expect is_wiring_list(list) and list.lines()[0] == "{plain[0]},Cable to fit (mm)"
+  expect list.lines()[1..].map(line => Text(line)) == plain[1..].map(line => "{line},")
 }
 
 type Named = chain | device | joint | split_group | whole_group | limb
