@@ -6,7 +6,7 @@ import net
 import settings
 import tasks
 import extra/tui
-import ../src/design { Bus, Chain, Design, Device, Joint, Limb, Place }
+import ../src/design { Bus, Chain, Design, Device, Joint, Limb, Place, Positive }
 
 // Plays the program's output on `screen`, which is a terminal emulator, until that shows `text`.
 fn wait_for(terminal: net.Conn, edit screen: tui.Pane, text: Str) {
@@ -134,6 +134,12 @@ fn with_needy_ends(take robot: Design) -> Design {
   needy
 }
 
+fn with_steps(take robot: Design, step_mm: Positive) -> Design {
+  var stepped = robot
+  for edit chain in stepped.chains { chain.bus.step_mm = step_mm }
+  stepped
+}
+
 fn main() {
   program = settings.program("PROGRAM") else panic("PROGRAM isn't set")
   play("{program} robot.json", [
@@ -161,6 +167,22 @@ fn main() {
     ("s", "Saved large/heavy.json"),
   ])
   expect_row("heavy-wiring.csv", "c1,2,d0.0,d1.0,0,4,500000000.000,,500,49,g0,10,0.00")
+
+  io.save("large/coiled.json", with_steps(with_supplies(centipede()), 1_000_000).to_json())
+  play("{program} large/coiled.json", [
+    ("l", "Cable to fit 11000000 mm, 999500 mm"),
+    ("l j", "Cables to fit 10491000000 mm"),
+    (" s", "Saved large/coiled.json"),
+  ])
+  expect_row("coiled-wiring.csv", "c1,2,d0.0,d1.0,0,4,500000000.000,,500,49,g0,10,0.00,1000000")
+
+  io.save("large/stepped.json", with_steps(with_needy_ends(swarm(1, 2)), 1_000_000).to_json())
+  play("{program} large/stepped.json", [
+    ("", "Cables to fit 60000000000 mm"),
+    ("ll l", "Cable to fit 1000000 mm"),
+    (" s", "Saved large/stepped.json"),
+  ])
+  expect_row("stepped-wiring.csv", "c0,1,controller,d1,0,4,0.000,,60000,2,,10,5.00,1000000")
 
   for chain_count in [1, 20_000] {
     io.save("large/needy.json", with_needy_ends(swarm(chain_count, 2)).to_json())
