@@ -131,6 +131,40 @@ pub proof fn length_follows_the_skeleton(cable: Cable, skeleton: Skeleton, chain
   if cable.links.size > 0 { reaches_every_device(cable.links, skeleton) }
 }
 
+// The engineer never orders a cable that won't reach, or a longer one when `steps` steps would do.
+pub proof fn the_shortest_that_reaches_is_fitted(
+  cable: Cable,
+  skeleton: Skeleton,
+  chain: Chain,
+  at: Size,
+  step_mm: Positive,
+  steps: Int,
+) {
+  require cable.is_laid_for(skeleton, chain), at < cable.links.size, chain.bus.step_mm == step_mm
+
+  spec link = cable.links[at]
+  spec needed = skeleton.distance(link.from, link.to) + skeleton.slack(link.from, link.to)
+  claim link.fit_mm is some(fit)
+    and fit >= needed
+    and if steps >= 1 and steps * step_mm >= needed { fit <= steps * step_mm }
+}
+
+// The total that's ordered is that of the cables to fit, and is never less than the lane's length.
+// With no step, each link is just as long as its route, so no voltage is affected.
+pub proof fn the_total_covers_the_lane(cable: Cable, skeleton: Skeleton, chain: Chain) {
+  require cable.is_laid_for(skeleton, chain)
+  claim cable.fitted_mm() >= cable.length_mm()
+  claim if chain.bus.step_mm is none {
+    every link in cable.links {
+      link.fit_mm is none and link.fitted_mm() == link.route.length_mm
+    }
+  } else {
+    cable.fitted_mm() == cable.links.sum(link => link.fit_mm else 0)
+  }
+
+  sum_le(cable.links, link => link.route.length_mm, link => link.fitted_mm())
+}
+
 proof fn reaches_every_device(links: [Link], skeleton: Skeleton) {
   require links.size > 0, every at in 1..links.size { links[at].from == links[at - 1].to }
   decreases links.size
