@@ -161,8 +161,6 @@ pub proof fn the_total_covers_the_lane(cable: Cable, skeleton: Skeleton, chain: 
   } else {
     cable.fitted_mm() == cable.links.sum(link => link.fit_mm else 0)
   }
-
-  sum_le(cable.links, link => link.route.length_mm, link => link.fitted_mm())
 }
 
 proof fn reaches_every_device(links: [Link], skeleton: Skeleton) {
