@@ -95,7 +95,6 @@ fn about_device(app: App, at: Size) {
   cable = harness.cables[app.cursor.chain]
   ui.text(units.place(device.place))
   ui.text("{device.bytes.with_noun("byte", "bytes")} an update, {units.amps(device.amps)}")
-  about_voltage(device, cable.power, at)
 
   // The link's and the chain's own panels can't be reached until it's put down.
   if app.is_carrying() {
@@ -103,6 +102,7 @@ fn about_device(app: App, at: Size) {
     about_step(app.chain(), cable)
   }
 
+  about_voltage(device, cable.power, at)
   for group in Set.of(device.groups) {
     if not harness.split_groups.has(group) {
       ui.text("Group {group} is all on this chain", style: styles.good)

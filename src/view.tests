@@ -546,7 +546,7 @@ test "the panels' cables to fit agree with the model, at 80x24" (sketch: robots.
   }
 }
 
-test "so do those of a device that's being carried" (
+test "a carried device's cables to fit agree with the model, at 80x24" (
   sketch: robots.Sketch,
   choice: u8,
   directions: List<Direction>,
@@ -562,6 +562,17 @@ test "so do those of a device that's being carried" (
     check_fit(screen, link.fit_mm.map(mm => fit_text(mm, link)))
     check_fit(screen, step_text(robot, chain))
   }
+}
+
+test "a voltage limit doesn't push a carried device's cables to fit out of view" {
+  var robot = Design.humanoid()
+  robot.chains[0].bus.step_mm = 100_000
+  robot.chains[0].devices[0].max_volts = 4.98
+  var desk = Desk.new(robot)
+  check_fit(
+    desk.press("ll "),
+    "Cable to fit 100000 mm, 99720 mm spare Cables to fit 500000 mm, step 100000 mm",
+  )
 }
 
 test "at 80x24, no name and no other figure hides a lane's gauge" (
