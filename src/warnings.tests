@@ -68,6 +68,39 @@ test "groups that only look alike get one warning, and stay different groups" {
   )
 }
 
+test "a stray space or an invisible character doesn't hide a split group" {
+  right: Name = each(
+    "leg  step",
+    "leg\u{a0}step",
+    "leg step\u{200b}",
+    "\u{feff}leg step",
+    "legstep",
+    "Leg  Step",
+  )
+  harness = with_leg_groups("leg step", right)
+  expect find(harness) == [
+    "Groups leg step, {right} differ only in case, spacing or encoding (see l-hip-yaw, r-hip-yaw)",
+  ]
+  expect harness.design.chains.all(
+    chain => chain.devices.all(device => not harness.is_flagged(device))
+  )
+  expect Design.from_json(harness.design.to_json()) == harness.design
+}
+
+test "a hyphen doesn't pass for a space, and one spelling is one group" {
+  expect find(with_leg_groups("leg step", "leg-step")).is_empty()
+  expect find(with_leg_groups("leg step", "leg step"))
+    == ["Group leg step is split among chains: left leg, right leg"]
+}
+
+test "three spellings get one warning" {
+  var robot = with_leg_groups("leg step", "leg  step").design
+  for edit device in robot.chains[2].devices { device.groups = ["LEGSTEP"] }
+  expect find(Harness.new(robot)) == [
+    "Groups leg step, leg  step, LEGSTEP differ only in case, spacing or encoding (see l-hip-yaw, r-hip-yaw, l-shoulder)",
+  ]
+}
+
 test "an accent makes a different name" { expect find(with_leg_groups("e", "\u{e9}")).is_empty() }
 
 test "a voltage that's just enough isn't a warning" {
