@@ -55,11 +55,22 @@ spec fn has_room(harness: Harness, joint: Size) -> Bool {
   harness.wires_through(joint) <= limit
 }
 
+// What names that differ only in case, spacing, invisible characters or encoding have in common.
+fn likeness(name: Str) -> Text {
+  // These go first, since one could stand between a letter and its accent.
+  var visible = ""
+  for char in name.chars {
+    if not char.is_space() and not unicode.is_default_ignorable(char) { visible.push_char(char) }
+  }
+
+  unicode.name_key(visible)
+}
+
 spec fn has_no_look_alikes(chains: [Chain]) -> Bool {
   every one: Name, other: Name {
     if chains.any(chain => groups.has_member(chain.devices, one))
         and chains.any(chain => groups.has_member(chain.devices, other))
-        and unicode.name_key(one) == unicode.name_key(other) {
+        and likeness(one) == likeness(other) {
       one == other
     }
   }
@@ -76,7 +87,7 @@ pub fn find(harness: Harness) -> List<Text> {
       and every joint in 0..harness.skeleton.bones.size { has_room(harness, joint) }
   }
 
-  // Nor while two groups' names differ only in case or encoding.
+  // Nor while two groups' names differ only in case, spacing, invisible characters or encoding.
   claim if result.is_empty() { has_no_look_alikes(harness.design.chains) }
 
   // Nor while a device gets too little or too much, or a wire is over its rating.

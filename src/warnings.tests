@@ -236,18 +236,57 @@ const spellings: List<List<Name>> = [
   ["\u{1ec7}", "e\u{323}\u{302}", "e\u{302}\u{323}"],  // Two accents can come in either order.
 ]
 
-// Each choice puts a device of the sample in a group, and is its chain, its position and the name.
-test "each set of look-alike groups gets one more warning, which names every spelling" (
-  choices: List<(u8, u8, u8)>,
-) {
-  names = spellings.flat_map(row => copy row)
-  var robot = Design.humanoid(), used = List<Name>()
-  for (chain, at, name) in choices {
-    robot.chains[chain % 4].devices[at % 5].groups.push(names[name % names.size])
-    used.push(names[name % names.size])
+// The characters that Unicode's own tables give either property, if a name may have them.
+fn unseen_chars() -> List<Char> {
+  var chars = List<Char>()
+  for property in ["White_Space", "Default_Ignorable_Code_Point"] {
+    ranges = unicode.property_ranges(property) else panic("Unicode has that property")
+    for range in ranges.chunks(2) {
+      for code in range[0]..=range[1] { chars.push(Char.of(u32(code)) else panic("it's a Char")) }
+    }
   }
 
-  sets = spellings.map(row => row.filter(name => used.has(name))).filter(set => set.size > 1)
+  chars.filter(char => design.is_name("a{char}a"))
+}
+
+test "no space or invisible character makes a name of its own" {
+  var members_of = Map<Name, List<Name>>()
+  for char in unseen_chars() { members_of["a{char}b"] = ["motor"] }
+  expect members_of.size > 4000
+
+  // They're all one set, so no two of them pass for different names.
+  expect about_spellings(members_of) is [warning] and warning.count("motor") == members_of.size
+}
+
+const strays = [' ', '\u{a0}', '\u{3000}', '\u{ad}', '\u{34f}', '\u{200b}', '\u{feff}', '\u{e0020}']
+
+// Each choice is a position, which may be between a letter and its accent, and what goes there.
+fn with_strays(name: Name, choices: [(u8, u8)]) -> Name {
+  var chars = name.char_list()
+  for (at, stray) in choices.first_items(3) {
+    chars.insert(at % (chars.size + 1), strays[stray % strays.size])
+  }
+
+  unicode.trim(chars.map(char => "{char}").join(""))
+}
+
+// Each choice puts a device of the sample in a group. It's the chain, the position, the name and
+// the name's stray characters.
+test "each set of look-alike groups gets one more warning, which names every spelling" (
+  choices: List<(u8, u8, u8, List<(u8, u8)>)>,
+) {
+  names = spellings.flat_map(row => copy row)
+  var robot = Design.humanoid(), used = spellings.map(_ => List<Name>())
+  for (chain, at, choice, extra) in choices {
+    plain = names[choice % names.size]
+    name = with_strays(plain, extra)
+    robot.chains[chain % 4].devices[at % 5].groups.push(name)
+    for row, alike in spellings {
+      if alike.has(plain) { used[row].push_unique(name) }
+    }
+  }
+
+  sets = used.filter(set => set.size > 1)
   found = find(Harness.new(robot))
   named = found.filter_map(warning => {
     (listed, _) = (try warning.strip_prefix("Groups ")).cut_text(" differ only")
