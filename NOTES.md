@@ -15,7 +15,8 @@ None.
 7. What I save is what I saw. A save never loses anything that someone else put in the robot's file
    or the wiring list, unless I chose to overwrite that file.
 8. The program never chooses to quit with changes that are in no file, unless I chose to discard them.
-9. "No warnings" never shows while two group names differ only in case or encoding.
+9. "No warnings" never shows while two group names differ only in case, spacing, invisible characters
+   or encoding.
 10. A device's voltage is never shown or listed as higher than would reach it. On a chain with a
     step, that's through the whole of each cable to fit, with its coiled spare.
 11. "No warnings" never shows while a device gets too little or too much, or a wire is over its rating.
@@ -55,10 +56,8 @@ None.
 - While a device is being carried, keys that edit, undo, save or turn the page do nothing, nor does q.
 - A device that lists a group twice is in it once.
 - A group with one member is a warning too, since it's probably misspelled.
-- Group names that differ only in case, or in how an accented letter is encoded, stay different
-  groups. Each such set gets one more warning, even on one chain, which names every spelling and a
-  device that has it. Case follows Unicode's default rules, so ß matches SS, but Turkish ı doesn't
-  match I.
+- Look-alike groups get their warning even on one chain, and mark no device. Case follows Unicode's
+  default rules, so ß matches SS, but Turkish ı doesn't match I.
 - A chain with nothing to send is "idle", and is never too slow.
 - When a limb's length is edited, whatever was at its far end stays at that end. On a limb of
   length 0, everything stays at the start.

@@ -129,9 +129,7 @@ fn about_groups(harness: Harness) -> List<Text> {
 fn about_spellings(members_of: Map<Name, List<Name>>) -> List<Text> {
   claim if result.is_empty() {
     every one: Name, other: Name {
-      if members_of.has(one)
-          and members_of.has(other)
-          and unicode.name_key(one) == unicode.name_key(other) {
+      if members_of.has(one) and members_of.has(other) and likeness(one) == likeness(other) {
         one == other
       }
     }
@@ -141,11 +139,11 @@ fn about_spellings(members_of: Map<Name, List<Name>>) -> List<Text> {
   for group, _ in members_of {
     invariant every done: Name {
       if members_of.has(done) and not _rest.has(done) {
-        spellings.get(unicode.name_key(done)) is some(names) and names.has(done)
+        spellings.get(likeness(done)) is some(names) and names.has(done)
       }
     }
 
-    spellings.get_or_insert(unicode.name_key(group), []).push(group)
+    spellings.get_or_insert(likeness(group), []).push(group)
   }
 
   var found = List<Text>()
@@ -156,10 +154,10 @@ fn about_spellings(members_of: Map<Name, List<Name>>) -> List<Text> {
 
     if names.size < 2 { continue }
 
-    // Two encodings look the same on the screen, so this names a device that has each.
+    // Two spellings may look the same on the screen, so this names a device that has each.
     examples = names.map(group => members_of[group][0])
     found.push(
-      "Groups {names.join(", ")} differ only in case or encoding (see {examples.join(", ")})"
+      "Groups {names.join(", ")} differ only in case, spacing or encoding (see {examples.join(", ")})"
     )
   }
 

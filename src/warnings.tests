@@ -61,8 +61,9 @@ fn with_leg_groups(left: Name, right: Name) -> Harness {
 test "groups that only look alike get one warning, and stay different groups" {
   (left, right): (Name, Name) = each(("Step", "step"), ("\u{e9}", "e\u{301}"))
   harness = with_leg_groups(left, right)
-  expect find(harness)
-    == ["Groups {left}, {right} differ only in case or encoding (see l-hip-yaw, r-hip-yaw)"]
+  expect find(harness) == [
+    "Groups {left}, {right} differ only in case, spacing or encoding (see l-hip-yaw, r-hip-yaw)",
+  ]
   expect harness.design.chains.all(
     chain => chain.devices.all(device => not harness.is_flagged(device))
   )
