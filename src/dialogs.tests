@@ -303,6 +303,56 @@ test "q offers a copy, and stays open to say why if that fails" {
   expect screen.contains("(unsaved changes)") and not desk.session.has_quit()
 }
 
+const delete_hip = "lld"
+
+// Checks that q's question is on the screen, and which of its two wordings it has.
+fn check_quit_question(screen: Str, lacks_only_list: Bool) {
+  expect screen.contains("Save before quitting?")
+  for words in ["The robot is saved, but its list is out of date.", "d quit anyway"] {
+    expect screen.contains(words) == lacks_only_list
+  }
+
+  for words in ["Your latest changes aren't saved.", "discard"] {
+    expect screen.contains(words) != lacks_only_list
+  }
+}
+
+// A run that has saved the sample without l-hip-yaw, but has left the list, and what that holds.
+fn with_list_left() -> (Desk, Text) {
+  var desk = saved_sample()
+  edited = add_notes()
+  expect desk.press("{delete_hip}qs\x1b").contains("r-wiring.csv is out of date")
+  (desk, edited)
+}
+
+test "q doesn't offer to discard a change that's in the robot's file" {
+  var (desk, edited) = with_list_left()
+  check_quit_question(desk.press("q"), lacks_only_list: true)
+  _ = desk.press("d")
+  expect desk.session.has_quit() and Fs.files["r-wiring.csv"] == edited
+  expect not io.read_text("r.json").contains("l-hip-yaw")
+}
+
+test "q doesn't offer to discard after a save whose list couldn't be written" {
+  var desk = open_r()
+  desk.files.list = "no/l.csv"
+  check_quit_question(desk.press("{delete_hip}sq"), lacks_only_list: true)
+}
+
+test "q's question follows undo and redo, and its s still saves the list" {
+  var (desk, edited) = with_list_left()
+  check_quit_question(desk.press("uq"), lacks_only_list: false)
+  check_quit_question(desk.press("\x1bUq"), lacks_only_list: true)
+  _ = desk.press("sk")
+  expect desk.session.has_quit() and Fs.files["r-wiring-kept-1.csv"] == edited
+  expect not io.read_text("r-wiring.csv").contains("l-hip-yaw")
+}
+
+test "q offers to discard if the robot itself couldn't be saved" {
+  var desk = Desk.open("nope/r.json", "r")
+  check_quit_question(desk.press("{delete_hip}sq"), lacks_only_list: false)
+}
+
 type Trouble = no_folder | robot_denied | robot_changed | list_denied | list_edited | not_a_list
 
 test "whatever is wrong with the files, there's a way to quit, and none but d loses the work" (
