@@ -381,3 +381,86 @@ test "whatever is wrong with the files, there's a way to quit, and none but d lo
   expect desk.session.has_quit()
   expect robot == Design.humanoid() or Fs.files.any((_, contents) => contents == robot.to_json())
 }
+
+// How a save goes. The ones that ask are left by Esc, unless they're named for another answer.
+type Outcome =
+  | both_written
+  | robot_denied
+  | robot_changed
+  | robot_overwritten_and_list_denied
+  | list_denied
+  | not_a_list
+  | list_left
+  | list_kept
+  | list_not_copied
+  | robot_changed_during_question
+
+// Puts the files back afterwards, and returns whether the save wrote the robot but not its list.
+fn Desk.save_with(edit self, outcome: Outcome) -> Bool {
+  notes = list_of(Design.humanoid()) + "crimped"
+  robot_before = copy Fs.files["r.json"]
+  match outcome {
+    :both_written => _ = @press("s")
+    :robot_denied | :list_denied => {
+      Fs.denied = [if outcome is :robot_denied { "r.json" } else { "r-wiring.csv" }]
+      _ = @press("s")
+    }
+    :robot_changed => {
+      io.save("r.json", "theirs")
+      _ = @press("s\x1b")
+      io.save("r.json", robot_before)
+    }
+    :robot_overwritten_and_list_denied => {
+      io.save("r.json", "theirs")
+      Fs.denied = ["r-wiring.csv"]
+      _ = @press("so")
+    }
+    :not_a_list => {
+      io.save("r-wiring.csv", "budget")
+      _ = @press("s")
+    }
+    :list_left | :list_kept | :list_not_copied => {
+      io.save("r-wiring.csv", notes)
+      if outcome is :list_not_copied { Fs.denied = ["r-wiring-kept-1.csv"] }
+      _ = @press(if outcome is :list_left { "s\x1b" } else { "sk" })
+    }
+    :robot_changed_during_question => {
+      io.save("r-wiring.csv", notes)
+      _ = @press("s")
+      io.save("r.json", "theirs")
+      _ = @press("o\x1b")
+      io.save("r.json", @app.harness.design.to_json())
+    }
+  }
+
+  Fs.denied = []
+  io.remove("r-wiring.csv")
+  io.remove("r-wiring-kept-1.csv")
+  outcome is :robot_overwritten_and_list_denied | :list_denied | :not_a_list | :list_left
+    | :list_not_copied
+}
+
+// A second swap brings back the same robot, by a way other than undo.
+type Step = swap | undo | redo | save(Outcome)
+
+test "q says that the robot is saved just if the last save wrote it, and not its list" (
+  steps: List<Step>,
+) {
+  var desk = saved_sample(), without_list: Design? = none
+  for step in [Step.swap] + steps.first_items(8) {
+    match step {
+      :swap => _ = desk.press("hhhhll l ")
+      :undo => _ = desk.press("u")
+      :redo => _ = desk.press("U")
+      :save(outcome) => {
+        without_list = if desk.save_with(outcome) { desk.app.harness.design } else { none }
+      }
+    }
+
+    if not desk.app.has_unsaved_changes() { continue }
+    (screen, robot) = (desk.press("q"), copy desk.app.harness.design)
+    check_quit_question(screen, lacks_only_list: without_list == robot)
+    if screen.contains("quit anyway") { expect Design.from_json(Fs.files["r.json"]) == robot }
+    _ = desk.press("\x1b")
+  }
+}
