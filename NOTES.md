@@ -79,7 +79,9 @@ None.
   changed while the question was open, the save then asks about that too.
 - A save that's begun from q quits once both files are written, whichever questions it had to ask.
   If it kept the old list on the way out, the copy's name is printed.
-- q doesn't check that a finished save is still there. For rule 8, those changes are in a file.
+- q doesn't check that what a save wrote is still there. For rule 8, those changes are in a file.
+- A robot that's saved without its list keeps its "(unsaved changes)" mark. q's wording goes by the
+  last save alone, so if a later one doesn't write the robot, q offers to discard again.
 - A file that doesn't begin with the list's heading, with or without the columns for supplies and
   steps, is left alone, and the screen says so.
 - A name that a spreadsheet would run as a formula, such as -x, has a ' before it in the list.

@@ -40,6 +40,8 @@ pub type App {
   pub own_lists: OwnLists,
   // What was last opened or saved, or none if a failed save may have replaced it.
   saved: Frozen<Harness>?,
+  // What the last save put in the robot's file, if it then didn't write the list.
+  pub saved_without_list: Frozen<Harness>? = none,
   past: List<Version> = [],
   undone: List<Version> = [],
   // While a device is being carried, this is how things were when it was picked up.
@@ -109,6 +111,16 @@ pub fn App.mark_saved(edit self) { @saved = @harness }
 // The changes may have reached the robot's file, so undoing them no longer means that all is saved.
 pub fn App.mark_save_failed(edit self) {
   if @has_unsaved_changes() { @saved = none }
+}
+
+pub fn App.mark_list_failed(edit self) {
+  @mark_save_failed()
+  @saved_without_list = @harness
+}
+
+// Whether the last save wrote the current design, but not its list.
+pub fn App.lacks_only_list(self) -> Bool {
+  @saved_without_list is some(written) and written.design == @harness.design
 }
 
 pub fn App.go(edit self, direction: Direction) {

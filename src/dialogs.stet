@@ -26,14 +26,20 @@ fn confirm_quit(edit app: App, files: Files) {
       or last ui.is_pressed(key: :char('d')) returned true
   }
 
+  (situation, leaving) = if app.lacks_only_list() {
+    ("The robot is saved, but its list is out of date.", "quit anyway")
+  } else {
+    ("Your latest changes aren't saved.", "discard")
+  }
+
   ui.dialog("quit", "Save before quitting?", width: :fixed(56), () => {
-    ui.text("Your latest changes aren't saved.")
+    ui.text(situation)
     if ui.is_pressed(:char('s'), help: "save") and saving.save(edit app, files, :quit) { ui.quit() }
     if ui.is_pressed(:char('c'), help: "save a copy") and saving.save_copy(edit app, files, :quit) {
       ui.quit()
     }
 
-    if ui.is_pressed(:char('d'), help: "discard") { ui.quit() }
+    if ui.is_pressed(:char('d'), help: leaving) { ui.quit() }
     if ui.is_pressed(:escape, help: "stay") { app.dialog = none }
     ui.key_help()
   })

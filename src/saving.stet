@@ -3,7 +3,7 @@ import file_changes { Snapshot }
 import io
 import ./app { AfterSave, App }
 import ./design { Design, Problem }
-import ./storage { ChangedOnDisk, Consent, Files, ListChanged }
+import ./storage { ChangedOnDisk, Consent, Files, ListChanged, ListFailed }
 
 // A file that doesn't exist yet starts as `if_new`, and is only made by the first save.
 pub fn open(files: Files, take if_new: Design) -> App {
@@ -34,7 +34,11 @@ pub fn save(edit app: App, files: Files, after: AfterSave = :stay) -> Bool {
       old app.on_disk.bytes
     }
 
+  // q calls the robot saved only if this save wrote it, and always does if just its list failed.
+  claim app.lacks_only_list() == (not result and Snapshot.replace_if_unchanged returned _)
+
   app.dialog = none
+  app.saved_without_list = none
   var known = copy app.on_disk.value
   files.save(app.harness.value, edit known, edit app.own_lists) catch e {
     app.on_disk = Frozen.of(known)
@@ -42,7 +46,11 @@ pub fn save(edit app: App, files: Files, after: AfterSave = :stay) -> Bool {
       ChangedOnDisk(_) => app.dialog = :overwrite(after)
       ListChanged(_) => {
         app.dialog = :overwrite_list(after)
-        app.mark_save_failed()
+        app.mark_list_failed()
+      }
+      ListFailed(failure) => {
+        app.notice = failure.message
+        app.mark_list_failed()
       }
       Problem(problem) => {
         app.notice = problem.message
@@ -103,7 +111,7 @@ fn replace_list(edit app: App, files: Files, consent: Consent, after: AfterSave)
   files.save_list(app.harness.value, edit app.own_lists, consent) catch e {
     match e {
       ListChanged(_) => app.dialog = :overwrite_list(after)
-      Problem(problem) => app.notice = problem.message
+      ListFailed(failure) => app.notice = failure.message
     }
 
     return false

@@ -14,6 +14,9 @@ pub data ChangedOnDisk {}
 // The wiring list isn't one of this run's own, so it may hold someone's notes.
 pub data ListChanged {}
 
+// The robot is saved, but its list can't be. The message says both, and why.
+pub data ListFailed { message: Text }
+
 // The lists that hold nothing of anyone else's: that of the robot as it was opened, and the one
 // that this run last wrote.
 pub data OwnLists { opened: Frozen<Harness>, written: Frozen<Text> = Frozen.of("") }
@@ -97,7 +100,7 @@ pub fn Files.save_list(self, harness: Harness, edit own: OwnLists, consent: Cons
 
     if before is some(there) and not is_expendable(there, list, own) {
       if not wiring_list.is_wiring_list(there) {
-        fail Problem {
+        fail ListFailed {
           message: "The robot is saved, but {@list.display()} holds something other than a list.",
         }
       }
@@ -107,7 +110,7 @@ pub fn Files.save_list(self, harness: Harness, edit own: OwnLists, consent: Cons
 
     copy list.bytes
   }) catch io.Error(e) {
-    fail Problem { message: "The robot is saved, but its list isn't: {e.unquoted()}" }
+    fail ListFailed { message: "The robot is saved, but its list isn't: {e.unquoted()}" }
   }
 
   own.written = Frozen.of(list)
