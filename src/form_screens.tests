@@ -2,6 +2,7 @@
 import system { FakeDisk }
 import ./design { Design }
 import ./desks { Desk }
+import ./drafts { Draft }
 
 with Fs, Disk, FileInfo, FileControl = FakeDisk.new()
 
@@ -44,4 +45,64 @@ test "a narrow screen doesn't turn 100000 into 1000" {
   robot.chains[0].bus.kbit_per_s = 100_000
   var desk = Desk.new(robot, (26, 30))
   expect field_text(desk.press("e"), 26, "Speed (kbit/s)") == "100…"
+}
+
+// The keys that open each kind of form.
+const openers: List<Text> = ["e", "c", "lle", "lla", "\te", "\tje", "\ta"]
+
+fn Desk.draft(self) -> Draft {
+  some(:form(draft)) = @app.dialog else panic("a form is open")
+  draft
+}
+
+// Some are two columns wide, and some are two characters in one column.
+const pieces: List<Text> = ["1", "23", "a b", "4567890", "\u{8155}", "e\u{301}"]
+
+// What's typed in a field, and how far the cursor then goes back from its end.
+data Typing { field: u8, choices: List<u8>, steps_back: u8 }
+
+test "in any form, a field shows all that was typed or has an ellipsis, and never both" (
+  opener: u8,
+  size: (u8, u8),
+  typings: List<Typing>,
+) {
+  columns = 26 + size.0 % 40
+  var desk = Desk.new(size: (columns, 8 + size.1 % 16))
+  _ = desk.press(openers[opener % openers.size])
+  var values = desk.draft().form.values
+  for typing in typings.first_items(4) {
+    field = values.keys()[typing.field % values.size]
+    while desk.session.focused_name() != field.name { _ = desk.press(down) }
+
+    typed = typing.choices.first_items(20).map(choice => pieces[choice % pieces.size]).join("")
+    values[field] = "x{typed}"
+    for keys in ["\x05\x15{typed}\x01x", "\x05", "\x1b[D".repeat(typing.steps_back % 40), down] {
+      screen = desk.press(keys)
+      expect desk.draft().form.values == values
+      for each, value in values {
+        shown = field_text(screen, columns, each.label) else {
+          expect desk.session.focused_name() != each.name
+          continue
+        }
+
+        if not value.is_empty() { expect shown.contains(value) != shown.contains("…") }
+      }
+    }
+  }
+}
+
+test "however narrow the form, each digit that's typed leaves the value whole or marked" {
+  columns = each(5..30)
+  var desk = Desk.new(size: (columns, 24)), typed = ""
+  _ = desk.press("lle\x15")
+  for digit in "123456789".chars {
+    typed.push_char(digit)
+
+    // The title may be cut short, so this goes by the first corner.
+    screen = desk.press("{digit}")
+    row = (screen.cut_text("╭").1 else "").lines()[1].trim_suffix("│").trim()
+    expect row.ends_with(typed) or row.ends_with("…")
+  }
+
+  expect desk.draft().form.values[:called] == typed
 }
