@@ -24,6 +24,7 @@ None.
 13. A cable to fit is never shorter than its link, and no shorter cable of that step would do.
 14. A step shows nowhere in a robot that has none: its figures, warnings, file and list are those of
     the links' own lengths, with no field or column added.
+15. A form never shows part of a value as if it were all of it.
 
 ## Other rules
 - The bus is polled: one update sends each device's message in turn.
@@ -64,6 +65,8 @@ None.
 - On a small screen, long names are shortened before figures are, and whatever is cut short ends in
   an ellipsis. On a very short one the panels are left out. The Skeleton page has every joint. If
   a gauge would push a lane's other figures off the screen, the speed bars shrink to make room.
+- A field that shows only part of its value has a "…" at the end of its row, whichever end of the
+  value is out of sight. On a very narrow screen, its label is shortened to leave it four columns.
 - If the joints don't all fit in their panel, it chooses the selected link's first, then overfull
   ones, then the rest. Among the link's own, the overfull come first too. Those chosen are drawn in
   the Skeleton page's order, and "and N more" counts the others.

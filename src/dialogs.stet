@@ -1,9 +1,10 @@
 // The program's questions, its forms and its help.
 import extra/term_ui as ui
+import extra/tui
 import ./app { AfterSave, App }
 import ./design { Problem }
 import ./drafts { Draft }
-import ./form { BadField }
+import ./form { BadField, Field }
 import ./saving
 import ./storage { Files }
 import ./styles
@@ -95,11 +96,7 @@ fn fill_in(edit app: App, take opened: Draft) {
   ui.dialog("form", copy draft.title, width: :fixed(56), () => {
     var is_submitted = false
     for field, edit value in draft.form.values {
-      ui.row(() => {
-        style = if ui.has_focus(field.name) { styles.strong } else { styles.muted }
-        ui.label(field.label, style: style, width: :fixed(18))
-        if ui.text_input(field.name, edit value, placeholder: field.hint) { is_submitted = true }
-      })
+      if field_row(field, edit value) { is_submitted = true }
     }
 
     if is_submitted { is_open = not try_submit(edit app, edit draft) }
@@ -109,6 +106,27 @@ fn fill_in(edit app: App, take opened: Draft) {
   })
 
   app.dialog = if is_open { :form(draft) } else { none }
+}
+
+const label_columns = 18
+const least_value_columns = 4
+
+// Returns true at Enter. An input shows what fits with no sign of the rest, so this adds one.
+fn field_row(field: Field, edit value: Text) -> Bool {
+  var is_submitted = false
+  ui.with_size(height: :fixed(1), children: (columns, _) => ui.row(() => {
+    has_focus = ui.has_focus(field.name)
+    label_width = (columns - least_value_columns).clamp(0, label_columns)
+    style = if has_focus { styles.strong } else { styles.muted }
+    ui.label(field.label, style: style, width: :fixed(label_width))
+    is_submitted = ui.text_input(field.name, edit value, placeholder: field.hint)
+
+    // The cursor needs a column of its own after the value.
+    needed = tui.display_width(value) + if has_focus { 1 } else { 0 }
+    if needed > columns - label_width { ui.label("…", width: :fixed(1)) }
+  }))
+
+  is_submitted
 }
 
 // Returns false if the form is refused, and then the draft says why.
