@@ -48,3 +48,53 @@ test "a newly selected limb's panel starts at its top" {
   screen = desk.press(if desk.app.limb().name == "l-hand" { "kj" } else { "j" })
   expect screen.contains("Limb l-hand") and screen.contains("Hangs from l-wrist")
 }
+
+// The rows in the limb's panel, without the scrollbar.
+fn panel_rows(screen: Str) -> List<Text> {
+  inside = (screen.cut_text("╭ Limb").1 else "").cut_text("╰").0
+  inside.lines()[1..].map(row => Text(row.replace("│", "").replace("┃", "").trim()))
+}
+
+type Key = up | down | page_up | page_down
+
+test "on any screen, paging shows all of any limb's devices, and never selects another limb" (
+  choice: u8,
+  count: u8,
+  size: (u8, u8),
+  keys: List<Key>,
+) {
+  limbs = Design.humanoid().limbs
+  limb = limbs[choice % limbs.size].name
+  robot = with_sensors(limb, count % 30)
+  var desk = Desk.new(robot, (30 + size.0 % 70, 7 + size.1 % 24))
+  var seen = panel_rows(desk.select_limb(limb))
+  for _ in 0..30 {
+    rows = panel_rows(desk.press(page_down))
+    expect desk.app.limb().name == limb
+    if seen.last_items(rows.size) == rows { break }
+    for row in rows { seen.push_unique(row) }
+  }
+
+  names = robot.chains.flat_map(chain => chain.devices).filter_map(device => {
+    if device.place.limb == limb { device.name } else { none }
+  })
+
+  listed = if names.is_empty() { "none" } else { names.join(",") }
+  expect seen[1..].join("").replace(" ", "") == "Devices:{listed}"
+
+  for key in keys.first_items(8) {
+    before = copy desk.app.bone
+    rows = panel_rows(desk.press(["k", "j", page_up, page_down][Int(key)]))
+    if desk.app.bone == before { continue }
+    expect key is :up | :down
+    expect rows[0].starts_with(if desk.app.bone == 0 { "The root" } else { "Hangs from" })
+  }
+}
+
+test "Page Down scrolls a dialog that's open, and not the panel behind it" {
+  var desk = Desk.new(with_sensors("l-hand", 16), (80, 12))
+  before = desk.select_limb("l-hand")
+  expect not desk.press("?").contains("escape close")
+  expect desk.press(page_down).contains("escape close")
+  expect desk.press("\x1b") == before
+}
