@@ -67,6 +67,8 @@ None.
   a gauge would push a lane's other figures off the screen, the speed bars shrink to make room.
 - A field that shows only part of its value has a "…" at the end of its row, whichever end of the
   value is out of sight. On a very narrow screen, its label is shortened to leave it four columns.
+- Page Down and Page Up never change which limb is selected. A newly selected limb's panel starts at
+  its top.
 - If the joints don't all fit in their panel, it chooses the selected link's first, then overfull
   ones, then the rest. Among the link's own, the overfull come first too. Those chosen are drawn in
   the Skeleton page's order, and "and N more" counts the others.

@@ -26,7 +26,7 @@ pub fn show(edit app: App) {
     (bone, column) => { cell(harness.value, bone, column) },
   )
   app.select_bone(selected)
-  about_limb(harness.value, app.bone)
+  panel(app)
 }
 
 fn cell(harness: Harness, at: Size, column: Size) {
@@ -60,19 +60,39 @@ fn cables_through(harness: Harness, joint: Size) -> List<Run> {
   runs
 }
 
-fn about_limb(harness: Harness, at: Size) {
-  limb = harness.skeleton.bones[at].limb
-  ui.panel("Limb {limb.name}", height: :fixed(5), padding: (1, 0), () => {
-    if limb.joint is some(joint) {
-      ui.label("Hangs from {joint.name}, {units.place(joint.place)}")
-    } else {
-      ui.label("The root of the skeleton")
-    }
+// Page Up and Page Down scroll it. For another limb, it starts at the top again.
+fn panel(app: App) {
+  title = "Limb {app.limb().name}"
+  ui.panel(title, height: :fixed(5), padding: (1, 0), () => ui.with_size((_, rows) => {
+    ui.scroll(title, takes_focus: false, children: () => about_limb(app))
 
-    names = harness.design.chains.flat_map(chain => chain.devices.filter_map(device => {
-      if device.place.limb == limb.name { device.name } else { none }
-    }))
+    // The table has the focus, and would take these keys to move its selection. A page keeps one
+    // row in view, as the Chains page's does.
+    page = max(rows - 1, 1)
+    ui.intercept_keys(event => {
+      if app.dialog is not none { return false }
+      match event {
+        :key(:page_down, _) => ui.scroll_by(title, page)
+        :key(:page_up, _) => ui.scroll_by(title, -page)
+        else => return false
+      }
 
-    ui.text("Devices: {if names.is_empty() { "none" } else { names.join(", ") }}")
-  })
+      true
+    })
+  }))
+}
+
+fn about_limb(app: App) {
+  limb = app.limb()
+  if limb.joint is some(joint) {
+    ui.label("Hangs from {joint.name}, {units.place(joint.place)}")
+  } else {
+    ui.label("The root of the skeleton")
+  }
+
+  names = app.harness.design.chains.flat_map(chain => chain.devices.filter_map(device => {
+    if device.place.limb == limb.name { device.name } else { none }
+  }))
+
+  ui.text("Devices: {if names.is_empty() { "none" } else { names.join(", ") }}")
 }
