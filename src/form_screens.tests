@@ -1,7 +1,7 @@
 // What the forms show, on screens of any size.
 import system { FakeDisk }
 import ./design { Design }
-import ./desks { Desk }
+import ./desks { Desk, filled, filled_last }
 import ./drafts { Draft }
 
 with Fs, Disk, FileInfo, FileControl = FakeDisk.new()
@@ -105,4 +105,27 @@ test "however narrow the form, each digit that's typed leaves the value whole or
   }
 
   expect desk.draft().form.values[:called] == typed
+}
+
+fn form_text(screen: Str) -> Text { form_rows(screen, 80).join(" ") }
+
+test "on a short screen, a bad step is refused with its reason, and can be corrected" {
+  var desk = Desk.new(size: (80, each(15, 12, 8)))
+  screen = desk.press("e" + filled_last(["0"]))
+  expect form_text(screen).contains("must be a whole number from 1 to 1000000")
+  expect field_text(screen, 80, "Cable step (mm)") == "0"
+
+  _ = desk.press(filled(["50"]))
+  expect desk.app.dialog is none and desk.app.chain().bus.step_mm == 50
+}
+
+test "on a short screen, a name that's taken is refused with its reason" {
+  var desk = Desk.new(size: (80, each(14, 8)))
+  expect form_text(desk.press("e" + filled(["arms"]))).contains("two chains are named arms")
+}
+
+test "on a short screen, a limb that's too short is refused with its reason" {
+  var desk = Desk.new(size: (80, 8))
+  expect form_text(desk.press("\t" + "j".repeat(9) + "e" + filled(["l-thigh", "370"])))
+    .contains("l-knee is 380 mm along l-thigh")
 }
