@@ -3,6 +3,7 @@ import system { FakeDisk }
 import ./design { Design }
 import ./desks { Desk, filled, filled_last }
 import ./drafts { Draft }
+import ./form { Field }
 
 with Fs, Disk, FileInfo, FileControl = FakeDisk.new()
 
@@ -55,6 +56,10 @@ fn Desk.draft(self) -> Draft {
   draft
 }
 
+fn Desk.go_to(edit self, field: Field) {
+  while @session.focused_name() != field.name { _ = @press(down) }
+}
+
 // Some are two columns wide, and some are two characters in one column.
 const pieces: List<Text> = ["1", "23", "a b", "4567890", "\u{8155}", "e\u{301}"]
 
@@ -72,7 +77,7 @@ test "in any form, a field shows all that was typed or has an ellipsis, and neve
   var values = desk.draft().form.values
   for typing in typings.first_items(4) {
     field = values.keys()[typing.field % values.size]
-    while desk.session.focused_name() != field.name { _ = desk.press(down) }
+    desk.go_to(field)
 
     typed = typing.choices.first_items(20).map(choice => pieces[choice % pieces.size]).join("")
     values[field] = "x{typed}"
@@ -128,4 +133,60 @@ test "on a short screen, a limb that's too short is refused with its reason" {
   var desk = Desk.new(size: (80, 8))
   expect form_text(desk.press("\t" + "j".repeat(9) + "e" + filled(["l-thigh", "370"])))
     .contains("l-knee is 380 mm along l-thigh")
+}
+
+// Each of these is refused in some fields, by the form itself or for what it does to the robot.
+const wrong_values: List<Text> = ["", "far", "a,b", "0", "1000000", "arms", "imu", "head", "neck"]
+
+// A value that's typed in a field, and the keys that come between that and Enter.
+data Attempt { field: u8, value: u8, detour: List<u8> }
+
+test "from 80x8 up, any form shows a refusal's reason and the field that I'm in, and keeps what I typed" (
+  opener: u8,
+  size: (u8, u8),
+  attempts: List<Attempt>,
+) {
+  columns = 80 + size.0 % 20
+  var desk = Desk.new(size: (columns, 8 + size.1 % 14))
+  _ = desk.press(openers[opener % openers.size])
+  var values = desk.draft().form.values
+  for attempt in attempts.first_items(4) {
+    field = values.keys()[attempt.field % values.size]
+    desk.go_to(field)
+    values[field] = wrong_values[attempt.value % wrong_values.size]
+    detour =
+      attempt.detour.first_items(6).map(key => [down, "\x1b[A", "\x1b[5~", "\x1b[6~"][key % 4])
+    screen = desk.press("\x15{values[field]}{detour.join("")}\r")
+    if desk.app.dialog is none { return }
+
+    draft = desk.draft()
+    expect not draft.error.is_empty() and form_rows(screen, columns).join(" ").contains(draft.error)
+    expect draft.form.values == values
+    for each in values.keys() {
+      if desk.session.focused_name() != each.name { continue }
+      expect field_text(screen, columns, each.label) is some(shown) and shown.contains(values[each])
+    }
+  }
+}
+
+test "however long the names in a reason, its figures and its last words are in view" {
+  word = each("x", "long name ")
+  (length, rows) = (each(40, 70, 100, 130, 5000), each(8, 9, 12, 24))
+  (limb, device) = ("L{word.repeat(length / word.size)}b", "D{word.repeat(length / word.size)}e")
+  var robot = Design.bare()
+  robot.limbs[0] = design.Limb { name: limb, length_mm: 999_999 }
+  place = design.Place { limb, mm: 0 }
+  robot.chains[0].controller = place
+  robot.chains[0].devices.push(design.Device { name: device, place, bytes: 1, amps: 1 })
+
+  var desk = Desk.new(robot, (80, rows))
+  screen = desk.press("lle{down}{down}" + filled(["1000000"]))
+  shown = form_text(screen)
+  expect shown.contains("is 1000000 mm along") and shown.contains("which is only 999999 mm long.")
+  expect field_text(screen, 80, "Along it (mm)") == "1000000"
+
+  // The names are whole wherever there's room.
+  if length == 40 or (rows == 24 and length < 5000) {
+    expect shown.replace(" ", "").contains(desk.draft().error.replace(" ", ""))
+  }
 }
