@@ -67,6 +67,9 @@ None.
   a gauge would push a lane's other figures off the screen, the speed bars shrink to make room.
 - A field that shows only part of its value has a "…" at the end of its row, whichever end of the
   value is out of sight. On a very narrow screen, its label is shortened to leave it four columns.
+- On a screen of 80x8 or more, a refused form shows its reason and the field that I'm in, and keeps
+  what I typed. Only the fields scroll. If the reason needs more room, the line of keys is left out,
+  and if that isn't enough, the names in the reason are cut to 24 columns.
 - Page Down and Page Up never change which limb is selected. A newly selected limb's panel starts at
   its top.
 - If the joints don't all fit in their panel, it chooses the selected link's first, then overfull

@@ -9,14 +9,15 @@ import ./saving
 import ./storage { Files }
 import ./styles
 
-pub fn show(edit app: App, files: Files) {
+// `screen` is the screen's columns and rows.
+pub fn show(edit app: App, files: Files, screen: (Size, Size)) {
   match app.dialog {
     none => {}
     some(:quit) => confirm_quit(edit app, files)
     some(:overwrite(after)) => confirm_overwrite(edit app, files, after)
     some(:overwrite_list(after)) => confirm_overwrite_list(edit app, files, after)
     some(:help) => help(edit app)
-    some(:form(draft)) => fill_in(edit app, draft)
+    some(:form(draft)) => fill_in(edit app, draft, screen)
   }
 }
 
@@ -91,24 +92,43 @@ fn confirm_overwrite_list(edit app: App, files: Files, after: AfterSave) {
   })
 }
 
-fn fill_in(edit app: App, take opened: Draft) {
+const form_columns = 56
+
+// Only the fields scroll, so that a refusal's reason stays in view. On a short screen one field
+// comes first, then the reason, then the keys, and then the other fields.
+fn fill_in(edit app: App, take opened: Draft, screen: (Size, Size)) {
   var draft = opened, is_open = true
-  ui.dialog("form", copy draft.title, width: :fixed(56), () => {
+
+  // This is the room inside the dialog's border and padding, less a row for one field.
+  (columns, rows) = (max(min(screen.0, form_columns) - 4, 1), screen.1 - 3)
+  reason = if rows_for(draft.error, columns) <= rows { draft.error } else { draft.brief_error }
+  spare = rows - rows_for(reason, columns)
+
+  ui.dialog("form", copy draft.title, width: :fixed(form_columns), () => {
     var is_submitted = false
-    for field, edit value in draft.form.values {
-      if field_row(field, edit value) { is_submitted = true }
-    }
+    height = spare.clamp(1, draft.form.values.size)
+    ui.scroll("fields", takes_focus: false, height: :fixed(height), children: () => {
+      for field, edit value in draft.form.values {
+        if field_row(field, edit value) { is_submitted = true }
+      }
+    })
 
     if is_submitted { is_open = not try_submit(edit app, edit draft) }
     if ui.is_pressed(:escape) { is_open = false }
-    if not draft.error.is_empty() { ui.text(draft.error, style: styles.broken) }
-    ui.label("↑↓ field  ctrl-u clear  enter apply  escape cancel", style: styles.muted)
+    if not reason.is_empty() { ui.text(reason, style: styles.broken) }
+    if spare > 0 {
+      ui.label("↑↓ field  ctrl-u clear  enter apply  escape cancel", style: styles.muted)
+    }
   })
 
   app.dialog = if is_open { :form(draft) } else { none }
 }
 
-const label_columns = 18
+fn rows_for(text: Str, columns: Size) -> Size {
+  if text.is_empty() { 0 } else { tui.wrap([tui.Run { text }], columns).size }
+}
+
+const label_columns = 17
 const least_value_columns = 4
 
 // Returns true at Enter. An input shows what fits with no sign of the rest, so this adds one.
@@ -140,6 +160,7 @@ fn try_submit(edit app: App, edit draft: Draft) -> Bool {
       Problem(problem) => draft.error = "Refused: {problem.message}."
     }
 
+    draft.brief_error = drafts.abridged_error(app, draft)
     return false
   }
 

@@ -105,8 +105,10 @@ test "however narrow the form, each digit that's typed leaves the value whole or
 
     // The title may be cut short, so this goes by the first corner.
     screen = desk.press("{digit}")
-    row = (screen.cut_text("╭").1 else "").lines()[1].trim_suffix("│").trim()
-    expect row.ends_with(typed) or row.ends_with("…")
+    row = Text((screen.cut_text("╭").1 else "").lines()[1].replace("│", "").trim())
+
+    // At 5 columns there's room for just the border and the scrollbar.
+    expect if columns == 5 { row == "" } else { row.ends_with(typed) or row.ends_with("…") }
   }
 
   expect desk.draft().form.values[:called] == typed
@@ -189,4 +191,23 @@ test "however long the names in a reason, its figures and its last words are in 
   if length == 40 or (rows == 24 and length < 5000) {
     expect shown.replace(" ", "").contains(desk.draft().error.replace(" ", ""))
   }
+}
+
+test "a reason that makes the fields scroll leaves the cursor where it was" {
+  var desk = Desk.new(size: (80, each(8..20)))
+  _ = desk.press("e\x15arms" + down + "\x1b[D".repeat(2) + "\r")
+  expect field_text(desk.press("X"), 80, "Controller on") == "torXso"
+}
+
+test "a reason stays in view while the long name that it's about is corrected" {
+  var desk = Desk.new(size: (80, 8))
+  for keys in ["lle" + filled(["yaw", "x".repeat(500)]), "\x15tor"] {
+    expect form_text(desk.press(keys)).contains("but no limb has that name.")
+  }
+}
+
+test "a form works on a screen of no size, as a new terminal may report" {
+  var desk = Desk.new(size: each((0, 0), (80, 0), (0, 24), (1, 1)))
+  _ = desk.press("e" + filled(["leg"]))
+  expect desk.app.dialog is none and desk.app.chain().name == "leg"
 }

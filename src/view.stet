@@ -21,6 +21,13 @@ pub fn show(edit app: App, files: Files) {
     false
   })
 
+  ui.with_size((columns, rows) => {
+    current_page(edit app, files)
+    dialogs.show(edit app, files, (columns, rows))
+  })
+}
+
+fn current_page(edit app: App, files: Files) {
   title(app, files)
   match app.page {
     :chains => ui.with_size((_, rows) => lanes_and_panels(app, rows))
@@ -31,7 +38,6 @@ pub fn show(edit app: App, files: Files) {
   status_line(app)
   if app.is_carrying() { carrying_keys(edit app) } else { browsing_keys(edit app, files) }
   ui.key_help()
-  dialogs.show(edit app, files)
 }
 
 fn title(app: App, files: Files) {
