@@ -102,7 +102,9 @@ fn swarm(chain_count: Size, group_size: Size) -> Design {
 fn with_look_alikes(take robot: Design) -> Design {
   var renamed = robot
   for number, edit chain in renamed.chains {
-    for at, edit device in chain.devices { device.groups = ["{["É", "e\u{301}"][number]}{at}"] }
+    for at, edit device in chain.devices {
+      device.groups = ["{["É", "e\u{200b}\u{301} "][number]}{at}"]
+    }
   }
 
   renamed
@@ -207,6 +209,16 @@ fn main() {
     ("k", "The old list is in alike-wiring-kept-1.csv. Saved"),
   ])
   if io.read("alike-wiring-kept-1.csv") != theirs { panic("the old list wasn't kept") }
+
+  // Every device is on the one limb, so all are in its panel.
+  io.save("large/crowd.json", swarm(1, 2).to_json())
+  play("{program} large/crowd.json", [
+    ("\t", "The root of the skeleton"),
+    ("\x1b[6~\x1b[6~", "d60,"),
+    ("\t\tlle\x15d59999\r", "two devices are named d59999"),
+    ("\x15\x1b[200~{"x".repeat(5000)}y\x1b[201~", "xxxy …"),  // a paste
+    ("\rs", "Saved large/crowd.json"),
+  ])
 
   // Work that grows with the product of two of these numbers would run out of time.
   for chain_count in [2, 20_000] {
