@@ -76,6 +76,7 @@ None.
   ones, then the rest. Among the link's own, the overfull come first too. Those chosen are drawn in
   the Skeleton page's order, and "and N more" counts the others.
 - If something else has changed the robot's file, a save asks before it overwrites that.
+- A new list or copy gets the usual permissions, whatever the robot's file has.
 - A robot's file or a list in the working folder can't be a link that leads out of that folder.
   Give the path that it leads to.
 - If changes fail to save, the robot counts as unsaved until a save succeeds, even if they're undone.
