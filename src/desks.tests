@@ -9,9 +9,12 @@ import ./view
 
 pub data Desk { app: App, session: ui.Session, files: Files }
 
+pub fn robot_files() -> Files {
+  Files { robot: "robot.json", list: "list.csv", stem: "robot" }
+}
+
 pub fn Desk.new(take robot: Design = Design.humanoid(), size: (Int, Int) = (80, 24)) -> Desk {
-  files = Files { robot: "robot.json", list: "list.csv", stem: "robot" }
-  Desk { app: App.new(robot), session: ui.Session.new(size), files }
+  Desk { app: App.new(robot), session: ui.Session.new(size), files: robot_files() }
 }
 
 // Starts a run, as main does for a robot whose file is named `stem`.json.

@@ -4,21 +4,14 @@ import system { FakeDisk }
 import ./design { Design }
 import ./desks { Desk, filled, squeezed }
 import ./harness { Harness }
+import ./keystrokes { delete_hip, mend_knee }
+import ./robots { with_knee_mended }
 import ./wiring_list
 
 with Fs, Disk, FileInfo, FileControl = FakeDisk.new()
 
 const list_question = "Overwrite the wiring list?"
 const byte_order_mark = "\u{feff}"
-
-// Puts r-knee before r-ankle.
-const mend_knee = "jllllllllll h "
-
-fn with_knee_mended() -> Design {
-  var robot = Design.humanoid()
-  robot.chains[1].devices.swap(3, 4)
-  robot
-}
 
 fn list_of(robot: Design) -> Text { wiring_list.to_csv(Harness.new(robot)) }
 
@@ -302,8 +295,6 @@ test "q offers a copy, and stays open to say why if that fails" {
   expect screen.contains("Not saved: ./r-unsaved-1.json: access is denied")
   expect screen.contains("(unsaved changes)") and not desk.session.has_quit()
 }
-
-const delete_hip = "lld"
 
 // Checks that q's question is on the screen, and which of its two wordings it has.
 fn check_quit_question(screen: Str, lacks_only_list: Bool) {

@@ -4,16 +4,15 @@ import ./design { Design }
 import ./desks { Desk, filled, filled_last }
 import ./drafts { Draft }
 import ./form { Field }
+import ./keystrokes { down, left, page_down, page_up, up }
 
 with Fs, Disk, FileInfo, FileControl = FakeDisk.new()
 
-const down = "\x1b[B"
-
 // The rows inside the form's border, without the scrollbar or what's on either side of the form.
 fn form_rows(screen: Str, columns: Int) -> List<Text> {
-  left = max(columns - 56, 0) / 2
+  margin = max(columns - 56, 0) / 2
   rows = screen.lines().map(line => line.char_list().map(char => "{char}"))
-  cut = rows.map(row => row[min(left, row.size)..].join(""))
+  cut = rows.map(row => row[min(margin, row.size)..].join(""))
   top = cut.find_where(row => row.starts_with("╭ Edit") or row.starts_with("╭ Add")) else return []
   bottom = cut[top..].find_where(row => row.starts_with("╰")) else panic("it has a border")
   cut[top + 1..top + bottom].map(row => {
@@ -81,7 +80,7 @@ test "in any form, a field shows all that was typed or has an ellipsis, and neve
 
     typed = typing.choices.first_items(20).map(choice => pieces[choice % pieces.size]).join("")
     values[field] = "x{typed}"
-    for keys in ["\x05\x15{typed}\x01x", "\x05", "\x1b[D".repeat(typing.steps_back % 40), down] {
+    for keys in ["\x05\x15{typed}\x01x", "\x05", left.repeat(typing.steps_back % 40), down] {
       screen = desk.press(keys)
       expect desk.draft().form.values == values
       for each, value in values {
@@ -156,8 +155,7 @@ test "from 80x8 up, any form shows a refusal's reason and the field that I'm in,
     field = values.keys()[attempt.field % values.size]
     desk.go_to(field)
     values[field] = wrong_values[attempt.value % wrong_values.size]
-    detour =
-      attempt.detour.first_items(6).map(key => [down, "\x1b[A", "\x1b[5~", "\x1b[6~"][key % 4])
+    detour = attempt.detour.first_items(6).map(key => [down, up, page_up, page_down][key % 4])
     screen = desk.press("\x15{values[field]}{detour.join("")}\r")
     if desk.app.dialog is none { return }
 
@@ -195,7 +193,7 @@ test "however long the names in a reason, its figures and its last words are in 
 
 test "a reason that makes the fields scroll leaves the cursor where it was" {
   var desk = Desk.new(size: (80, each(8..20)))
-  _ = desk.press("e\x15arms" + down + "\x1b[D".repeat(2) + "\r")
+  _ = desk.press("e\x15arms" + down + left.repeat(2) + "\r")
   expect field_text(desk.press("X"), 80, "Controller on") == "torXso"
 }
 

@@ -3,6 +3,8 @@ import sockets { FakeSignals }
 import system { FakeDisk, FakeEnv, FakeLog, FakeStdin, FakeStdout }
 import unix { FakeTerminal }
 import ./harness { Harness }
+import ./keystrokes { a_move, down, mend_knee }
+import ./robots { with_knee_mended }
 import ./wiring_list
 
 with Env = FakeEnv { vars: Map(), arguments: ["robot.json"] },
@@ -75,9 +77,7 @@ test "a file with a bad slack, supply, limit or step is refused, and left alone"
   expect Log.lines is [line] and line.contains(reason)
 }
 
-// Swaps the left leg's first two devices.
-const a_move = "ll l "
-
+// What `a_move` makes of the sample.
 fn after_the_move() -> Design {
   var robot = Design.humanoid()
   robot.chains[0].devices.swap(0, 1)
@@ -112,13 +112,10 @@ test "discarding writes nothing" {
 
 test "q and c keep the work if the robot's folder is missing" {
   Env.arguments = ["nope/r.json"]
-  expect run_with_keys("jllllllllll h qc\x03") == 0  // Ctrl-C would end a run that hadn't quit.
+  expect run_with_keys("{mend_knee}qc\x03") == 0  // Ctrl-C would end a run that hadn't quit.
   expect Log.lines == ["wiring: your unsaved changes are in r-unsaved-1.json"]
   expect Fs.files.keys() == ["r-unsaved-1.json"] and Terminal.mode is :normal
-
-  var expected = Design.humanoid()
-  expected.chains[1].devices.swap(3, 4)
-  expect Design.from_json(Fs.files["r-unsaved-1.json"]) == expected
+  expect Design.from_json(Fs.files["r-unsaved-1.json"]) == with_knee_mended()
 }
 
 test "the list can go elsewhere, but not over the robot" {
@@ -148,7 +145,6 @@ test "unsaved changes are printed if the disk is full" {
 
 test "a robot can be described from nothing, with keys alone" {
   Env.arguments = ["robot.json", "--bare"]
-  down = "\x1b[B"
   add_arm = "\taarm{down}{down}shoulder\r\t\t"
   add_motor = "amotor{down}\x15arm{down}\x1540{down}10{down}1.5\r"
   expect run_with_keys("{add_arm}{add_motor}sq") == 0

@@ -1,11 +1,9 @@
 import system { FakeDisk }
 import ./design { Design, Device, Name, Place }
 import ./desks { Desk }
+import ./keystrokes { page_down, page_up }
 
 with Fs, Disk, FileInfo, FileControl = FakeDisk.new()
-
-const page_up = "\x1b[5~"
-const page_down = "\x1b[6~"
 
 // The sample, with this many touch sensors on the limb.
 fn with_sensors(limb: Name, count: Size) -> Design {

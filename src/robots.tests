@@ -106,3 +106,18 @@ pub fn on_a_rod(awg: Awg?, amps: Current, min_volts: Voltage? = none) -> Design 
     ],
   }
 }
+
+// The sample, with r-knee before r-ankle.
+pub fn with_knee_mended() -> Design {
+  var robot = Design.humanoid()
+  robot.chains[1].devices.swap(3, 4)
+  robot
+}
+
+// The sample with both of its faults mended: l-sole is at the end of the left leg too.
+pub fn mended() -> Design {
+  var robot = with_knee_mended()
+  sole = robot.chains[3].devices.remove(4)
+  robot.chains[0].devices.push(sole)
+  robot
+}

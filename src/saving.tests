@@ -1,13 +1,10 @@
 import io
 import system { FakeDisk }
 import ./cursor { Cursor }
+import ./desks { robot_files }
 import ./wiring_list
 
 with Fs, Disk, FileInfo, FileControl = FakeDisk.new()
-
-fn robot_files() -> Files {
-  Files { robot: "robot.json", list: "list.csv", stem: "robot" }
-}
 
 fn with_wires(wires: design.Positive) -> Design {
   var robot = Design.bare()

@@ -4,6 +4,10 @@ import io
 import system { FakeDisk }
 import ./design { Design }
 import ./desks { Desk, filled_last, squeezed }
+import ./keystrokes {
+  arms, carry_knee, left_leg, mend_knee, r_shin, right_leg, to_chain, to_device, to_limb, to_link,
+  torso, trunk,
+}
 import ./robots { on_a_rod }
 
 with Fs, Disk, FileInfo, FileControl = FakeDisk.new()
@@ -13,17 +17,7 @@ fn open(robot: Design = Design.humanoid()) -> Desk {
   Desk.open("r.json", "r")
 }
 
-// The keys that select a lane's controller from anywhere on the Chains page.
-fn to_chain(chain: Size) -> Text { "kkkk" + "j".repeat(chain) + "h".repeat(12) }
-
-fn to_link(chain: Size, link: Size) -> Text { to_chain(chain) + "l".repeat(2 * link + 1) }
-
-fn to_device(chain: Size, device: Size) -> Text { to_link(chain, device) + "l" }
-
-// The keys that open the form of the limb on this row of the Skeleton page.
-fn limb_form(row: Size) -> Text { "\t" + "k".repeat(15) + "j".repeat(row) + "e" }
-
-fn give_slack(row: Size, mm: Str) -> Text { limb_form(row) + filled_last([mm]) + "\t\t" }
+fn give_slack(row: Size, mm: Str) -> Text { to_limb(row) + "e" + filled_last([mm]) + "\t\t" }
 
 // The first arrow goes up past the step, which is the form's last field.
 fn give_supply(chain: Size, volts: Str, awg: Str = "") -> Text {
@@ -35,16 +29,6 @@ fn give_step(chain: Size, mm: Str) -> Text { to_chain(chain) + "e" + filled_last
 fn give_limits(chain: Size, device: Size, low: Str, high: Str) -> Text {
   to_device(chain, device) + "e" + filled_last([low, high])
 }
-
-const left_leg = 0
-const right_leg = 1
-const arms = 2
-const trunk = 3
-const torso = 1
-const r_shin = 13
-
-// Picks r-knee up and carries it to before r-ankle.
-const carry_knee = to_device(right_leg, 4) + " h"
 
 fn Desk.lane(edit self, chain: Size) -> Text { @press("").lines()[1 + 3 * chain] }
 
@@ -66,7 +50,7 @@ test "a joint's slack lengthens each link that goes through it, and is saved" {
   }
 
   expect not desk.press(to_link(right_leg, 2)).contains("slack")
-  expect desk.press("{carry_knee} s").contains("Saved r.json")
+  expect desk.press("{mend_knee}s").contains("Saved r.json")
   expect desk.lane(right_leg).ends_with("1240 mm")
   expect io.read_text("r-wiring.csv").lines()[0].split(',').count() == 11
 
@@ -82,7 +66,10 @@ fn check_refused(keys: Str, reason: Str) {
 }
 
 test "a form refuses a bad slack" {
-  check_refused(limb_form(r_shin) + filled_last([each("-1", "1.5")]), "Slack (mm) must be a whole")
+  check_refused(
+    to_limb(r_shin) + "e" + filled_last([each("-1", "1.5")]),
+    "Slack (mm) must be a whole",
+  )
 }
 
 test "a form refuses a bad supply or gauge" {
@@ -131,7 +118,7 @@ test "devices that get too little are marked, until a move mends that" {
     and chain_panel.contains("Wire 20 AWG, as you gave it")
   expect desk.press("s").contains("despite 6 warnings")
 
-  _ = desk.press("{carry_knee} ")
+  _ = desk.press(mend_knee)
   for at, volts in ["11.46", "11.40", "11.40"] {
     expect desk.device_panel(right_leg, 3 + at).contains("│ Gets {volts} V, needs 11.40 V")
   }
@@ -309,7 +296,7 @@ test "the spare goes through no joint, and a better order needs less cable" {
     2200,
     100,
   )
-  _ = desk.press("{carry_knee} ")
+  _ = desk.press(mend_knee)
   desk.check_fits(
     right_leg,
     [280, 60, 80, 260, 350, 170],

@@ -1,11 +1,8 @@
 import system { FakeDisk }
 import tasks
+import ./desks { robot_files }
 
 with Fs, Disk, FileInfo, FileControl = FakeDisk.new()
-
-fn robot_files() -> Files {
-  Files { robot: "robot.json", list: "list.csv", stem: "robot" }
-}
 
 fn with_chains(count: Size) -> Harness {
   var robot = Design.humanoid()

@@ -1,8 +1,8 @@
-// The keys h, j, k and l are the arrows.
 import system { FakeDisk }
 import ./design { Chain, Design }
 import ./desks { Desk, filled, squeezed }
 import ./harness { Harness }
+import ./keystrokes { a_move, down, left, letters, page_down, right, up }
 import ./model
 import ./robots
 import ./wiring_list
@@ -24,9 +24,9 @@ test "a lane shows its rate, the current in each link, and its devices" {
 
 test "the arrows visit links and devices, and stop at the edges" {
   var desk = Desk.new()
-  expect desk.selected("\x1b[D\x1b[A") == "■ ctrl"
-  expect desk.selected("\x1b[C") == "─16A╳"
-  expect desk.selected("\x1b[C\x1b[B") == "● r-hip-yaw"
+  expect desk.selected(left + up) == "■ ctrl"
+  expect desk.selected(right) == "─16A╳"
+  expect desk.selected(right + down) == "● r-hip-yaw"
   expect desk.selected("l".repeat(20)) == "● r-sole"
   expect desk.selected("jjjj") == "● l-sole!"
 }
@@ -61,8 +61,6 @@ test "the first link cuts off the whole chain, and a selected device cuts off no
   expect screen_after("l").count("○") == 5 and screen_after("l").contains("controller → l-hip-yaw")
   expect screen_after("ll").count("○") == 0
 }
-
-const page_down = "\x1b[6~"
 
 test "the last of many silenced devices can be brought into view" {
   var robot = Design.humanoid()
@@ -183,8 +181,6 @@ test "a notice lasts until the next key" {
   expect not screen_after(" l").contains("Select a device to move")
 }
 
-const a_move = "ll l "
-
 test "the title says when there are changes to save, and q then asks" {
   var desk = Desk.new()
   expect desk.press(a_move).contains("robot.json (unsaved changes)")
@@ -261,7 +257,7 @@ test "the skeleton's page says whose cables go through each joint" {
 }
 
 test "a limb says where it hangs from, and what's on it" {
-  screen = screen_after("\tj\x1b[B")
+  screen = screen_after("\tj{down}")
   expect screen.contains("Hangs from neck, 400 mm along torso")
     and screen.contains("Devices: neck-tilt")
   expect screen_after("\tk").contains("The root of the skeleton")
@@ -362,8 +358,25 @@ test "no keys, on a screen of any size, crash the program or spoil the design" (
   size: (u8, u8),
 ) {
   keys = [
-    "h", "j", "k", "l", "l", " ", "e", "a", "c", "d", "u", "U", "?", "\t", "\r", "\x1b", "x\r",
-    "\x151", "\x1b[B",
+    "h",
+    "j",
+    "k",
+    "l",
+    "l",
+    " ",
+    "e",
+    "a",
+    "c",
+    "d",
+    "u",
+    "U",
+    "?",
+    "\t",
+    "\r",
+    "\x1b",
+    "x\r",
+    "\x151",
+    down,
   ]
   var desk = Desk.new(sketch.build(), (size.0 % 120, size.1 % 40))
   for choice in choices.first_items(40) { _ = desk.press(Text(keys[choice % keys.size])) }
@@ -674,17 +687,13 @@ fn figures(screen: Str) -> List<Text> {
     .map(at => Text(words[at]))
 }
 
-fn letters(directions: [Direction]) -> Text {
-  directions.map(direction => ["k", "j", "h", "l"][Int(direction)]).join("")
-}
-
 test "h, j, k and l do what the arrows do, on every page" (directions: List<Direction>) {
   // On this screen, each page has more than it can show.
   var by_letter = Desk.new(with_many_warnings(), (80, 8))
   var by_arrow = Desk.new(with_many_warnings(), (80, 8))
   for _ in Page.all {
     for direction in directions.first_items(8) {
-      arrow = ["\x1b[A", "\x1b[B", "\x1b[D", "\x1b[C"][Int(direction)]
+      arrow = [up, down, left, right][Int(direction)]
       expect by_letter.frame(letters([direction])).runs() == by_arrow.frame(arrow).runs()
     }
 

@@ -49,10 +49,7 @@ test "a group of one is pointed out, even if its device lists it twice" {
 
 // The sample with its two faults mended, and each leg in just one group.
 fn with_leg_groups(left: Name, right: Name) -> Harness {
-  var robot = Design.humanoid()
-  sole = robot.chains[3].devices.remove(4)
-  robot.chains[0].devices.push(sole)
-  robot.chains[1].devices.swap(3, 4)
+  var robot = robots.mended()
   for edit device in robot.chains[0].devices { device.groups = [left] }
   for edit device in robot.chains[1].devices { device.groups = [right] }
   Harness.new(robot)

@@ -1,0 +1,43 @@
+// What the other modules' tests type. The keys h, j, k and l are the arrows.
+import ./cursor { Direction }
+
+pub const up = "\x1b[A"
+pub const down = "\x1b[B"
+pub const right = "\x1b[C"
+pub const left = "\x1b[D"
+pub const page_up = "\x1b[5~"
+pub const page_down = "\x1b[6~"
+
+pub fn letters(directions: [Direction]) -> Text {
+  directions.map(direction => ["k", "j", "h", "l"][Int(direction)]).join("")
+}
+
+// The sample's chains, and two of its rows on the Skeleton page.
+pub const left_leg = 0
+pub const right_leg = 1
+pub const arms = 2
+pub const trunk = 3
+pub const torso = 1
+pub const r_shin = 13
+
+// Selects one of the sample's controllers from anywhere on the Chains page.
+pub fn to_chain(chain: Size) -> Text { "kkkk" + "j".repeat(chain) + "h".repeat(12) }
+
+pub fn to_link(chain: Size, link: Size) -> Text { to_chain(chain) + "l".repeat(2 * link + 1) }
+
+pub fn to_device(chain: Size, device: Size) -> Text { to_link(chain, device) + "l" }
+
+// Turns from the Chains page to the Skeleton page, and selects the limb on this row.
+pub fn to_limb(row: Size) -> Text { "\t" + "k".repeat(15) + "j".repeat(row) }
+
+// Picks r-knee up and carries it to before r-ankle.
+pub const carry_knee = to_device(right_leg, 4) + " h"
+
+// Puts it down there too, which makes `robots.with_knee_mended`.
+pub const mend_knee = carry_knee + " "
+
+// From the first controller, this swaps the left leg's first two devices.
+pub const a_move = "ll l "
+
+// From the first controller, this deletes l-hip-yaw.
+pub const delete_hip = "lld"
