@@ -38,11 +38,5 @@ pub fn Desk.selected(edit self, keys: Str) -> Text {
   ui.highlighted_text(@frame(keys)).replace("\n", " ").trim()
 }
 
-// The keys that replace a form's first fields with these values, and then apply it.
-pub fn filled(values: [Str]) -> Text { values.map(value => "\x15{value}").join("\x1b[B") + "\r" }
-
-// The keys that replace a form's last fields with these values, and then apply it.
-pub fn filled_last(values: [Str]) -> Text { "\x1b[A".repeat(values.size) + filled(values) }
-
 // The screen with each run of spaces made one, for tests that don't care about columns.
 pub fn squeezed(screen: Str) -> Text { screen.words().list().join(" ") }

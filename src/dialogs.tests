@@ -2,9 +2,9 @@
 import io
 import system { FakeDisk }
 import ./design { Design }
-import ./desks { Desk, filled, squeezed }
+import ./desks { Desk, squeezed }
 import ./harness { Harness }
-import ./keystrokes { delete_hip, mend_knee }
+import ./keystrokes { delete_hip, fill_device, mend_knee }
 import ./robots { with_knee_mended }
 import ./wiring_list
 
@@ -130,7 +130,7 @@ test "if the copy fails, the list is left alone and the screen says why" {
 test "a list with a name outside ASCII is marked as UTF-8, and is still the program's own" {
   var desk = saved_sample()
   expect Fs.files["r-wiring.csv"].starts_with("Chain")
-  _ = desk.press("jjjlle" + filled(["hüfte"]) + "s")
+  _ = desk.press("jjjlle" + fill_device([(:called, "hüfte")]) + "s")
   expect Fs.files["r-wiring.csv"].starts_with(concat([[0xef, 0xbb, 0xbf], "Chain"]))
 
   // An older version of the program wrote it without the mark.

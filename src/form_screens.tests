@@ -1,10 +1,12 @@
 // What the forms show, on screens of any size.
 import system { FakeDisk }
 import ./design { Design }
-import ./desks { Desk, filled, filled_last }
+import ./desks { Desk }
 import ./drafts { Draft }
 import ./form { Field }
-import ./keystrokes { down, left, page_down, page_up, up }
+import ./keystrokes {
+  down, fill_chain, fill_device, fill_limb, left, page_down, page_up, retype, up,
+}
 
 with Fs, Disk, FileInfo, FileControl = FakeDisk.new()
 
@@ -117,22 +119,29 @@ fn form_text(screen: Str) -> Text { form_rows(screen, 80).join(" ") }
 
 test "on a short screen, a bad step is refused with its reason, and can be corrected" {
   var desk = Desk.new(size: (80, each(15, 12, 8)))
-  screen = desk.press("e" + filled_last(["0"]))
+  screen = desk.press("e" + each(fill_chain([(:step, "0")]), up + retype("0")))
   expect form_text(screen).contains("must be a whole number from 1 to 1000000")
   expect field_text(screen, 80, "Cable step (mm)") == "0"
 
-  _ = desk.press(filled(["50"]))
+  _ = desk.press(retype("50"))
   expect desk.app.dialog is none and desk.app.chain().bus.step_mm == 50
+}
+
+test "Up goes round from any form's first field to its last" {
+  var desk = Desk.new()
+  _ = desk.press(openers[each(0..openers.size)] + up)
+  expect desk.session.focused_name() == desk.draft().form.values.keys().last()?.name
 }
 
 test "on a short screen, a name that's taken is refused with its reason" {
   var desk = Desk.new(size: (80, each(14, 8)))
-  expect form_text(desk.press("e" + filled(["arms"]))).contains("two chains are named arms")
+  expect form_text(desk.press("e" + fill_chain([(:called, "arms")])))
+    .contains("two chains are named arms")
 }
 
 test "on a short screen, a limb that's too short is refused with its reason" {
   var desk = Desk.new(size: (80, 8))
-  expect form_text(desk.press("\t" + "j".repeat(9) + "e" + filled(["l-thigh", "370"])))
+  expect form_text(desk.press("\t" + "j".repeat(9) + "e" + fill_limb([(:length, "370")])))
     .contains("l-knee is 380 mm along l-thigh")
 }
 
@@ -180,7 +189,7 @@ test "however long the names in a reason, its figures and its last words are in 
   robot.chains[0].devices.push(design.Device { name: device, place, bytes: 1, amps: 1 })
 
   var desk = Desk.new(robot, (80, rows))
-  screen = desk.press("lle{down}{down}" + filled(["1000000"]))
+  screen = desk.press("lle" + fill_device([(:mm, "1000000")]))
   shown = form_text(screen)
   expect shown.contains("is 1000000 mm along") and shown.contains("which is only 999999 mm long.")
   expect field_text(screen, 80, "Along it (mm)") == "1000000"
@@ -199,13 +208,13 @@ test "a reason that makes the fields scroll leaves the cursor where it was" {
 
 test "a reason stays in view while the long name that it's about is corrected" {
   var desk = Desk.new(size: (80, 8))
-  for keys in ["lle" + filled(["yaw", "x".repeat(500)]), "\x15tor"] {
+  for keys in ["lle" + fill_device([(:called, "yaw"), (:limb, "x".repeat(500))]), "\x15tor"] {
     expect form_text(desk.press(keys)).contains("but no limb has that name.")
   }
 }
 
 test "a form works on a screen of no size, as a new terminal may report" {
   var desk = Desk.new(size: each((0, 0), (80, 0), (0, 24), (1, 1)))
-  _ = desk.press("e" + filled(["leg"]))
+  _ = desk.press("e" + fill_chain([(:called, "leg")]))
   expect desk.app.dialog is none and desk.app.chain().name == "leg"
 }

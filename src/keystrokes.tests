@@ -1,5 +1,6 @@
 // What the other modules' tests type. The keys h, j, k and l are the arrows.
 import ./cursor { Direction }
+import ./form { Field }
 
 pub const up = "\x1b[A"
 pub const down = "\x1b[B"
@@ -41,3 +42,49 @@ pub const a_move = "ll l "
 
 // From the first controller, this deletes l-hip-yaw.
 pub const delete_hip = "lld"
+
+// Replaces what's in the field that has the focus, and applies the form.
+pub fn retype(value: Str) -> Text { "\x15{value}\r" }
+
+// `fields` is the order that the tests expect of a form. It isn't taken from the form itself, so
+// that they notice if that changes.
+fn fill(fields: [Field], values: [(Field, Str)]) -> Text {
+  var keys = "", at = 0
+  for (field, value) in values {
+    next = fields.find(field) else panic("the form has no field {field}")
+    keys.add(down.repeat(next - at) + "\x15{value}")
+    at = next
+  }
+
+  keys + "\r"
+}
+
+// Each of these replaces some values, from the top down, in a form that has just been opened. Then
+// it applies the form.
+pub fn fill_device(values: [(Field, Str)]) -> Text {
+  fill([:called, :limb, :mm, :bytes, :amps, :groups, :min_volts, :max_volts], values)
+}
+
+pub fn fill_chain(values: [(Field, Str)]) -> Text {
+  fields: List<Field> = [
+    :called,
+    :controller,
+    :mm,
+    :kbit_per_s,
+    :bits_per_byte,
+    :overhead_bits,
+    :gap_us,
+    :wires,
+    :max_amps,
+    :min_hz,
+    :volts,
+    :awg,
+    :step,
+  ]
+
+  fill(fields, values)
+}
+
+pub fn fill_limb(values: [(Field, Str)]) -> Text {
+  fill([:called, :length, :joint, :parent, :mm, :max_wires, :slack], values)
+}

@@ -3,10 +3,10 @@ import csv
 import io
 import system { FakeDisk }
 import ./design { Design }
-import ./desks { Desk, filled_last, squeezed }
+import ./desks { Desk, squeezed }
 import ./keystrokes {
-  arms, carry_knee, left_leg, mend_knee, r_shin, right_leg, to_chain, to_device, to_limb, to_link,
-  torso, trunk,
+  arms, carry_knee, fill_chain, fill_device, fill_limb, left_leg, mend_knee, r_shin, right_leg,
+  to_chain, to_device, to_limb, to_link, torso, trunk,
 }
 import ./robots { on_a_rod }
 
@@ -17,17 +17,18 @@ fn open(robot: Design = Design.humanoid()) -> Desk {
   Desk.open("r.json", "r")
 }
 
-fn give_slack(row: Size, mm: Str) -> Text { to_limb(row) + "e" + filled_last([mm]) + "\t\t" }
-
-// The first arrow goes up past the step, which is the form's last field.
-fn give_supply(chain: Size, volts: Str, awg: Str = "") -> Text {
-  to_chain(chain) + "e\x1b[A" + filled_last([volts, awg])
+fn give_slack(row: Size, mm: Str) -> Text {
+  to_limb(row) + "e" + fill_limb([(:slack, mm)]) + "\t\t"
 }
 
-fn give_step(chain: Size, mm: Str) -> Text { to_chain(chain) + "e" + filled_last([mm]) }
+fn give_supply(chain: Size, volts: Str, awg: Str = "") -> Text {
+  to_chain(chain) + "e" + fill_chain([(:volts, volts), (:awg, awg)])
+}
+
+fn give_step(chain: Size, mm: Str) -> Text { to_chain(chain) + "e" + fill_chain([(:step, mm)]) }
 
 fn give_limits(chain: Size, device: Size, low: Str, high: Str) -> Text {
-  to_device(chain, device) + "e" + filled_last([low, high])
+  to_device(chain, device) + "e" + fill_device([(:min_volts, low), (:max_volts, high)])
 }
 
 fn Desk.lane(edit self, chain: Size) -> Text { @press("").lines()[1 + 3 * chain] }
@@ -67,7 +68,7 @@ fn check_refused(keys: Str, reason: Str) {
 
 test "a form refuses a bad slack" {
   check_refused(
-    to_limb(r_shin) + "e" + filled_last([each("-1", "1.5")]),
+    to_limb(r_shin) + "e" + fill_limb([(:slack, each("-1", "1.5"))]),
     "Slack (mm) must be a whole",
   )
 }
@@ -79,7 +80,7 @@ test "a form refuses a bad supply or gauge" {
   )
   check_refused(give_supply(left_leg, "", "18"), "Wire (AWG) needs a supply.")
   check_refused(give_supply(left_leg, each("0", "-5", "12.345")), "Supply (V) must be from 0.01 to")
-  check_refused("e" + filled_last(["1", "20", "1000", "24", "", ""]), "Wires must be at least 2")
+  check_refused("e" + fill_chain([(:wires, "1"), (:volts, "24")]), "Wires must be at least 2")
 }
 
 test "a form refuses bad limits" {
@@ -90,7 +91,7 @@ test "a form refuses bad limits" {
 
 test "a supply on two wires, and limits that are equal, are accepted and saved" {
   var desk = open(), expected = Design.humanoid()
-  _ = desk.press("e" + filled_last(["2", "20", "1000", "11.1", "28", ""]))
+  _ = desk.press("e" + fill_chain([(:wires, "2"), (:volts, "11.1"), (:awg, "28")]))
   _ = desk.press(give_limits(left_leg, 0, "5.25", "5.25") + "s")
   edit chain = expected.chains[left_leg]
   chain.bus = design.Bus { ..chain.bus, wires: 2, volts: 11.1, awg: 28 }
