@@ -37,6 +37,3 @@ pub fn Desk.press(edit self, keys: Str) -> Text { @frame(keys).text() }
 pub fn Desk.selected(edit self, keys: Str) -> Text {
   ui.highlighted_text(@frame(keys)).replace("\n", " ").trim()
 }
-
-// The screen with each run of spaces made one, for tests that don't care about columns.
-pub fn squeezed(screen: Str) -> Text { screen.words().list().join(" ") }

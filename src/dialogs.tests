@@ -2,10 +2,11 @@
 import io
 import system { FakeDisk }
 import ./design { Design }
-import ./desks { Desk, squeezed }
+import ./desks { Desk }
 import ./harness { Harness }
 import ./keystrokes { delete_hip, fill_device, mend_knee }
 import ./robots { with_knee_mended }
+import ./screens { squeezed }
 import ./wiring_list
 
 with Fs, Disk, FileInfo, FileControl = FakeDisk.new()

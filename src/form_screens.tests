@@ -7,25 +7,20 @@ import ./form { Field }
 import ./keystrokes {
   down, fill_chain, fill_device, fill_limb, left, page_down, page_up, retype, up,
 }
+import ./screens { corner, panel_rows }
 
 with Fs, Disk, FileInfo, FileControl = FakeDisk.new()
 
-// The rows inside the form's border, without the scrollbar or what's on either side of the form.
-fn form_rows(screen: Str, columns: Int) -> List<Text> {
-  margin = max(columns - 56, 0) / 2
-  rows = screen.lines().map(line => line.char_list().map(char => "{char}"))
-  cut = rows.map(row => row[min(margin, row.size)..].join(""))
-  top = cut.find_where(row => row.starts_with("╭ Edit") or row.starts_with("╭ Add")) else return []
-  bottom = cut[top..].find_where(row => row.starts_with("╰")) else panic("it has a border")
-  cut[top + 1..top + bottom].map(row => {
-    Text(row.trim_prefix("│").replace("┃", "│").cut_text("│").0.trim())
-  })
+// What's beside the label, if that's in view.
+fn field_text(screen: Str, label: Str) -> Text? {
+  rows = panel_rows(screen, :form)
+  Text((try rows.first_where(row => row.starts_with(label))).trim_prefix(label).trim())
 }
 
-// What's beside the label, if that's in view.
-fn field_text(screen: Str, columns: Int, label: Str) -> Text? {
-  rows = form_rows(screen, columns)
-  Text((try rows.first_where(row => row.starts_with(label))).trim_prefix(label).trim())
+test "a form is 56 columns wide, in the middle of the screen, or else as wide as the screen" {
+  columns = each(26..100)
+  var desk = Desk.new(size: (columns, 24))
+  expect corner(desk.press("e"), :form)?.1 == max(columns - 56, 0) / 2
 }
 
 test "a value that's cut short is marked, also while it's being typed in" {
@@ -33,9 +28,9 @@ test "a value that's cut short is marked, also while it's being typed in" {
   robot.chains[0].devices[0].groups = ["balance control loop", "left cluster", "left step"]
   var desk = Desk.new(robot)
   screen = desk.press("lle")
-  expect field_text(screen, 80, "Update groups") == "balance control loop, left cluste…"
-  expect field_text(screen, 80, "Name") == "l-hip-yaw"
-  expect field_text(desk.press(down.repeat(5)), 80, "Update groups")
+  expect field_text(screen, "Update groups") == "balance control loop, left cluste…"
+  expect field_text(screen, "Name") == "l-hip-yaw"
+  expect field_text(desk.press(down.repeat(5)), "Update groups")
     == "ol loop, left cluster, left step …"
 
   _ = desk.press("\rs")
@@ -46,7 +41,7 @@ test "a narrow screen doesn't turn 100000 into 1000" {
   var robot = Design.humanoid()
   robot.chains[0].bus.kbit_per_s = 100_000
   var desk = Desk.new(robot, (26, 30))
-  expect field_text(desk.press("e"), 26, "Speed (kbit/s)") == "100…"
+  expect field_text(desk.press("e"), "Speed (kbit/s)") == "100…"
 }
 
 // The keys that open each kind of form.
@@ -86,7 +81,7 @@ test "in any form, a field shows all that was typed or has an ellipsis, and neve
       screen = desk.press(keys)
       expect desk.draft().form.values == values
       for each, value in values {
-        shown = field_text(screen, columns, each.label) else {
+        shown = field_text(screen, each.label) else {
           expect desk.session.focused_name() != each.name
           continue
         }
@@ -115,13 +110,13 @@ test "however narrow the form, each digit that's typed leaves the value whole or
   expect desk.draft().form.values[:called] == typed
 }
 
-fn form_text(screen: Str) -> Text { form_rows(screen, 80).join(" ") }
+fn form_text(screen: Str) -> Text { panel_rows(screen, :form).join(" ") }
 
 test "on a short screen, a bad step is refused with its reason, and can be corrected" {
   var desk = Desk.new(size: (80, each(15, 12, 8)))
   screen = desk.press("e" + each(fill_chain([(:step, "0")]), up + retype("0")))
   expect form_text(screen).contains("must be a whole number from 1 to 1000000")
-  expect field_text(screen, 80, "Cable step (mm)") == "0"
+  expect field_text(screen, "Cable step (mm)") == "0"
 
   _ = desk.press(retype("50"))
   expect desk.app.dialog is none and desk.app.chain().bus.step_mm == 50
@@ -169,11 +164,11 @@ test "from 80x8 up, any form shows a refusal's reason and the field that I'm in,
     if desk.app.dialog is none { return }
 
     draft = desk.draft()
-    expect not draft.error.is_empty() and form_rows(screen, columns).join(" ").contains(draft.error)
+    expect not draft.error.is_empty() and panel_rows(screen, :form).join(" ").contains(draft.error)
     expect draft.form.values == values
     for each in values.keys() {
       if desk.session.focused_name() != each.name { continue }
-      expect field_text(screen, columns, each.label) is some(shown) and shown.contains(values[each])
+      expect field_text(screen, each.label) is some(shown) and shown.contains(values[each])
     }
   }
 }
@@ -192,7 +187,7 @@ test "however long the names in a reason, its figures and its last words are in 
   screen = desk.press("lle" + fill_device([(:mm, "1000000")]))
   shown = form_text(screen)
   expect shown.contains("is 1000000 mm along") and shown.contains("which is only 999999 mm long.")
-  expect field_text(screen, 80, "Along it (mm)") == "1000000"
+  expect field_text(screen, "Along it (mm)") == "1000000"
 
   // The names are whole wherever there's room.
   if length == 40 or (rows == 24 and length < 5000) {
@@ -203,7 +198,7 @@ test "however long the names in a reason, its figures and its last words are in 
 test "a reason that makes the fields scroll leaves the cursor where it was" {
   var desk = Desk.new(size: (80, each(8..20)))
   _ = desk.press("e\x15arms" + down + left.repeat(2) + "\r")
-  expect field_text(desk.press("X"), 80, "Controller on") == "torXso"
+  expect field_text(desk.press("X"), "Controller on") == "torXso"
 }
 
 test "a reason stays in view while the long name that it's about is corrected" {

@@ -2,6 +2,7 @@ import system { FakeDisk }
 import ./design { Design, Device, Name, Place }
 import ./desks { Desk }
 import ./keystrokes { page_down, page_up }
+import ./screens { panel_rows }
 
 with Fs, Disk, FileInfo, FileControl = FakeDisk.new()
 
@@ -47,12 +48,6 @@ test "a newly selected limb's panel starts at its top" {
   expect screen.contains("Limb l-hand") and screen.contains("Hangs from l-wrist")
 }
 
-// The rows in the limb's panel, without the scrollbar.
-fn panel_rows(screen: Str) -> List<Text> {
-  inside = (screen.cut_text("╭ Limb").1 else "").cut_text("╰").0
-  inside.lines()[1..].map(row => Text(row.replace("│", "").replace("┃", "").trim()))
-}
-
 type Key = up | down | page_up | page_down
 
 test "on any screen, paging shows all of any limb's devices, and never selects another limb" (
@@ -65,9 +60,9 @@ test "on any screen, paging shows all of any limb's devices, and never selects a
   limb = limbs[choice % limbs.size].name
   robot = with_sensors(limb, count % 30)
   var desk = Desk.new(robot, (30 + size.0 % 70, 7 + size.1 % 24))
-  var seen = panel_rows(desk.select_limb(limb))
+  var seen = panel_rows(desk.select_limb(limb), :limb)
   for _ in 0..30 {
-    rows = panel_rows(desk.press(page_down))
+    rows = panel_rows(desk.press(page_down), :limb)
     expect desk.app.limb().name == limb
     if seen.last_items(rows.size) == rows { break }
     for row in rows { seen.push_unique(row) }
@@ -82,7 +77,7 @@ test "on any screen, paging shows all of any limb's devices, and never selects a
 
   for key in keys.first_items(8) {
     before = copy desk.app.bone
-    rows = panel_rows(desk.press(["k", "j", page_up, page_down][Int(key)]))
+    rows = panel_rows(desk.press(["k", "j", page_up, page_down][Int(key)]), :limb)
     if desk.app.bone == before { continue }
     expect key is :up | :down
     expect rows[0].starts_with(if desk.app.bone == 0 { "The root" } else { "Hangs from" })

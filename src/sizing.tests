@@ -3,12 +3,13 @@ import csv
 import io
 import system { FakeDisk }
 import ./design { Design }
-import ./desks { Desk, squeezed }
+import ./desks { Desk }
 import ./keystrokes {
   arms, carry_knee, fill_chain, fill_device, fill_limb, left_leg, mend_knee, r_shin, right_leg,
   to_chain, to_device, to_limb, to_link, torso, trunk,
 }
 import ./robots { on_a_rod }
+import ./screens { squeezed }
 
 with Fs, Disk, FileInfo, FileControl = FakeDisk.new()
 

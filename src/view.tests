@@ -1,12 +1,13 @@
 import system { FakeDisk }
 import ./design { Chain, Design }
-import ./desks { Desk, squeezed }
+import ./desks { Desk }
 import ./harness { Harness }
 import ./keystrokes {
   a_move, down, fill_chain, fill_device, fill_limb, left, letters, page_down, retype, right, up,
 }
 import ./model
 import ./robots
+import ./screens { corner, panel_text, squeezed, squeezed_rows, without }
 import ./wiring_list
 
 with Fs, Disk, FileInfo, FileControl = FakeDisk.new()
@@ -72,7 +73,7 @@ test "the last of many silenced devices can be brought into view" {
 
   var desk = Desk.new(robot)
   expect desk.press("jjl").contains("If it breaks, 11 of 11 go silent:")
-  expect panel_rows(desk.press(page_down), 0).any(row => row.contains("r-little"))
+  expect squeezed_rows(desk.press(page_down), :details).any(row => row.contains("r-little"))
 
   // The next link's panel starts at its top.
   expect desk.press("ll").contains("l-shoulder → l-elbow")
@@ -105,10 +106,10 @@ fn with_fingers() -> Design {
 
 test "fingers hide neither an overfull knee nor the selected link's joints" {
   var desk = Desk.new(with_fingers())
-  shown = panel_rows(desk.press(""), 1).join(" ")
+  shown = panel_text(desk.press(""), :joints)
   expect shown.contains("r-knee 12/8!") and shown.ends_with("and 11 more")
 
-  on_link = panel_rows(desk.press("j" + "l".repeat(11)), 1).join(" ")
+  on_link = panel_text(desk.press("j" + "l".repeat(11)), :joints)
   expect on_link.contains("▸r-knee 12/8!") and on_link.contains("▸r-ankle 4/4")
 }
 
@@ -126,7 +127,7 @@ test "a long name doesn't cut off the joints' counts" {
   var robot = Design.humanoid()
   if edit robot.limbs[3].joint is some(joint) { joint.name = "left_shoulder_pitch_actuator_joint1" }
   var desk = Desk.new(robot)
-  expect panel_rows(desk.press(""), 1)[..2] == ["waist 12/16", "neck 8/8"]
+  expect squeezed_rows(desk.press(""), :joints)[..2] == ["waist 12/16", "neck 8/8"]
 }
 
 test "a long name doesn't cut off the lanes' figures" {
@@ -177,6 +178,11 @@ test "the sample's warnings can be mended by moving two devices" {
 }
 
 test "Esc puts a device back" { expect screen_after("ll jjl\x1b") == screen_after("ll") }
+
+test "the details are on the left, and the joints beside them" {
+  screen = screen_after("")
+  expect corner(screen, :details) == (13, 0) and corner(screen, :joints) == (13, 40)
+}
 
 test "a notice lasts until the next key" {
   expect screen_after(" ").contains("Select a device to move")
@@ -443,20 +449,6 @@ fn check_lane(rows: [Str], robot: Design, chain: Chain, silenced: [Text]) {
   expect without(rows[1], " ─╌╳") == cable and squeezed(rows[2]) == names
 }
 
-fn without(text: Str, unwanted: Str) -> Text {
-  var kept = Text(text)
-  for char in unwanted.chars { kept = kept.replace("{char}", "") }
-  kept
-}
-
-// The rows of the panel on the left, or on the right, that aren't blank.
-fn panel_rows(screen: Str, side: Size) -> List<Text> {
-  rows = screen.lines().filter(line => line.contains("││"))
-  rows
-    .map(row => squeezed(without(row.split_text("││").list()[side], "│")))
-    .filter(row => row != "")
-}
-
 fn joint_rows(robot: Design, marked: [Text]) -> List<Text> {
   counts = model.wires(robot)
   robot.limbs.filter_map(limb => {
@@ -484,10 +476,10 @@ fn check_screen(screen: Str, robot: Design, chain: Chain, selected: model.Link?)
   }
 
   joints = selected?.joints else []
-  expect panel_rows(screen, 1).sorted() == joint_rows(robot, joints).sorted()
+  expect squeezed_rows(screen, :joints).sorted() == joint_rows(robot, joints).sorted()
 
   link = selected else return
-  details = panel_rows(screen, 0)
+  details = squeezed_rows(screen, :details)
   at = chain.devices.size - silenced.size
   slack: List<Text> = if link.slack_mm > 0 { ["Includes {link.slack_mm} mm of slack"] } else { [] }
   fit: List<Text> = if link.fit_mm is some(mm) { [fit_text(mm, link)] } else { [] }
@@ -526,7 +518,7 @@ test "the panels' voltages and gauges agree with the model, at 80x24" (sketch: r
   robot = sketch.build()
   for number, chain in robot.chains {
     var desk = Desk.new(robot)
-    rows = panel_rows(without(desk.press("j".repeat(number)), "┃"), 0)
+    rows = squeezed_rows(desk.press("j".repeat(number)), :details)
     (some(supply), some(fed)) = (chain.bus.volts, model.power(robot, chain)) else {
       expect not rows.any(row => row.contains("Supply") or row.contains("AWG"))
       continue
@@ -545,7 +537,7 @@ test "the panels' voltages and gauges agree with the model, at 80x24" (sketch: r
         expected.add(" At most {supply_text(most)}, supply {supply_text(supply)}")
       }
 
-      expect detail_words(desk.press("ll")).join(" ").contains(expected)
+      expect panel_text(desk.press("ll"), :details).contains(expected)
     }
   }
 }
@@ -559,7 +551,7 @@ fn step_text(robot: Design, chain: Chain) -> Text? {
 
 // Checks that the panel shows this without paging, or else says nothing of cables to fit.
 fn check_fit(screen: Str, expected: Text?) {
-  shown = detail_words(screen).join(" ")
+  shown = panel_text(screen, :details)
   expect if expected is some(text) { shown.contains(text) } else { not shown.contains("to fit") }
 }
 
@@ -632,7 +624,8 @@ test "the bars make room for a gauge, so that it doesn't cut off a length" {
 
 // What the joints panel lists, down one column after another. The last may be such as "and 3".
 fn listed_joints(screen: Str) -> List<Text> {
-  rows = panel_rows(screen, 1).map(row => row.trim_suffix(" more").words().map(word => Text(word)))
+  rows = squeezed_rows(screen, :joints)
+    .map(row => row.trim_suffix(" more").words().map(word => Text(word)))
   range(rows[0].size / 2).flat_map(column => rows.filter_map(words => {
     "{try words.get(2 * column)} {words[2 * column + 1]}"
   }))
@@ -656,7 +649,7 @@ test "a full joints panel chooses the link's, then the overfull, then the rest, 
 
   // On 15 rows, the panels are left out if the help for the keys takes two of them.
   if size.1 % 20 == 0 and not screen.lines()[14].starts_with("space move") {
-    expect panel_rows(screen, 1).is_empty()
+    expect squeezed_rows(screen, :joints).is_empty()
     return
   }
 
@@ -739,8 +732,8 @@ test "no name is so long that it hides a lane's figures or a joint's count" (
   var long = Desk.new(with_longer_names(sketch.build(), extra), (100, 36))
   var short = Desk.new(sketch.build(), large_screen)
   (shown, whole) = (long.press(""), short.press(""))
-  expect figures(panel_rows(shown, 1).join(" ")).sorted()
-    == figures(panel_rows(whole, 1).join(" ")).sorted()
+  expect figures(panel_text(shown, :joints)).sorted()
+    == figures(panel_text(whole, :joints)).sorted()
 
   for lane in 0..sketch.build().chains.size {
     expect figures(shown.lines()[1 + 4 * lane]) == figures(whole.lines()[1 + 4 * lane])
@@ -748,7 +741,7 @@ test "no name is so long that it hides a lane's figures or a joint's count" (
 }
 
 fn detail_words(screen: Str) -> List<Text> {
-  without(panel_rows(screen, 0).join(" "), "┃").words().map(word => Text(word))
+  panel_text(screen, :details).words().map(word => Text(word))
 }
 
 test "paging through a small panel shows every word that a large one does" (
