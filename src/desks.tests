@@ -2,7 +2,8 @@
 import extra/term_ui as ui
 import extra/tui
 import ./app { App }
-import ./design { Design }
+import ./design { Chain, Design }
+import ./model
 import ./saving
 import ./storage { Files }
 import ./view
@@ -36,4 +37,40 @@ pub fn Desk.press(edit self, keys: Str) -> Text { @frame(keys).text() }
 // Types the keys, and returns what's selected.
 pub fn Desk.selected(edit self, keys: Str) -> Text {
   ui.highlighted_text(@frame(keys)).replace("\n", " ").trim()
+}
+
+// Selects a device with the arrows, and returns its chain and its position.
+pub fn Desk.find_device(edit self, choice: u8) -> (Size, Size)? {
+  chains = copy @app.harness.design.chains
+  var slots = List<(Size, Size)>()
+  for number, chain in chains {
+    for at in 0..chain.devices.size { slots.push((number, at)) }
+  }
+
+  if slots.is_empty() { return none }
+  (chain, at) = slots[choice % slots.size]
+  to_lane = "k".repeat(chains.size) + "j".repeat(chain)
+  _ = @press(to_lane + "h".repeat(2 * chains[chain].devices.size) + "l".repeat(2 * at + 2))
+  (chain, at)
+}
+
+// The sample's screen, after these keys.
+pub fn screen_after(keys: Str) -> Text {
+  var desk = Desk.new()
+  desk.press(keys)
+}
+
+// Nothing that a sketch makes has to scroll or wrap on a screen of this size.
+pub const large_screen = (180, 36)
+
+// Selects each controller and each link in turn. `check` gets the screen, the selected chain, and
+// what the model says of the selected link, which is none on a controller.
+pub fn visit_links(robot: Design, check: fn(Str, Chain, model.Link?)) {
+  for number, chain in robot.chains {
+    var desk = Desk.new(robot, large_screen)
+    check(desk.press("j".repeat(number)), chain, none)
+    for at, link in model.links(robot, chain) {
+      check(desk.press(if at == 0 { "l" } else { "ll" }), chain, link)
+    }
+  }
 }

@@ -17,7 +17,7 @@ fn field_text(screen: Str, label: Str) -> Text? {
   Text((try rows.first_where(row => row.starts_with(label))).trim_prefix(label).trim())
 }
 
-test "a form is 56 columns wide, in the middle of the screen, or else as wide as the screen" {
+test "a form is in the middle of the screen, or starts at its edge if that's narrow" {
   columns = each(26..100)
   var desk = Desk.new(size: (columns, 24))
   expect corner(desk.press("e"), :form)?.1 == max(columns - 56, 0) / 2

@@ -180,3 +180,5 @@ pub fn is_too_much(chain: Chain, device: Device) -> Bool {
 }
 
 pub fn volts_text(hundredths: Int) -> Text { "{hundredths / 100}.{(hundredths % 100).zero_pad(2)}" }
+
+pub fn amps_text(milliamps: Int) -> Text { Amps.units(milliamps).text().without_trailing_zeros() }

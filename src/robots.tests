@@ -121,3 +121,25 @@ pub fn mended() -> Design {
   robot.chains[0].devices.push(sole)
   robot
 }
+
+// Its digits become letters, so that the end of a name that wraps isn't taken for a figure.
+fn lengthened(name: Str, extra: u8) -> Text {
+  var spelled = Text(name)
+  for digit, letter in "ABCDEFGHIJ".char_list() { spelled = spelled.replace("{digit}", "{letter}") }
+  spelled + "x".repeat(extra % 100)
+}
+
+// The same robot, with up to 99 more letters in the names of its joints, chains and devices.
+pub fn with_longer_names(take robot: Design, extra: (u8, u8, u8)) -> Design {
+  var renamed = robot
+  for edit limb in renamed.limbs {
+    if edit limb.joint is some(joint) { joint.name = lengthened(joint.name, extra.0) }
+  }
+
+  for edit chain in renamed.chains {
+    chain.name = lengthened(chain.name, extra.1)
+    for edit device in chain.devices { device.name = lengthened(device.name, extra.2) }
+  }
+
+  renamed
+}

@@ -1,167 +1,15 @@
 import system { FakeDisk }
 import ./design { Chain, Design }
-import ./desks { Desk }
+import ./desks { Desk, large_screen, screen_after }
 import ./harness { Harness }
 import ./keystrokes {
   a_move, down, fill_chain, fill_device, fill_limb, left, letters, page_down, retype, right, up,
 }
-import ./model
-import ./robots
+import ./robots { Sketch, with_longer_names }
 import ./screens { corner, panel_text, squeezed, squeezed_rows, without }
 import ./wiring_list
 
 with Fs, Disk, FileInfo, FileControl = FakeDisk.new()
-
-fn screen_after(keys: Str) -> Text {
-  var desk = Desk.new()
-  desk.press(keys)
-}
-
-test "a lane shows its rate, the current in each link, and its devices" {
-  expect screen_after("").contains("""
-    ▸ left leg   ▰▰▰▰▰▰▰▰▰▰▰▰ 1666 Hz needs 1000 · 4 wires · 1030 mm
-      ■─16A─●───14A────●────11A────●────7A─────●─2.5A──●
-      ctrl  l-hip-yaw! l-hip-roll! l-hip-lift! l-knee! l-ankle!
-    """)
-}
-
-test "the arrows visit links and devices, and stop at the edges" {
-  var desk = Desk.new()
-  expect desk.selected(left + up) == "■ ctrl"
-  expect desk.selected(right) == "─16A╳"
-  expect desk.selected(right + down) == "● r-hip-yaw"
-  expect desk.selected("l".repeat(20)) == "● r-sole"
-  expect desk.selected("jjjj") == "● l-sole!"
-}
-
-test "a slow chain and an overloaded link are marked" {
-  var robot = Design.humanoid()
-  robot.chains[0].bus.min_hz = 2000
-  robot.chains[0].bus.max_amps = 14
-  var desk = Desk.new(robot)
-  screen = desk.press("")
-  expect screen.contains("1666 Hz ! needs 2000") and screen.contains("■─16A!─●───14A──")
-}
-
-test "a small screen scrolls to keep the selection in view" {
-  var desk = Desk.new(size: (32, 11))
-  expect desk.press("").contains("↓ 2 more") and desk.press("").contains("›")
-  expect desk.selected("jjj" + "l".repeat(10)) == "● l-sole!"
-  expect desk.press("").contains("↑ 2 more") and desk.press("").contains("‹")
-}
-
-test "selecting a link shows what its failure cuts off, and nothing else" {
-  screen = screen_after("lllll")
-  expect screen.contains("■─16A─●───14A────●────11A╳╌╌╌○╌╌╌╌7A╌╌╌╌╌○╌2.5A╌╌○")
-  expect screen.count("○") == 3
-  expect screen.contains("l-hip-roll → l-hip-lift") and screen.contains("80 mm, carrying 11 A")
-  expect screen.contains("If it breaks, 3 of 5 go silent:")
-  expect screen.contains("│ l-hip-lift, l-knee, l-ankle  ")
-    and screen.contains("Groups hit: left step")
-}
-
-test "the first link cuts off the whole chain, and a selected device cuts off nothing" {
-  expect screen_after("l").count("○") == 5 and screen_after("l").contains("controller → l-hip-yaw")
-  expect screen_after("ll").count("○") == 0
-}
-
-test "the last of many silenced devices can be brought into view" {
-  var robot = Design.humanoid()
-  for finger in ["thumb", "index", "middle", "ring", "little"] {
-    robot.chains[2].devices.push(design.Device { ..robot.chains[2].devices[5], name: "r-{finger}" })
-  }
-
-  var desk = Desk.new(robot)
-  expect desk.press("jjl").contains("If it breaks, 11 of 11 go silent:")
-  expect squeezed_rows(desk.press(page_down), :details).any(row => row.contains("r-little"))
-
-  // The next link's panel starts at its top.
-  expect desk.press("ll").contains("l-shoulder → l-elbow")
-}
-
-test "the joints show their wires, and which of them the selected link goes through" {
-  screen = screen_after("l")
-  expect screen.contains("▸waist      12/16") and screen.contains("Through waist")
-  expect screen.contains(" r-knee     12/8!") and screen.contains(" r-ankle     4/4 ")
-}
-
-test "joints that don't fit are counted" {
-  var desk = Desk.new(size: (44, 24))
-  expect desk.press("").contains("and 8 more")
-}
-
-// The sample, with five fingers at the far end of each hand.
-fn with_fingers() -> Design {
-  var robot = Design.humanoid()
-  for side in ["l", "r"] {
-    for at in 0..5 {
-      place = design.Place { limb: "{side}-hand", mm: 120 }
-      joint = design.Joint { name: "{side}-knuckle{at}", place }
-      robot.limbs.push(design.Limb { name: "{side}-finger{at}", length_mm: 60, joint })
-    }
-  }
-
-  robot
-}
-
-test "fingers hide neither an overfull knee nor the selected link's joints" {
-  var desk = Desk.new(with_fingers())
-  shown = panel_text(desk.press(""), :joints)
-  expect shown.contains("r-knee 12/8!") and shown.ends_with("and 11 more")
-
-  on_link = panel_text(desk.press("j" + "l".repeat(11)), :joints)
-  expect on_link.contains("▸r-knee 12/8!") and on_link.contains("▸r-ankle 4/4")
-}
-
-test "if even the link's joints don't fit, an overfull one is among those shown" {
-  var robot = with_fingers()
-  robot.chains[1].controller = design.Place { limb: "l-finger0", mm: 0 }
-  robot.chains[1].devices[0].place = design.Place { limb: "r-foot", mm: 0 }
-  var desk = Desk.new(robot, (44, 24))
-  shown = listed_joints(desk.press("jl"))
-  expect shown[..6].all(joint => joint.starts_with("▸")) and shown[6..] == ["and 18"]
-  expect shown.has("▸r-knee 20/8!")
-}
-
-test "a long name doesn't cut off the joints' counts" {
-  var robot = Design.humanoid()
-  if edit robot.limbs[3].joint is some(joint) { joint.name = "left_shoulder_pitch_actuator_joint1" }
-  var desk = Desk.new(robot)
-  expect squeezed_rows(desk.press(""), :joints)[..2] == ["waist 12/16", "neck 8/8"]
-}
-
-test "a long name doesn't cut off the lanes' figures" {
-  var robot = Design.humanoid()
-  robot.chains[0].name = "left leg from the hip to the sole"
-  var desk = Desk.new(robot)
-  expect desk.press("").contains("1666 Hz needs 1000 · 4 wires · 1030 mm")
-}
-
-test "a narrow screen doesn't turn 1030 mm into 103" {
-  var desk = Desk.new(size: (60, 24))
-  expect desk.press("").contains("4 wires · 10…")
-}
-
-test "a name at the edge of a lane doesn't pass for a shorter one" {
-  var desk = Desk.new(size: (36, 24))
-  expect desk.press("").lines()[3] == "  ctrl  l-hip-yaw! l-hip-roll! l-hi…"
-}
-
-test "a lane that's shown alone says how many are above it and below it" {
-  var desk = Desk.new(size: (80, 8))
-  expect desk.press("j").contains("↑ 1 more ↓ 2 more")
-}
-
-test "a device says where the rest of its group is" {
-  expect screen_after("ll").contains("! Group left step is split:")
-  expect screen_after("ll").contains("trunk: l-sole")
-  expect screen_after("jll").contains("right step is all on this")
-}
-
-test "a chain says how its rate comes about" {
-  expect screen_after("").contains("1666 Hz, or 600 µs an update")
-  expect screen_after("").contains("Draws 16 A, rated for 20 A")
-}
 
 test "the sample's warnings can be mended by moving two devices" {
   var desk = Desk.new()
@@ -375,7 +223,7 @@ test "a limb can't hang from one that hangs from it" {
 }
 
 test "no keys, on a screen of any size, crash the program or spoil the design" (
-  sketch: robots.Sketch,
+  sketch: Sketch,
   choices: List<u8>,
   size: (u8, u8),
 ) {
@@ -407,293 +255,17 @@ test "no keys, on a screen of any size, crash the program or spoil the design" (
   expect Harness.new(Design.from_json(robot.to_json())).design == robot
 }
 
-// Nothing that a sketch makes has to scroll or wrap on a screen of this size.
-const large_screen = (180, 36)
-
-fn amps_text(milliamps: Int) -> Text {
-  design.Amps.units(milliamps).text().without_trailing_zeros()
-}
-
-fn rate_text(chain: Chain) -> Text {
-  hz = model.rate(chain) else return "idle"
-  mark = if hz < (chain.bus.min_hz else 0) { " !" } else { "" }
-  if hz == 0 { "under 1 Hz{mark}" } else { "{hz} Hz{mark}" }
-}
-
-fn has_wrong_voltage(chain: Chain, power: model.Power?, at: Size) -> Bool {
-  fed = power else return false
-  fed.gets[at] < fed.needs[at] or model.is_too_much(chain, chain.devices[at])
-}
-
-// Checks a lane's three rows against the model. `silenced` names the devices that are cut off.
-fn check_lane(rows: [Str], robot: Design, chain: Chain, silenced: [Text]) {
-  links = model.links(robot, chain)
-  need = if chain.bus.min_hz is some(hz) { " needs {hz}" } else { "" }
-  power = model.power(robot, chain)
-  gauge = if power is some(fed) { " · {fed.awg} AWG" } else { "" }
-  wires = chain.bus.wires.with_noun("wire", "wires")
-  expect squeezed(without(rows[0], "▸▰▱"))
-    == "{chain.name} {rate_text(chain)}{need}{gauge} · {wires} · {links.sum(link => link.length_mm)} mm"
-
-  var cable = "■", names = "ctrl"
-  for at, device in chain.devices {
-    is_over = chain.bus.max_amps is some(limit) and links[at].milliamps > limit.units
-    cable.add("{amps_text(links[at].milliamps)}A{if is_over { "!" } else { "" }}")
-    cable.add(if silenced.has(device.name) { "○" } else { "●" })
-    is_apart = not model.split_groups(robot, chain, device).is_empty()
-    names.add(
-      " {device.name}{if is_apart or has_wrong_voltage(chain, power, at) { "!" } else { "" }}"
-    )
-  }
-
-  expect without(rows[1], " ─╌╳") == cable and squeezed(rows[2]) == names
-}
-
-fn joint_rows(robot: Design, marked: [Text]) -> List<Text> {
-  counts = model.wires(robot)
-  robot.limbs.filter_map(limb => {
-    joint = try limb.joint
-    count = counts[joint.name]
-    room = if joint.max_wires is some(limit) {
-      "/{limit}{if count > limit { "!" } else { "" }}"
-    } else {
-      ""
-    }
-
-    "{if marked.has(joint.name) { "▸" } else { "" }}{joint.name} {count}{room}"
-  })
-}
-
-fn fit_text(fit_mm: Int, link: model.Link) -> Text {
-  "Cable to fit {fit_mm} mm, {fit_mm - link.length_mm} mm spare"
-}
-
-// Checks a screen on which this link is selected, or else a controller.
-fn check_screen(screen: Str, robot: Design, chain: Chain, selected: model.Link?) {
-  silenced = selected?.silenced else []
-  for lane, each in robot.chains {
-    check_lane(screen.lines()[1 + 4 * lane..], robot, each, silenced)
-  }
-
-  joints = selected?.joints else []
-  expect squeezed_rows(screen, :joints).sorted() == joint_rows(robot, joints).sorted()
-
-  link = selected else return
-  details = squeezed_rows(screen, :details)
-  at = chain.devices.size - silenced.size
-  slack: List<Text> = if link.slack_mm > 0 { ["Includes {link.slack_mm} mm of slack"] } else { [] }
-  fit: List<Text> = if link.fit_mm is some(mm) { [fit_text(mm, link)] } else { [] }
-  top: List<Text> = [
-    "{if at == 0 { "controller" } else { chain.devices[at - 1].name }} → {silenced[0]}",
-    "{link.length_mm} mm, carrying {amps_text(link.milliamps)} A",
-  ]
-    + slack
-    + fit
-    + ["If it breaks, {silenced.size} of {chain.devices.size} go silent:", silenced.join(", ")]
-
-  expect details[..top.size] == top
-
-  hit = Set.of(chain.devices[at..].flat_map(device => device.groups)).keys()
-  expect details[top.size..details.size - 1].join("\n")
-    == if hit.is_empty() { "" } else { "Groups hit: {hit.join(", ")}" }
-
-  expect details.last()
-    == "Through {if joints.is_empty() { "no joint" } else { joints.join(", ") }}"
-}
-
-test "the lanes and the panels agree with the model, on every link" (sketch: robots.Sketch) {
-  robot = sketch.build()
-  for number, chain in robot.chains {
-    var desk = Desk.new(robot, large_screen)
-    check_screen(desk.press("j".repeat(number)), robot, chain, none)
-    for at, link in model.links(robot, chain) {
-      check_screen(desk.press(if at == 0 { "l" } else { "ll" }), robot, chain, link)
-    }
-  }
-}
-
-fn supply_text(volts: design.Voltage) -> Text { "{volts.text().without_trailing_zeros()} V" }
-
-test "the panels' voltages and gauges agree with the model, at 80x24" (sketch: robots.Sketch) {
-  robot = sketch.build()
-  for number, chain in robot.chains {
-    var desk = Desk.new(robot)
-    rows = squeezed_rows(desk.press("j".repeat(number)), :details)
-    (some(supply), some(fed)) = (chain.bus.volts, model.power(robot, chain)) else {
-      expect not rows.any(row => row.contains("Supply") or row.contains("AWG"))
-      continue
-    }
-
-    lowest = if fed.gets.min() is some(least) { ", lowest {model.volts_text(least)} V" } else { "" }
-    origin = if chain.bus.awg is none { "chosen by the program" } else { "as you gave it" }
-    expect rows.join(" ")
-      .contains("Supply {supply_text(supply)}{lowest} Wire {fed.awg} AWG, {origin}")
-    for at, device in chain.devices {
-      (gets, needs) = (model.volts_text(fed.gets[at]), model.volts_text(fed.needs[at]))
-      var expected =
-        " A {if fed.gets[at] < fed.needs[at] { "! " } else { "" }}Gets {gets} V, needs {needs} V"
-      if device.max_volts is some(most) {
-        expected.add(if model.is_too_much(chain, device) { " !" } else { "" })
-        expected.add(" At most {supply_text(most)}, supply {supply_text(supply)}")
-      }
-
-      expect panel_text(desk.press("ll"), :details).contains(expected)
-    }
-  }
-}
-
-// What a panel should say of the chain's step.
-fn step_text(robot: Design, chain: Chain) -> Text? {
-  step = try chain.bus.step_mm
-  total = model.links(robot, chain).filter_map(link => link.fit_mm).sum()
-  "Cables to fit {total} mm, step {step} mm"
-}
-
-// Checks that the panel shows this without paging, or else says nothing of cables to fit.
-fn check_fit(screen: Str, expected: Text?) {
-  shown = panel_text(screen, :details)
-  expect if expected is some(text) { shown.contains(text) } else { not shown.contains("to fit") }
-}
-
-test "the panels' cables to fit agree with the model, at 80x24" (sketch: robots.Sketch) {
-  robot = sketch.build()
-  for number, chain in robot.chains {
-    var desk = Desk.new(robot)
-    check_fit(desk.press("j".repeat(number)), step_text(robot, chain))
-    for link in model.links(robot, chain) {
-      check_fit(desk.press("l"), link.fit_mm.map(mm => fit_text(mm, link)))
-      check_fit(desk.press("l"), none)
-    }
-  }
-}
-
-test "a carried device's cables to fit agree with the model, at 80x24" (
-  sketch: robots.Sketch,
-  choice: u8,
-  directions: List<Direction>,
-) {
-  var desk = Desk.new(sketch.build())
-  if desk.find_device(choice) is none { return }
-  _ = desk.press(" ")
-  for direction in directions.first_items(6) {
-    screen = desk.press(letters([direction]))
-    (robot, chain) = (desk.app.harness.design, desk.app.chain())
-    slot = desk.app.cursor.slot() else panic("a device is being carried")
-    link = model.links(robot, chain)[slot.at]
-    check_fit(screen, link.fit_mm.map(mm => fit_text(mm, link)))
-    check_fit(screen, step_text(robot, chain))
-  }
-}
-
-test "a voltage limit doesn't push a carried device's cables to fit out of view" {
-  var robot = Design.humanoid()
-  robot.chains[0].bus.step_mm = 100_000
-  robot.chains[0].devices[0].max_volts = 4.98
-  var desk = Desk.new(robot)
-  check_fit(
-    desk.press("ll "),
-    "Cable to fit 100000 mm, 99720 mm spare Cables to fit 500000 mm, step 100000 mm",
-  )
-}
-
-test "at 80x24, no name and no other figure hides a lane's gauge" (
-  sketch: robots.Sketch,
-  extra: (u8, u8, u8),
-) {
-  var robot = with_longer_names(sketch.build(), extra)
-  for at in 0..10 {
-    robot.chains.push(Chain { ..robot.chains[0], name: "spare{at}", devices: [] })
-  }
-
-  var desk = Desk.new(robot)
-  screen = desk.press("")
-  for lane, chain in robot.chains[..4] {
-    fed = model.power(robot, chain) else continue
-    expect screen.lines()[1 + 3 * lane].contains(" {fed.awg} AWG")
-  }
-}
-
-test "the bars make room for a gauge, so that it doesn't cut off a length" {
-  var robot = Design.humanoid()
-  robot.chains[3].bus.volts = 24
-  robot.chains.push(Chain { ..robot.chains[0], name: "spare", devices: [] })
-  var desk = Desk.new(robot)
-  expect desk.press("").lines()[10]
-    == "  trunk      ▰▰▰▰▱▱▱▱▱▱▱  555 Hz needs 500 · 22 AWG · 4 wires · 2020 mm ↓ 1 more"
-}
-
-// What the joints panel lists, down one column after another. The last may be such as "and 3".
-fn listed_joints(screen: Str) -> List<Text> {
-  rows = squeezed_rows(screen, :joints)
-    .map(row => row.trim_suffix(" more").words().map(word => Text(word)))
-  range(rows[0].size / 2).flat_map(column => rows.filter_map(words => {
-    "{try words.get(2 * column)} {words[2 * column + 1]}"
-  }))
-}
-
-test "a full joints panel chooses the link's, then the overfull, then the rest, and keeps their order" (
-  limits: List<robots.Small?>,
-  size: (u8, u8),
-  chain: u8,
-  item: u8,
-) {
-  var robot = with_fingers()
-  for at, limit in limits.first_items(robot.limbs.size) {
-    if edit robot.limbs[at].joint is some(joint) { joint.max_wires = limit }
-  }
-
-  keys = "j".repeat(chain % 4) + "l".repeat(item % 12)
-  var small = Desk.new(robot, (40 + size.0 % 100, 15 + size.1 % 20))
-  var large = Desk.new(robot, (180, 50))
-  screen = small.press(keys)
-
-  // On 15 rows, the panels are left out if the help for the keys takes two of them.
-  if size.1 % 20 == 0 and not screen.lines()[14].starts_with("space move") {
-    expect squeezed_rows(screen, :joints).is_empty()
-    return
-  }
-
-  (shown, all) = (listed_joints(screen), listed_joints(large.press(keys)))
-  expect all.size == 24
-  if shown == all { return }
-
-  by_need =
-    all.filter(joint => joint.ends_with("!")) + all.filter(joint => not joint.ends_with("!"))
-  on_link = by_need.filter(joint => joint.starts_with("▸"))
-  chosen = (on_link + by_need.filter(joint => not on_link.has(joint)))[..shown.size - 1]
-  expect shown == all.filter(joint => chosen.has(joint)) + ["and {all.size - chosen.size}"]
-}
-
-// The same robot, with up to 99 more letters in the names of its joints, chains and devices.
-fn with_longer_names(take robot: Design, extra: (u8, u8, u8)) -> Design {
-  var renamed = robot
-  for edit limb in renamed.limbs {
-    if edit limb.joint is some(joint) { joint.name = lengthened(joint.name, extra.0) }
-  }
-
-  for edit chain in renamed.chains {
-    chain.name = lengthened(chain.name, extra.1)
-    for edit device in chain.devices { device.name = lengthened(device.name, extra.2) }
-  }
-
-  renamed
-}
-
-// Its digits become letters, so that the end of a name that wraps isn't taken for a figure.
-fn lengthened(name: Str, extra: u8) -> Text {
-  var spelled = Text(name)
-  for digit, letter in "ABCDEFGHIJ".char_list() { spelled = spelled.replace("{digit}", "{letter}") }
-  spelled + "x".repeat(extra % 100)
-}
-
 // The words that begin with a digit, apart from those that count what's out of sight.
 fn figures(screen: Str) -> List<Text> {
   var spaced = Text(screen)
   for mark in "─╌╳■●○│┃".chars { spaced = spaced.replace("{mark}", " ") }
   words = spaced.words().list()
-  range(words.size)
-    .filter(at => words[at][0].is_digit() and words.get(at + 1) != "more")
-    .map(at => Text(words[at]))
+  var found = List<Text>()
+  for at, word in words {
+    if word[0].is_digit() and words.get(at + 1) != "more" { found.push(word) }
+  }
+
+  found
 }
 
 test "h, j, k and l do what the arrows do, on every page" (directions: List<Direction>) {
@@ -711,7 +283,7 @@ test "h, j, k and l do what the arrows do, on every page" (directions: List<Dire
 }
 
 test "on any page and screen, a figure is whole or ends in an ellipsis" (
-  sketch: robots.Sketch,
+  sketch: Sketch,
   extra: (u8, u8, u8),
   size: (u8, u8),
   directions: List<Direction>,
@@ -726,7 +298,7 @@ test "on any page and screen, a figure is whole or ends in an ellipsis" (
 }
 
 test "no name is so long that it hides a lane's figures or a joint's count" (
-  sketch: robots.Sketch,
+  sketch: Sketch,
   extra: (u8, u8, u8),
 ) {
   var long = Desk.new(with_longer_names(sketch.build(), extra), (100, 36))
@@ -738,25 +310,6 @@ test "no name is so long that it hides a lane's figures or a joint's count" (
   for lane in 0..sketch.build().chains.size {
     expect figures(shown.lines()[1 + 4 * lane]) == figures(whole.lines()[1 + 4 * lane])
   }
-}
-
-fn detail_words(screen: Str) -> List<Text> {
-  panel_text(screen, :details).words().map(word => Text(word))
-}
-
-test "paging through a small panel shows every word that a large one does" (
-  sketch: robots.Sketch,
-  size: (u8, u8),
-  directions: List<Direction>,
-) {
-  var small = Desk.new(sketch.build(), (40 + size.0 % 40, 17 + size.1 % 8))
-  var large = Desk.new(sketch.build(), large_screen)
-
-  whole = detail_words(large.press(letters(directions)))
-
-  var seen = Set.of(detail_words(small.press(letters(directions))))
-  for _ in 0..10 { seen.extend(detail_words(small.press(page_down))) }
-  expect seen == Set.of(whole)
 }
 
 test "however long the names and paths, a notice is shown whole, and so is the unsaved mark" (
@@ -789,20 +342,6 @@ fn Timeline.record(edit self, robot: Design) {
   @designs = @designs[..@now + 1] + [robot]
   @now += 1
 }
-
-// Selects a device with the arrows, and returns its chain and its position.
-fn Desk.find_device(edit self, choice: u8) -> (Size, Size)? {
-  chains = copy @app.harness.design.chains
-  slots =
-    range(chains.size).flat_map(chain => range(chains[chain].devices.size).map(at => (chain, at)))
-  if slots.is_empty() { return none }
-  (chain, at) = slots[choice % slots.size]
-  to_lane = "k".repeat(chains.size) + "j".repeat(chain)
-  _ = @press(to_lane + "h".repeat(2 * chains[chain].devices.size) + "l".repeat(2 * at + 2))
-  (chain, at)
-}
-
-fn range(count: Size) -> List<Size> { List.filled_by(count, at => at) }
 
 // Carries a device by keys, and returns the design that should come of that.
 fn Desk.carry(edit self, take before: Design, from: (Size, Size), nudges: [Nudge]) -> Design {
@@ -839,7 +378,7 @@ fn Desk.carry(edit self, take before: Design, from: (Size, Size), nudges: [Nudge
 }
 
 test "moves, undo, redo and saves by key agree with a plain list of designs" (
-  sketch: robots.Sketch,
+  sketch: Sketch,
   actions: List<Action>,
 ) {
   var timeline = Timeline { designs: [sketch.build()] }, saved = sketch.build()
