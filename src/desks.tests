@@ -1,4 +1,5 @@
 // A Desk runs the view with no terminal, for other modules' tests.
+import io
 import extra/term_ui as ui
 import extra/tui
 import ./app { App }
@@ -22,6 +23,12 @@ pub fn Desk.new(take robot: Design = Design.humanoid(), size: (Int, Int) = (80, 
 pub fn Desk.open(robot: Path, stem: Str) -> Desk {
   files = Files { robot, list: "./{stem}-wiring.csv", stem }
   Desk { app: saving.open(files, Design.humanoid()), session: ui.Session.new((80, 24)), files }
+}
+
+// Puts the robot in r.json, and starts a run on that.
+pub fn Desk.open_saved(robot: Design = Design.humanoid()) -> Desk {
+  io.save("r.json", robot.to_json())
+  Desk.open("r.json", "r")
 }
 
 pub fn Desk.frame(edit self, keys: Str) -> tui.Frame {

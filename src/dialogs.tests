@@ -20,8 +20,7 @@ fn open_r() -> Desk { Desk.open("r.json", "r") }
 
 // A run that has just saved the sample.
 fn saved_sample() -> Desk {
-  io.save("r.json", Design.humanoid().to_json())
-  var desk = open_r()
+  var desk = Desk.open_saved()
   expect desk.press("s").contains("Saved r.json")
   desk
 }

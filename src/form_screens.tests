@@ -1,15 +1,158 @@
-// What the forms show, on screens of any size.
+// The forms, by key: what they change, what they refuse, and what they show on screens of any size.
+import io
 import system { FakeDisk }
 import ./design { Design }
-import ./desks { Desk }
+import ./desks { Desk, screen_after }
 import ./drafts { Draft }
 import ./form { Field }
 import ./keystrokes {
-  down, fill_chain, fill_device, fill_limb, left, page_down, page_up, retype, up,
+  arms, down, fill_chain, fill_device, fill_limb, give_limits, give_step, give_supply, left,
+  left_leg, page_down, page_up, r_shin, retype, right_leg, to_limb, torso, up,
 }
-import ./screens { corner, panel_rows }
+import ./screens { corner, panel_rows, squeezed }
 
 with Fs, Disk, FileInfo, FileControl = FakeDisk.new()
+
+test "editing a device changes the figures, and can be undone" {
+  var desk = Desk.new()
+  typed =
+    fill_device([(:called, "yaw"), (:limb, "torso"), (:mm, "200"), (:bytes, "46"), (:amps, "2.25")])
+  screen = desk.press("lle" + typed)
+  expect screen.contains("1428 Hz") and screen.contains("■─16.25A─●") and screen.contains("yaw!")
+  expect desk.press("u") == screen_after("ll")
+}
+
+test "editing a chain keeps its devices, and changes its rate and its joints' counts" {
+  var desk = Desk.new()
+  to_form = each("e", "le")  // from its controller, or from a link
+  screen = desk.press(
+    to_form + fill_chain([
+      (:called, "leg"),
+      (:kbit_per_s, "1000"),
+      (:bits_per_byte, "8"),
+      (:overhead_bits, "72"),
+      (:gap_us, "50"),
+      (:wires, "2"),
+    ])
+  )
+  expect screen.contains("800 Hz ! needs 1000 · 2 wires") and screen.contains("waist      10/16")
+
+  var expected = Design.humanoid()
+  expected.chains[0].name = "leg"
+  expected.chains[0].bus = design.Bus {
+    ..expected.chains[0].bus,
+    kbit_per_s: 1000,
+    bits_per_byte: 8,
+    overhead_bits: 72,
+    gap_us: 50,
+    wires: 2,
+  }
+
+  expect desk.app.harness.design == expected
+}
+
+test "a device that's added on a device goes just after it" {
+  expect squeezed(screen_after("lla" + fill_device([(:called, "probe")])))
+    .contains("l-hip-yaw! probe! l-hip-roll!")
+}
+
+test "a new device goes after the selection, and a new chain below it" {
+  var desk = Desk.new()
+  expect desk.selected("llla" + fill_device([(:called, "probe")])) == "● probe!"
+  expect squeezed(desk.press("")).contains("l-hip-yaw! probe! l-hip-roll!")
+  expect squeezed(desk.press("c" + fill_chain([(:called, "spare")])))
+    .contains("▸ spare ▱▱▱▱▱▱▱▱▱▱▱▱ idle")
+  expect desk.app.harness.design.chains[1].name == "spare"
+  expect desk.press("a" + fill_device([(:called, "lamp")]))
+    .contains("Message (bytes) must be a whole number")
+}
+
+test "a limb can be added, hung from another and deleted" {
+  var desk = Desk.new()
+  expect desk.press("\ta" + fill_limb([(:called, "tail"), (:length, "90"), (:joint, "wag")]))
+    .contains("Hangs from wag, 200 mm along pelvis")
+  expect desk.press("e" + fill_limb([(:parent, "head"), (:mm, "0")]))
+    .contains("Hangs from wag, 0 mm along head")
+  expect desk.press("d").contains("Deleted tail.") and desk.app.harness.design == Design.humanoid()
+}
+
+test "a supply on two wires, and limits that are equal, are accepted and saved" {
+  var desk = Desk.open_saved(), expected = Design.humanoid()
+  _ = desk.press("e" + fill_chain([(:wires, "2"), (:volts, "11.1"), (:awg, "28")]))
+  _ = desk.press(give_limits(left_leg, 0, "5.25", "5.25") + "s")
+  edit chain = expected.chains[left_leg]
+  chain.bus = design.Bus { ..chain.bus, wires: 2, volts: 11.1, awg: 28 }
+  chain.devices[0] = design.Device { ..chain.devices[0], min_volts: 5.25, max_volts: 5.25 }
+  expect Desk.open("r.json", "r").app.harness.design == expected
+}
+
+test "applying a chain's form doesn't fix the gauge that was chosen" {
+  var desk = Desk.open_saved()
+  _ = desk.press(give_supply(right_leg, "5") + "e\r")
+  expect desk.app.dialog is none and desk.app.harness.design.chains[right_leg].bus.awg is none
+}
+
+test "a step is saved, a new chain starts with it, and it can be cleared" {
+  step = each(1, 50, 1_000_000)
+  var desk = Desk.open_saved()
+  _ = desk.press(give_step(left_leg, "{step}") + "cspare\rs")
+  desk = Desk.open("r.json", "r")
+  expect desk.app.harness.design.chains.map(chain => chain.bus.step_mm)
+    == [step, step, none, none, none]
+
+  _ = desk.press("jd" + give_step(left_leg, "") + "s")
+  expect Fs.files["r.json"] == Design.humanoid().to_json()
+  expect not io.read_text("r.json").contains("step_mm")
+}
+
+test "a refused form stays open on the field that's wrong, and changes nothing" {
+  var desk = Desk.new()
+  screen = desk.press("lle" + fill_device([(:called, "yaw"), (:mm, "far"), (:bytes, "16")]))
+  expect screen.contains("Along it (mm) must be a whole number")
+  expect desk.press(retype("201")).contains("Refused: yaw is 201 mm along pelvis")
+  expect desk.press("\x1b") == screen_after("ll")
+}
+
+test "a limb can't hang from one that hangs from it" {
+  expect screen_after("\tje" + fill_limb([(:parent, "head"), (:mm, "0")]))
+    .contains("a loop of limbs")
+}
+
+fn check_refused(keys: Str, reason: Str) {
+  var desk = Desk.open_saved()
+  expect squeezed(desk.press(keys)).contains(reason)
+  expect desk.app.dialog is some(:form(_)) and desk.app.harness.design == Design.humanoid()
+}
+
+test "a form refuses a bad slack" {
+  check_refused(
+    to_limb(r_shin) + "e" + fill_limb([(:slack, each("-1", "1.5"))]),
+    "Slack (mm) must be a whole",
+  )
+}
+
+test "a form refuses a bad supply or gauge" {
+  check_refused(
+    give_supply(left_leg, "24", each("19", "8", "30", "18.5")),
+    "Wire (AWG) must be an even number from 10 to 28.",
+  )
+  check_refused(give_supply(left_leg, "", "18"), "Wire (AWG) needs a supply.")
+  check_refused(give_supply(left_leg, each("0", "-5", "12.345")), "Supply (V) must be from 0.01 to")
+  check_refused("e" + fill_chain([(:wires, "1"), (:volts, "24")]), "Wires must be at least 2")
+}
+
+test "a form refuses bad limits" {
+  check_refused(give_limits(left_leg, 0, "6", "5"), "Minimum (V) can't be above the maximum.")
+  check_refused(give_limits(left_leg, 0, "0", ""), "Minimum (V) must be from 0.01 to")
+  check_refused(give_limits(left_leg, 0, "", "5.001"), "Maximum (V) must be from 0.01 to")
+}
+
+test "a form refuses a bad step" {
+  check_refused(
+    give_step(left_leg, each("0", "-50", "12.5", "1000001")),
+    "Cable step (mm) must be a whole number from 1 to",
+  )
+}
 
 // What's beside the label, if that's in view.
 fn field_text(screen: Str, label: Str) -> Text? {
@@ -54,6 +197,12 @@ fn Desk.draft(self) -> Draft {
 
 fn Desk.go_to(edit self, field: Field) {
   while @session.focused_name() != field.name { _ = @press(down) }
+}
+
+test "Up goes round from any form's first field to its last" {
+  var desk = Desk.new()
+  _ = desk.press(openers[each(0..openers.size)] + up)
+  expect desk.session.focused_name() == desk.draft().form.values.keys().last()?.name
 }
 
 // Some are two columns wide, and some are two characters in one column.
@@ -120,12 +269,6 @@ test "on a short screen, a bad step is refused with its reason, and can be corre
 
   _ = desk.press(retype("50"))
   expect desk.app.dialog is none and desk.app.chain().bus.step_mm == 50
-}
-
-test "Up goes round from any form's first field to its last" {
-  var desk = Desk.new()
-  _ = desk.press(openers[each(0..openers.size)] + up)
-  expect desk.session.focused_name() == desk.draft().form.values.keys().last()?.name
 }
 
 test "on a short screen, a name that's taken is refused with its reason" {

@@ -88,3 +88,18 @@ pub fn fill_chain(values: [(Field, Str)]) -> Text {
 pub fn fill_limb(values: [(Field, Str)]) -> Text {
   fill([:called, :length, :joint, :parent, :mm, :max_wires, :slack], values)
 }
+
+// Each of these goes from anywhere on the Chains page to a form, applies it, and ends on that page.
+pub fn give_slack(row: Size, mm: Str) -> Text {
+  to_limb(row) + "e" + fill_limb([(:slack, mm)]) + "\t\t"
+}
+
+pub fn give_supply(chain: Size, volts: Str, awg: Str = "") -> Text {
+  to_chain(chain) + "e" + fill_chain([(:volts, volts), (:awg, awg)])
+}
+
+pub fn give_step(chain: Size, mm: Str) -> Text { to_chain(chain) + "e" + fill_chain([(:step, mm)]) }
+
+pub fn give_limits(chain: Size, device: Size, low: Str, high: Str) -> Text {
+  to_device(chain, device) + "e" + fill_device([(:min_volts, low), (:max_volts, high)])
+}

@@ -1,4 +1,4 @@
-import ./design { Bus, Current, Design, Limb, Place }
+import ./design { Bus, Design, Place }
 import ./harness { Harness }
 import ./model
 import ./robots { Sketch, on_a_rod }

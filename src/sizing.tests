@@ -5,32 +5,13 @@ import system { FakeDisk }
 import ./design { Design }
 import ./desks { Desk }
 import ./keystrokes {
-  arms, carry_knee, fill_chain, fill_device, fill_limb, left_leg, mend_knee, r_shin, right_leg,
-  to_chain, to_device, to_limb, to_link, torso, trunk,
+  arms, carry_knee, give_limits, give_slack, give_step, give_supply, left, left_leg, mend_knee,
+  r_shin, right_leg, to_chain, to_device, to_link, torso, trunk,
 }
 import ./robots { on_a_rod }
 import ./screens { squeezed }
 
 with Fs, Disk, FileInfo, FileControl = FakeDisk.new()
-
-fn open(robot: Design = Design.humanoid()) -> Desk {
-  io.save("r.json", robot.to_json())
-  Desk.open("r.json", "r")
-}
-
-fn give_slack(row: Size, mm: Str) -> Text {
-  to_limb(row) + "e" + fill_limb([(:slack, mm)]) + "\t\t"
-}
-
-fn give_supply(chain: Size, volts: Str, awg: Str = "") -> Text {
-  to_chain(chain) + "e" + fill_chain([(:volts, volts), (:awg, awg)])
-}
-
-fn give_step(chain: Size, mm: Str) -> Text { to_chain(chain) + "e" + fill_chain([(:step, mm)]) }
-
-fn give_limits(chain: Size, device: Size, low: Str, high: Str) -> Text {
-  to_device(chain, device) + "e" + fill_device([(:min_volts, low), (:max_volts, high)])
-}
 
 fn Desk.lane(edit self, chain: Size) -> Text { @press("").lines()[1 + 3 * chain] }
 
@@ -43,7 +24,7 @@ fn Desk.device_panel(edit self, chain: Size, device: Size) -> Text {
 fn Desk.warnings(self) -> [Text] { @app.warnings.value }
 
 test "a joint's slack lengthens each link that goes through it, and is saved" {
-  var desk = open()
+  var desk = Desk.open_saved()
   expect desk.press(give_slack(r_shin, "40")).contains("r-knee     12/8!")
   expect desk.lane(right_leg).ends_with("2020 mm")
   for (link, mm) in [(3, 650), (4, 390), (5, 560)] {
@@ -61,47 +42,8 @@ test "a joint's slack lengthens each link that goes through it, and is saved" {
   expect reopened.lane(right_leg).ends_with("1240 mm")
 }
 
-fn check_refused(keys: Str, reason: Str) {
-  var desk = open()
-  expect squeezed(desk.press(keys)).contains(reason)
-  expect desk.app.dialog is some(:form(_)) and desk.app.harness.design == Design.humanoid()
-}
-
-test "a form refuses a bad slack" {
-  check_refused(
-    to_limb(r_shin) + "e" + fill_limb([(:slack, each("-1", "1.5"))]),
-    "Slack (mm) must be a whole",
-  )
-}
-
-test "a form refuses a bad supply or gauge" {
-  check_refused(
-    give_supply(left_leg, "24", each("19", "8", "30", "18.5")),
-    "Wire (AWG) must be an even number from 10 to 28.",
-  )
-  check_refused(give_supply(left_leg, "", "18"), "Wire (AWG) needs a supply.")
-  check_refused(give_supply(left_leg, each("0", "-5", "12.345")), "Supply (V) must be from 0.01 to")
-  check_refused("e" + fill_chain([(:wires, "1"), (:volts, "24")]), "Wires must be at least 2")
-}
-
-test "a form refuses bad limits" {
-  check_refused(give_limits(left_leg, 0, "6", "5"), "Minimum (V) can't be above the maximum.")
-  check_refused(give_limits(left_leg, 0, "0", ""), "Minimum (V) must be from 0.01 to")
-  check_refused(give_limits(left_leg, 0, "", "5.001"), "Maximum (V) must be from 0.01 to")
-}
-
-test "a supply on two wires, and limits that are equal, are accepted and saved" {
-  var desk = open(), expected = Design.humanoid()
-  _ = desk.press("e" + fill_chain([(:wires, "2"), (:volts, "11.1"), (:awg, "28")]))
-  _ = desk.press(give_limits(left_leg, 0, "5.25", "5.25") + "s")
-  edit chain = expected.chains[left_leg]
-  chain.bus = design.Bus { ..chain.bus, wires: 2, volts: 11.1, awg: 28 }
-  chain.devices[0] = design.Device { ..chain.devices[0], min_volts: 5.25, max_volts: 5.25 }
-  expect Desk.open("r.json", "r").app.harness.design == expected
-}
-
 test "devices that get too little are marked, until a move mends that" {
-  var desk = open()
+  var desk = Desk.open_saved()
   expect desk.press(give_supply(right_leg, "12", "20")).contains("! 6 warnings")
   expect desk.warnings()[2..] == [
     "Chain right leg draws 16.05 A, and its 20 AWG wire is rated for 11 A",
@@ -133,7 +75,7 @@ test "devices that get too little are marked, until a move mends that" {
 }
 
 test "a maximum is compared with the supply, and can't be checked without one" {
-  var desk = open()
+  var desk = Desk.open_saved()
   expect desk.press(give_limits(left_leg, 4, "", "23.9"))
     .contains("Takes at most 23.9 V, but has no")
   expect desk.warnings()[2..]
@@ -149,7 +91,7 @@ test "a maximum is compared with the supply, and can't be checked without one" {
 }
 
 test "a device is marked if its supply is too much, but not for want of a supply" {
-  var desk = open()
+  var desk = Desk.open_saved()
   _ = desk.press(give_limits(right_leg, 5, "", "5"))
   expect not desk.names(right_leg).contains("!")
   _ = desk.press(give_supply(right_leg, "24"))
@@ -157,7 +99,7 @@ test "a device is marked if its supply is too much, but not for want of a supply
 }
 
 test "the choice of wire follows a carried device, an edit and an undo" {
-  var desk = open()
+  var desk = Desk.open_saved()
   expect desk.press(give_supply(right_leg, "5")).contains("Wire 14 AWG, chosen by the program")
   expect desk.lane(right_leg).contains("14 AWG") and not desk.lane(left_leg).contains("AWG")
   expect desk.device_panel(right_leg, 5).contains("Gets 4.79 V")
@@ -173,14 +115,8 @@ test "the choice of wire follows a carried device, an edit and an undo" {
   expect desk.lane(right_leg).contains("16 AWG")
 }
 
-test "applying a chain's form doesn't fix the gauge that was chosen" {
-  var desk = open()
-  _ = desk.press(give_supply(right_leg, "5") + "e\r")
-  expect desk.app.dialog is none and desk.app.harness.design.chains[right_leg].bus.awg is none
-}
-
 fn check_rod(robot: Design, gauge: Str, figures: Str, status: Str) {
-  var desk = open(robot)
+  var desk = Desk.open_saved(robot)
   screen = desk.press("ll")
   expect desk.lane(0).contains(gauge) and screen.contains(figures) and screen.contains(status)
 }
@@ -194,7 +130,7 @@ test "a voltage is shown rounded down, and is fine exactly at its minimum" {
 }
 
 test "a device that gets too little only through the spare cable is warned of" {
-  var desk = open(on_a_rod(18, 10, 4.58))
+  var desk = Desk.open_saved(on_a_rod(18, 10, 4.58))
   expect desk.press("").contains("No warnings")
   expect desk.press(give_step(0, "300")).contains("lowest 4.49 V")
   expect desk.warnings() == ["Device motor gets 4.49 V, and needs 4.58 V"]
@@ -207,7 +143,7 @@ fn list_row(device: Str) -> Text {
 }
 
 test "the list gains the gauges and voltages unasked, and the robot's file doesn't" {
-  var desk = open()
+  var desk = Desk.open_saved()
   _ = desk.press("s" + give_supply(left_leg, "24") + give_supply(right_leg, "24"))
   expect desk.lane(left_leg).contains("18 AWG") and desk.lane(right_leg).contains("16 AWG")
   expect desk.press("s").contains("Saved r.json and ./r-wiring.csv, despite 2 warnings.")
@@ -226,33 +162,13 @@ test "the list gains the gauges and voltages unasked, and the robot's file doesn
 }
 
 test "the list loses those columns with the last supply, unasked in a later run too" {
-  var desk = open()
+  var desk = Desk.open_saved()
   _ = desk.press("s")
   plain = io.read_text("r-wiring.csv")
   _ = desk.press(give_supply(left_leg, "24") + "s")
   desk = Desk.open("r.json", "r")
   expect desk.press(give_supply(left_leg, "") + "s").contains("Saved r.json")
   expect Fs.files["r-wiring.csv"] == plain
-}
-
-test "a step is saved, a new chain starts with it, and it can be cleared" {
-  step = each(1, 50, 1_000_000)
-  var desk = open()
-  _ = desk.press(give_step(left_leg, "{step}") + "cspare\rs")
-  desk = Desk.open("r.json", "r")
-  expect desk.app.harness.design.chains.map(chain => chain.bus.step_mm)
-    == [step, step, none, none, none]
-
-  _ = desk.press("jd" + give_step(left_leg, "") + "s")
-  expect Fs.files["r.json"] == Design.humanoid().to_json()
-  expect not io.read_text("r.json").contains("step_mm")
-}
-
-test "a form refuses a bad step" {
-  check_refused(
-    give_step(left_leg, each("0", "-50", "12.5", "1000001")),
-    "Cable step (mm) must be a whole number from 1 to",
-  )
 }
 
 // Checks the panels of a chain and of each of its links.
@@ -266,7 +182,7 @@ fn Desk.check_fits(edit self, chain: Size, lengths: [Int], fits: [Int], total: I
 }
 
 test "a step gives each link a cable to fit, and leaves the lengths as they were" {
-  var desk = open()
+  var desk = Desk.open_saved()
   expect desk.press(give_step(left_leg, "50")).contains("! 2 warnings")
   expect desk.lane(left_leg).ends_with("1030 mm")
   desk.check_fits(left_leg, [280, 60, 80, 260, 350], [300, 100, 100, 300, 350], 1150, 50)
@@ -274,7 +190,7 @@ test "a step gives each link a cable to fit, and leaves the lengths as they were
 }
 
 test "the cables to fit follow a carried device, and an undo" {
-  var desk = open()
+  var desk = Desk.open_saved()
   carried = desk.press(give_step(left_leg, "50") + to_device(trunk, 4) + " kkkl")
   expect desk.app.is_carrying() and desk.lane(left_leg).ends_with("1200 mm")
   expect carried.contains("Cable to fit 200 mm, 30 mm spare")
@@ -289,7 +205,7 @@ test "the cables to fit follow a carried device, and an undo" {
 }
 
 test "the spare goes through no joint, and a better order needs less cable" {
-  var desk = open()
+  var desk = Desk.open_saved()
   expect desk.press(give_step(right_leg, "100")).contains("r-knee     12/8!")
   desk.check_fits(
     right_leg,
@@ -309,7 +225,7 @@ test "the spare goes through no joint, and a better order needs less cable" {
 }
 
 test "slack is added before a link is rounded up" {
-  var desk = open()
+  var desk = Desk.open_saved()
   _ = desk.press(give_step(right_leg, "50") + give_slack(r_shin, "40"))
   desk.check_fits(right_leg, [280, 60, 80, 650, 390, 560], [300, 100, 100, 650, 400, 600], 2150, 50)
   _ = desk.press(give_slack(r_shin, "41"))
@@ -332,7 +248,7 @@ fn at_both_ends() -> Design {
 }
 
 test "a link of 0 mm needs a cable, but a chain with no devices needs none" {
-  var desk = open(at_both_ends())
+  var desk = Desk.open_saved(at_both_ends())
   _ = desk.press(give_step(0, "300"))
   desk.check_fits(0, [0, 1000], [300, 1200], 1500, 300)
   _ = desk.press(give_step(0, "1"))
@@ -343,7 +259,7 @@ test "a link of 0 mm needs a cable, but a chain with no devices needs none" {
 fn list_heading() -> Text { io.read_text("r-wiring.csv").lines()[0] }
 
 test "the list gains a column of cables to fit, and keeps the links' own lengths" {
-  var desk = open()
+  var desk = Desk.open_saved()
   expect desk.press(give_step(left_leg, "50") + "s").contains("despite 2 warnings")
   expect list_heading().split(',').count() == 12
   expect list_row("l-hip-roll").ends_with(",60,4,14.000,l-hip,4,1666,left step,100")
@@ -356,7 +272,7 @@ test "the list gains a column of cables to fit, and keeps the links' own lengths
 }
 
 test "the list loses that column with the last step, unasked in a later run too" {
-  var desk = open(at_both_ends())
+  var desk = Desk.open_saved(at_both_ends())
   _ = desk.press(give_step(0, "300") + "s")
   expect list_row("near").ends_with(",300") and list_row("motor").ends_with(",1200")
   desk = Desk.open("r.json", "r")
@@ -365,7 +281,7 @@ test "the list loses that column with the last step, unasked in a later run too"
 }
 
 test "the cables to fit come after the voltages, and notes beside them aren't lost" {
-  var desk = open()
+  var desk = Desk.open_saved()
   screen = desk.press("s" + give_supply(left_leg, "24") + give_step(arms, "50") + "s")
   expect screen.contains("Saved r.json and ./r-wiring.csv")
   expect list_heading().ends_with("Wire (AWG),Voltage at device (V),Cable to fit (mm)")

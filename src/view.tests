@@ -1,12 +1,10 @@
 import system { FakeDisk }
-import ./design { Chain, Design }
+import ./design { Design }
 import ./desks { Desk, large_screen, screen_after }
 import ./harness { Harness }
-import ./keystrokes {
-  a_move, down, fill_chain, fill_device, fill_limb, left, letters, page_down, retype, right, up,
-}
+import ./keystrokes { a_move, down, left, letters, right, up }
 import ./robots { Sketch, with_longer_names }
-import ./screens { corner, panel_text, squeezed, squeezed_rows, without }
+import ./screens { corner, panel_text, squeezed, without }
 import ./wiring_list
 
 with Fs, Disk, FileInfo, FileControl = FakeDisk.new()
@@ -140,86 +138,10 @@ test "? explains the keys" {
   expect screen_after("?").contains("undo, redo") and screen_after("?\x1b") == screen_after("")
 }
 
-test "editing a device changes the figures, and can be undone" {
-  var desk = Desk.new()
-  typed =
-    fill_device([(:called, "yaw"), (:limb, "torso"), (:mm, "200"), (:bytes, "46"), (:amps, "2.25")])
-  screen = desk.press("lle" + typed)
-  expect screen.contains("1428 Hz") and screen.contains("■─16.25A─●") and screen.contains("yaw!")
-  expect desk.press("u") == screen_after("ll")
-}
-
-test "editing a chain keeps its devices, and changes its rate and its joints' counts" {
-  var desk = Desk.new()
-  to_form = each("e", "le")  // from its controller, or from a link
-  screen = desk.press(
-    to_form + fill_chain([
-      (:called, "leg"),
-      (:kbit_per_s, "1000"),
-      (:bits_per_byte, "8"),
-      (:overhead_bits, "72"),
-      (:gap_us, "50"),
-      (:wires, "2"),
-    ])
-  )
-  expect screen.contains("800 Hz ! needs 1000 · 2 wires") and screen.contains("waist      10/16")
-
-  var expected = Design.humanoid()
-  expected.chains[0].name = "leg"
-  expected.chains[0].bus = design.Bus {
-    ..expected.chains[0].bus,
-    kbit_per_s: 1000,
-    bits_per_byte: 8,
-    overhead_bits: 72,
-    gap_us: 50,
-    wires: 2,
-  }
-
-  expect desk.app.harness.design == expected
-}
-
-test "a device that's added on a device goes just after it" {
-  expect squeezed(screen_after("lla" + fill_device([(:called, "probe")])))
-    .contains("l-hip-yaw! probe! l-hip-roll!")
-}
-
 test "d on a link deletes nothing" {
   var desk = Desk.new()
   expect desk.press("ld").contains("Not deleted: select a device")
   expect desk.app.harness.design == Design.humanoid()
-}
-
-test "a refused form stays open on the field that's wrong, and changes nothing" {
-  var desk = Desk.new()
-  screen = desk.press("lle" + fill_device([(:called, "yaw"), (:mm, "far"), (:bytes, "16")]))
-  expect screen.contains("Along it (mm) must be a whole number")
-  expect desk.press(retype("201")).contains("Refused: yaw is 201 mm along pelvis")
-  expect desk.press("\x1b") == screen_after("ll")
-}
-
-test "a new device goes after the selection, and a new chain below it" {
-  var desk = Desk.new()
-  expect desk.selected("llla" + fill_device([(:called, "probe")])) == "● probe!"
-  expect squeezed(desk.press("")).contains("l-hip-yaw! probe! l-hip-roll!")
-  expect squeezed(desk.press("c" + fill_chain([(:called, "spare")])))
-    .contains("▸ spare ▱▱▱▱▱▱▱▱▱▱▱▱ idle")
-  expect desk.app.harness.design.chains[1].name == "spare"
-  expect desk.press("a" + fill_device([(:called, "lamp")]))
-    .contains("Message (bytes) must be a whole number")
-}
-
-test "a limb can be added, hung from another and deleted" {
-  var desk = Desk.new()
-  expect desk.press("\ta" + fill_limb([(:called, "tail"), (:length, "90"), (:joint, "wag")]))
-    .contains("Hangs from wag, 200 mm along pelvis")
-  expect desk.press("e" + fill_limb([(:parent, "head"), (:mm, "0")]))
-    .contains("Hangs from wag, 0 mm along head")
-  expect desk.press("d").contains("Deleted tail.") and desk.app.harness.design == Design.humanoid()
-}
-
-test "a limb can't hang from one that hangs from it" {
-  expect screen_after("\tje" + fill_limb([(:parent, "head"), (:mm, "0")]))
-    .contains("a loop of limbs")
 }
 
 test "no keys, on a screen of any size, crash the program or spoil the design" (
