@@ -1,10 +1,10 @@
-// The questions that a save or q can bring up, answered by key.
+// Saving and quitting by key, and the questions that they can bring up.
 import io
 import system { FakeDisk }
 import ./design { Design }
-import ./desks { Desk }
+import ./desks { Desk, screen_after }
 import ./harness { Harness }
-import ./keystrokes { delete_hip, fill_device, mend_knee }
+import ./keystrokes { a_move, delete_hip, fill_device, mend_knee }
 import ./robots { with_knee_mended }
 import ./screens { squeezed }
 import ./wiring_list
@@ -33,6 +33,75 @@ fn add_notes() -> Text {
   edited = "{byte_order_mark}{rows.join("\r\n")}\r\n"
   io.save("r-wiring.csv", edited)
   edited
+}
+
+test "the title says when there are changes to save, and q then asks" {
+  var desk = Desk.new()
+  expect desk.press(a_move).contains("robot.json (unsaved changes)")
+  expect desk.press("q").contains("Save before quitting?") and not desk.session.has_quit()
+  expect not desk.press("\x1bu").contains("unsaved changes")
+  _ = desk.press("q")
+  expect desk.session.has_quit()
+}
+
+test "a save says where it went, and that warnings remain" {
+  screen = screen_after("{a_move}s")
+  expect screen.contains("Saved robot.json and list.csv, despite 3 warnings.")
+  expect not screen.contains("unsaved changes")
+}
+
+test "a long path hides neither that there are changes, nor why they weren't saved" {
+  var desk = Desk.new()
+  desk.files.robot = "projects/humanoid-mk2/electrical/harness/revision-b/robot.json"
+  expect desk.press(a_move).contains("(unsaved changes)")
+  expect squeezed(desk.press("s")).contains("no such file or folder")
+}
+
+test "the program doesn't quit if the save fails" {
+  var desk = Desk.new()
+  Fs.free_bytes = 0
+  screen = desk.press("{a_move}qs")
+  expect screen.contains("Not saved: robot.json") and screen.contains("unsaved changes")
+  expect not desk.session.has_quit()
+}
+
+test "another program's change is only overwritten on request" {
+  var desk = Desk.new()
+  _ = desk.press("s")
+  Fs.files["robot.json"] = copy "theirs".bytes
+  expect desk.press("{a_move}s").contains("Overwrite the file?")
+  expect desk.press("c").contains("Your version is in robot-unsaved-1.json.")
+  expect Fs.files["robot.json"] == "theirs"
+  expect desk.press("so").contains("Saved robot.json")
+  expect Design.from_json(Fs.files["robot.json"]) == desk.app.harness.design
+}
+
+test "no key but o agrees to overwrite" {
+  var desk = Desk.new()
+  Fs.files["robot.json"] = copy "theirs".bytes
+  expect desk.press(a_move + each("s", "qs")).contains("Overwrite the file?")
+  _ = desk.press(each("\x1b", "\x1bo", "\r", " ", "s", "y"))
+  expect Fs.files["robot.json"] == "theirs" and not Fs.files.has("list.csv")
+  expect desk.app.has_unsaved_changes() and not desk.session.has_quit()
+}
+
+test "a file that isn't a wiring list is never replaced by one" {
+  var desk = Desk.new()
+  Fs.files["list.csv"] = copy "budget".bytes
+  expect desk.press("s").contains("list.csv holds something other than a list")
+  expect Fs.files["list.csv"] == "budget"
+
+  // The robot was saved, so its file doesn't count as changed by someone else.
+  Fs.files["list.csv"] = []
+  expect desk.press("s").contains("Saved robot.json and list.csv")
+}
+
+test "undoing a change that was saved without its list leaves something to save" {
+  var desk = Desk.new()
+  Fs.files["list.csv"] = copy "budget".bytes
+  expect desk.press("{a_move}s").contains("The robot is saved, but")
+  expect desk.press("u").contains("(unsaved changes)")
+  expect desk.press("q").contains("Save before quitting?")
 }
 
 test "a list that nobody has touched is replaced unasked" {

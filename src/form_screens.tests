@@ -6,8 +6,8 @@ import ./desks { Desk, screen_after }
 import ./drafts { Draft }
 import ./form { Field }
 import ./keystrokes {
-  arms, down, fill_chain, fill_device, fill_limb, give_limits, give_step, give_supply, left,
-  left_leg, page_down, page_up, r_shin, retype, right_leg, to_limb, torso, up,
+  down, fill_chain, fill_device, fill_limb, give_limits, give_step, give_supply, left, left_leg,
+  page_down, page_up, r_shin, retype, right_leg, to_limb, up,
 }
 import ./screens { corner, panel_rows, squeezed }
 

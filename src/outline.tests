@@ -1,10 +1,24 @@
+// What the Skeleton page shows.
 import system { FakeDisk }
 import ./design { Design, Device, Name, Place }
-import ./desks { Desk }
-import ./keystrokes { page_down, page_up }
-import ./screens { panel_rows }
+import ./desks { Desk, screen_after }
+import ./keystrokes { down, page_down, page_up }
+import ./screens { panel_rows, squeezed }
 
 with Fs, Disk, FileInfo, FileControl = FakeDisk.new()
+
+test "the skeleton's page says whose cables go through each joint" {
+  screen = squeezed(screen_after("\t"))
+  expect screen.contains("· torso 400 mm waist 12/16 left leg, right leg, trunk")
+  expect screen.contains("· · r-shin 400 mm r-knee 12/8! right leg ×3")
+}
+
+test "a limb says where it hangs from, and what's on it" {
+  screen = screen_after("\tj{down}")
+  expect screen.contains("Hangs from neck, 400 mm along torso")
+    and screen.contains("Devices: neck-tilt")
+  expect screen_after("\tk").contains("The root of the skeleton")
+}
 
 // The sample, with this many touch sensors on the limb.
 fn with_sensors(limb: Name, count: Size) -> Design {

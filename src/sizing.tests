@@ -5,8 +5,8 @@ import system { FakeDisk }
 import ./design { Design }
 import ./desks { Desk }
 import ./keystrokes {
-  arms, carry_knee, give_limits, give_slack, give_step, give_supply, left, left_leg, mend_knee,
-  r_shin, right_leg, to_chain, to_device, to_link, torso, trunk,
+  arms, carry_knee, give_limits, give_slack, give_step, give_supply, left_leg, mend_knee, r_shin,
+  right_leg, to_chain, to_device, to_link, torso, trunk,
 }
 import ./robots { on_a_rod }
 import ./screens { squeezed }

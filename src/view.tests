@@ -1,11 +1,12 @@
+// The screen as a whole: its pages, its status line and its keys. Each part of it has tests of its
+// own, beside the module that draws it.
 import system { FakeDisk }
 import ./design { Design }
 import ./desks { Desk, large_screen, screen_after }
 import ./harness { Harness }
-import ./keystrokes { a_move, down, left, letters, right, up }
+import ./keystrokes { down, left, letters, right, up }
 import ./robots { Sketch, with_longer_names }
-import ./screens { corner, panel_text, squeezed, without }
-import ./wiring_list
+import ./screens { corner, panel_text, without }
 
 with Fs, Disk, FileInfo, FileControl = FakeDisk.new()
 
@@ -33,88 +34,6 @@ test "the details are on the left, and the joints beside them" {
 test "a notice lasts until the next key" {
   expect screen_after(" ").contains("Select a device to move")
   expect not screen_after(" l").contains("Select a device to move")
-}
-
-test "the title says when there are changes to save, and q then asks" {
-  var desk = Desk.new()
-  expect desk.press(a_move).contains("robot.json (unsaved changes)")
-  expect desk.press("q").contains("Save before quitting?") and not desk.session.has_quit()
-  expect not desk.press("\x1bu").contains("unsaved changes")
-  _ = desk.press("q")
-  expect desk.session.has_quit()
-}
-
-test "a save says where it went, and that warnings remain" {
-  screen = screen_after("{a_move}s")
-  expect screen.contains("Saved robot.json and list.csv, despite 3 warnings.")
-  expect not screen.contains("unsaved changes")
-}
-
-test "a long path hides neither that there are changes, nor why they weren't saved" {
-  var desk = Desk.new()
-  desk.files.robot = "projects/humanoid-mk2/electrical/harness/revision-b/robot.json"
-  expect desk.press(a_move).contains("(unsaved changes)")
-  expect squeezed(desk.press("s")).contains("no such file or folder")
-}
-
-test "the program doesn't quit if the save fails" {
-  var desk = Desk.new()
-  Fs.free_bytes = 0
-  screen = desk.press("{a_move}qs")
-  expect screen.contains("Not saved: robot.json") and screen.contains("unsaved changes")
-  expect not desk.session.has_quit()
-}
-
-test "another program's change is only overwritten on request" {
-  var desk = Desk.new()
-  _ = desk.press("s")
-  Fs.files["robot.json"] = copy "theirs".bytes
-  expect desk.press("{a_move}s").contains("Overwrite the file?")
-  expect desk.press("c").contains("Your version is in robot-unsaved-1.json.")
-  expect Fs.files["robot.json"] == "theirs"
-  expect desk.press("so").contains("Saved robot.json")
-  expect Design.from_json(Fs.files["robot.json"]) == desk.app.harness.design
-}
-
-test "no key but o agrees to overwrite" {
-  var desk = Desk.new()
-  Fs.files["robot.json"] = copy "theirs".bytes
-  expect desk.press(a_move + each("s", "qs")).contains("Overwrite the file?")
-  _ = desk.press(each("\x1b", "\x1bo", "\r", " ", "s", "y"))
-  expect Fs.files["robot.json"] == "theirs" and not Fs.files.has("list.csv")
-  expect desk.app.has_unsaved_changes() and not desk.session.has_quit()
-}
-
-test "a file that isn't a wiring list is never replaced by one" {
-  var desk = Desk.new()
-  Fs.files["list.csv"] = copy "budget".bytes
-  expect desk.press("s").contains("list.csv holds something other than a list")
-  expect Fs.files["list.csv"] == "budget"
-
-  // The robot was saved, so its file doesn't count as changed by someone else.
-  Fs.files["list.csv"] = []
-  expect desk.press("s").contains("Saved robot.json and list.csv")
-}
-
-test "undoing a change that was saved without its list leaves something to save" {
-  var desk = Desk.new()
-  Fs.files["list.csv"] = copy "budget".bytes
-  expect desk.press("{a_move}s").contains("The robot is saved, but")
-  expect desk.press("u").contains("(unsaved changes)")
-  expect desk.press("q").contains("Save before quitting?")
-}
-
-test "the skeleton's page says whose cables go through each joint" {
-  screen = squeezed(screen_after("\t"))
-  expect screen.contains("· torso 400 mm waist 12/16 left leg, right leg, trunk")
-  expect screen.contains("· · r-shin 400 mm r-knee 12/8! right leg ×3")
-}
-
-test "a limb says where it hangs from, and what's on it" {
-  screen = screen_after("\tj{down}")
-  expect screen.contains("Hangs from neck, 400 mm along torso")
-    and screen.contains("Devices: neck-tilt")
-  expect screen_after("\tk").contains("The root of the skeleton")
 }
 
 test "Tab goes on to all the warnings, and then back to the chains" {
@@ -149,45 +68,15 @@ test "no keys, on a screen of any size, crash the program or spoil the design" (
   choices: List<u8>,
   size: (u8, u8),
 ) {
-  keys = [
-    "h",
-    "j",
-    "k",
-    "l",
-    "l",
-    " ",
-    "e",
-    "a",
-    "c",
-    "d",
-    "u",
-    "U",
-    "?",
-    "\t",
-    "\r",
-    "\x1b",
-    "x\r",
+  keys: List<Text> = [
+    "h", "j", "k", "l", "l", " ", "e", "a", "c", "d", "u", "U", "?", "\t", "\r", "\x1b", "x\r",
     "\x151",
-    down,
-  ]
+  ] + [down]
   var desk = Desk.new(sketch.build(), (size.0 % 120, size.1 % 40))
-  for choice in choices.first_items(40) { _ = desk.press(Text(keys[choice % keys.size])) }
+  for choice in choices.first_items(40) { _ = desk.press(keys[choice % keys.size]) }
 
   robot = desk.app.harness.design
   expect Harness.new(Design.from_json(robot.to_json())).design == robot
-}
-
-// The words that begin with a digit, apart from those that count what's out of sight.
-fn figures(screen: Str) -> List<Text> {
-  var spaced = Text(screen)
-  for mark in "─╌╳■●○│┃".chars { spaced = spaced.replace("{mark}", " ") }
-  words = spaced.words().list()
-  var found = List<Text>()
-  for at, word in words {
-    if word[0].is_digit() and words.get(at + 1) != "more" { found.push(word) }
-  }
-
-  found
 }
 
 test "h, j, k and l do what the arrows do, on every page" (directions: List<Direction>) {
@@ -202,6 +91,19 @@ test "h, j, k and l do what the arrows do, on every page" (directions: List<Dire
 
     expect by_letter.press("\t") == by_arrow.press("\t")
   }
+}
+
+// The words that begin with a digit, apart from those that count what's out of sight.
+fn figures(screen: Str) -> List<Text> {
+  var spaced = Text(screen)
+  for mark in "─╌╳■●○│┃".chars { spaced = spaced.replace("{mark}", " ") }
+  words = spaced.words().list()
+  var found = List<Text>()
+  for at, word in words {
+    if word[0].is_digit() and words.get(at + 1) != "more" { found.push(word) }
+  }
+
+  found
 }
 
 test "on any page and screen, a figure is whole or ends in an ellipsis" (
@@ -248,100 +150,5 @@ test "however long the names and paths, a notice is shown whole, and so is the u
     expect not desk.app.notice.is_empty()
     expect without(screen, " \n").contains(without(desk.app.notice, " "))
     expect screen.contains("(unsaved changes)") == desk.app.has_unsaved_changes()
-  }
-}
-
-// `ignored` is a key that would do something if no device were being carried.
-type Nudge = up | down | left | right | ignored(u8)
-type Ending = space | enter | escape
-type Action = move(u8, List<Nudge>, Ending) | delete(u8) | undo | redo | save
-
-// Every design that undo and redo can reach, and which of them is shown.
-type Timeline { designs: List<Design>, now: Size = 0 }
-
-fn Timeline.record(edit self, robot: Design) {
-  if robot == @designs[@now] { return }
-  @designs = @designs[..@now + 1] + [robot]
-  @now += 1
-}
-
-// Carries a device by keys, and returns the design that should come of that.
-fn Desk.carry(edit self, take before: Design, from: (Size, Size), nudges: [Nudge]) -> Design {
-  var robot = before, chain: Int = from.0, at: Int = from.1, keys = " "
-  device = robot.chains[chain].devices.remove(at)
-  for nudge in nudges {
-    match nudge {
-      :up => {
-        keys.add("k")
-        chain -= 1
-      }
-      :down => {
-        keys.add("j")
-        chain += 1
-      }
-      :left => {
-        keys.add("h")
-        at -= 1
-      }
-      :right => {
-        keys.add("l")
-        at += 1
-      }
-      :ignored(choice) => keys.push("uUdeacsq\t?".bytes[choice % 10])
-    }
-
-    chain = chain.clamp(0, robot.chains.size - 1)
-    at = at.clamp(0, robot.chains[chain].devices.size)
-  }
-
-  _ = @press(keys)
-  robot.chains[chain].devices.insert(at, device)
-  robot
-}
-
-test "moves, undo, redo and saves by key agree with a plain list of designs" (
-  sketch: Sketch,
-  actions: List<Action>,
-) {
-  var timeline = Timeline { designs: [sketch.build()] }, saved = sketch.build()
-  var desk = Desk.new(sketch.build(), (80, 8))
-  for action in actions.first_items(12) {
-    var robot = copy timeline.designs[timeline.now]
-    match action {
-      :move(choice, nudges, ending) => if desk.find_device(choice) is some(from) {
-        moved = desk.carry(robot, from, nudges.first_items(8))
-        expect desk.app.harness.design == moved
-        _ = desk.press(match ending {
-          :space => " "
-          :enter => "\r"
-          :escape => "\x1b"
-        })
-
-        if ending is not :escape { timeline.record(moved) }
-      }
-      :delete(choice) => if desk.find_device(choice) is some((chain, at)) {
-        _ = desk.press("d")
-        _ = robot.chains[chain].devices.remove(at)
-        timeline.record(robot)
-      }
-      :undo => {
-        _ = desk.press("u")
-        timeline.now = max(timeline.now - 1, 0)
-      }
-      :redo => {
-        _ = desk.press("U")
-        timeline.now = min(timeline.now + 1, timeline.designs.size - 1)
-      }
-      :save => {
-        _ = desk.press("s")
-        expect Design.from_json(Fs.files["robot.json"]) == robot
-        expect Fs.files["list.csv"] == wiring_list.to_csv(Harness.new(robot))
-        saved = robot
-      }
-    }
-
-    shown = timeline.designs[timeline.now]
-    expect desk.app.harness.design == shown
-    expect desk.press("").contains("(unsaved changes)") == (shown != saved)
   }
 }
