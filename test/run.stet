@@ -142,16 +142,16 @@ fn with_steps(take robot: Design, step_mm: Positive) -> Design {
   stepped
 }
 
-fn main() {
-  program = settings.program("PROGRAM") else panic("PROGRAM isn't set")
+fn mend_the_sample(program: exec.Command) {
   play("{program} robot.json", [
     ("lllll", "If it breaks, 3 of 5 go silent"),
     ("jjjlllll kkkl jhh h ", "No warnings"),
     ("s", "Saved robot.json"),
   ])
   expect_row("robot-wiring.csv", "left leg,6,l-ankle,l-sole,170,4,0.050,l-ankle,1,1339,")
+}
 
-  io.make_folders("large")
+fn browse_many_joints(program: exec.Command) {
   io.save("large/centipede.json", centipede().to_json())
   play("{program} large/centipede.json", [
     ("l", "If it breaks, 500 of 500 go silent"),
@@ -161,7 +161,9 @@ fn main() {
     ("s", "Saved large/centipede.json"),
   ])
   expect_row("centipede-wiring.csv", "c1,2,d0.0,d1.0,0,4,50.000,,500,49,g0")
+}
 
+fn save_the_largest_drops(program: exec.Command) {
   io.save("large/heavy.json", with_supplies(centipede()).to_json())
   play("{program} large/heavy.json", [
     ("l", "Includes 10000000 mm of slack"),
@@ -169,7 +171,9 @@ fn main() {
     ("s", "Saved large/heavy.json"),
   ])
   expect_row("heavy-wiring.csv", "c1,2,d0.0,d1.0,0,4,500000000.000,,500,49,g0,10,0.00")
+}
 
+fn save_the_longest_cables(program: exec.Command) {
   io.save("large/coiled.json", with_steps(with_supplies(centipede()), 1_000_000).to_json())
   play("{program} large/coiled.json", [
     ("l", "Cable to fit 11000000 mm, 999500 mm"),
@@ -177,7 +181,9 @@ fn main() {
     (" s", "Saved large/coiled.json"),
   ])
   expect_row("coiled-wiring.csv", "c1,2,d0.0,d1.0,0,4,500000000.000,,500,49,g0,10,0.00,1000000")
+}
 
+fn save_the_most_cables(program: exec.Command) {
   io.save("large/stepped.json", with_steps(with_needy_ends(swarm(1, 2)), 1_000_000).to_json())
   play("{program} large/stepped.json", [
     ("", "Cables to fit 60000000000 mm"),
@@ -185,7 +191,9 @@ fn main() {
     (" s", "Saved large/stepped.json"),
   ])
   expect_row("stepped-wiring.csv", "c0,1,controller,d1,0,4,0.000,,60000,2,,10,5.00,1000000")
+}
 
+fn try_every_wire(program: exec.Command) {
   for chain_count in [1, 20_000] {
     io.save("large/needy.json", with_needy_ends(swarm(chain_count, 2)).to_json())
     io.remove("needy-wiring.csv")
@@ -195,8 +203,10 @@ fn main() {
       ("s", "Saved large/needy.json"),
     ])
   }
+}
 
-  // The JSON is edited between these runs, so the second finds a list that isn't its own.
+// The JSON is edited between these runs, so the second finds a list that isn't its own.
+fn keep_a_large_list(program: exec.Command) {
   io.save("large/alike.json", swarm(2, 2).to_json())
   play("{program} large/alike.json", [("s", "Saved large/alike.json")])
   theirs = io.read("alike-wiring.csv")
@@ -209,8 +219,10 @@ fn main() {
     ("k", "The old list is in alike-wiring-kept-1.csv. Saved"),
   ])
   if io.read("alike-wiring-kept-1.csv") != theirs { panic("the old list wasn't kept") }
+}
 
-  // Every device is on the one limb, so all are in its panel.
+// Every device is on the one limb, so all are in its panel.
+fn page_and_edit_a_crowded_limb(program: exec.Command) {
   io.save("large/crowd.json", swarm(1, 2).to_json())
   play("{program} large/crowd.json", [
     ("\t", "The root of the skeleton"),
@@ -219,8 +231,10 @@ fn main() {
     ("\x15\x1b[200~{"x".repeat(5000)}y\x1b[201~", "xxxy …"),  // a paste
     ("\rs", "Saved large/crowd.json"),
   ])
+}
 
-  // Work that grows with the product of two of these numbers would run out of time.
+// Work that grows with the product of two of these numbers would run out of time.
+fn split_many_groups(program: exec.Command) {
   for chain_count in [2, 20_000] {
     for group_size in [2, 60_000] {
       io.save("large/swarm.json", swarm(chain_count, group_size).to_json())
@@ -233,4 +247,19 @@ fn main() {
       ])
     }
   }
+}
+
+fn main() {
+  program = settings.program("PROGRAM") else panic("PROGRAM isn't set")
+  mend_the_sample(program)
+
+  io.make_folders("large")
+  browse_many_joints(program)
+  save_the_largest_drops(program)
+  save_the_longest_cables(program)
+  save_the_most_cables(program)
+  try_every_wire(program)
+  keep_a_large_list(program)
+  page_and_edit_a_crowded_limb(program)
+  split_many_groups(program)
 }
