@@ -20,9 +20,9 @@ pub fn Desk.new(take robot: Design = Design.humanoid(), size: (Int, Int) = (80, 
 }
 
 // Starts a run, as main does for a robot whose file is named `stem`.json.
-pub fn Desk.open(robot: Path, stem: Str) -> Desk {
+pub fn Desk.open(robot: Path, stem: Str, take if_new: Design = Design.humanoid()) -> Desk {
   files = Files { robot, list: "./{stem}-wiring.csv", stem }
-  Desk { app: saving.open(files, Design.humanoid()), session: ui.Session.new((80, 24)), files }
+  Desk { app: saving.open(files, if_new), session: ui.Session.new((80, 24)), files }
 }
 
 // Puts the robot in r.json, and starts a run on that.

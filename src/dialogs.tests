@@ -35,6 +35,14 @@ fn add_notes() -> Text {
   edited
 }
 
+test "a new robot has nothing to save until it's changed" {
+  var desk = Desk.open("new.json", "new", Design.bare())
+  expect desk.press("").contains("new.json is new, and will be made when you save.")
+  expect desk.press("\td").contains("Not deleted: the controller of main is still on body.")
+  _ = desk.press("q")
+  expect desk.session.has_quit() and Fs.files.is_empty()
+}
+
 test "the title says when there are changes to save, and q then asks" {
   var desk = Desk.new()
   expect desk.press(a_move).contains("robot.json (unsaved changes)")
@@ -74,6 +82,27 @@ test "another program's change is only overwritten on request" {
   expect Fs.files["robot.json"] == "theirs"
   expect desk.press("so").contains("Saved robot.json")
   expect Design.from_json(Fs.files["robot.json"]) == desk.app.harness.design
+}
+
+test "a copy in place of overwriting doesn't quit, even in a save from q" {
+  var desk = Desk.open_saved()
+  _ = desk.press(delete_hip)
+  io.save("r.json", "theirs")
+  screen = desk.press("qsc")
+  expect screen.contains("Your version is in r-unsaved-1.json.")
+  expect screen.contains("(unsaved changes)") and not desk.session.has_quit()
+}
+
+test "o doesn't overwrite a folder that has taken the robot's place" {
+  var desk = Desk.open_saved()
+  _ = desk.press(delete_hip)
+  io.save("r.json", "theirs")
+  expect desk.press("s").contains("Overwrite the file?")
+  io.remove("r.json")
+  io.make_folders("r.json")
+  screen = desk.press("o")
+  expect screen.contains("Not saved: it's a folder") and screen.contains("(unsaved changes)")
+  expect not Fs.files.has("r-wiring.csv")
 }
 
 test "no key but o agrees to overwrite" {

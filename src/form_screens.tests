@@ -1,4 +1,5 @@
 // The forms, by key: what they change, what they refuse, and what they show on screens of any size.
+import csv
 import io
 import system { FakeDisk }
 import ./design { Design }
@@ -6,10 +7,10 @@ import ./desks { Desk, screen_after }
 import ./drafts { Draft }
 import ./form { Field }
 import ./keystrokes {
-  down, fill_chain, fill_device, fill_limb, give_limits, give_step, give_supply, left, left_leg,
-  page_down, page_up, r_shin, retype, right_leg, to_limb, up,
+  down, fill_chain, fill_device, fill_limb, give_limits, give_step, give_supply, l_thigh, left,
+  left_leg, page_down, page_up, r_shin, retype, right_leg, to_limb, up,
 }
-import ./screens { corner, panel_rows, squeezed }
+import ./screens { corner, panel_rows, squeezed, without }
 
 with Fs, Disk, FileInfo, FileControl = FakeDisk.new()
 
@@ -74,6 +75,28 @@ test "a limb can be added, hung from another and deleted" {
   expect desk.press("e" + fill_limb([(:parent, "head"), (:mm, "0")]))
     .contains("Hangs from wag, 0 mm along head")
   expect desk.press("d").contains("Deleted tail.") and desk.app.harness.design == Design.humanoid()
+}
+
+// The "Length (mm)" of the left leg's links 4 and 5, in the list that was saved.
+fn knee_lengths() -> List<Text> {
+  csv.rows(io.read_text("r-wiring.csv"), ',')[4..6].map(row => row[4])
+}
+
+fn give_length(mm: Str) -> Text { "e" + fill_limb([(:length, mm)]) }
+
+test "a device that a shorter limb ends at then stays at its far end, until that's undone" {
+  var desk = Desk.open_saved()
+  _ = desk.press(to_limb(l_thigh) + give_length("380") + give_length("400") + "s")
+  expect knee_lengths() == ["280", "330"]
+  _ = desk.press("uus")
+  expect knee_lengths() == ["260", "350"]
+}
+
+test "what's on a limb of 0 mm stays at its start" {
+  var desk = Desk.open("new.json", "new", Design.bare())
+  _ = desk.press("\t" + give_length("0") + give_length("300") + "s")
+  saved = Design.from_json(Fs.files["new.json"])
+  expect saved.limbs[0].length_mm == 300 and saved.chains[0].controller.mm == 0
 }
 
 test "a supply on two wires, and limits that are equal, are accepted and saved" {
@@ -279,7 +302,7 @@ test "on a short screen, a name that's taken is refused with its reason" {
 
 test "on a short screen, a limb that's too short is refused with its reason" {
   var desk = Desk.new(size: (80, 8))
-  expect form_text(desk.press("\t" + "j".repeat(9) + "e" + fill_limb([(:length, "370")])))
+  expect form_text(desk.press(to_limb(l_thigh) + give_length("370")))
     .contains("l-knee is 380 mm along l-thigh")
 }
 
@@ -336,6 +359,15 @@ test "however long the names in a reason, its figures and its last words are in 
   if length == 40 or (rows == 24 and length < 5000) {
     expect shown.replace(" ", "").contains(desk.draft().error.replace(" ", ""))
   }
+}
+
+test "a name in a reason is cut to 24 columns, but only if there's no room for it" {
+  keys = "lle" + fill_device([(:limb, "x".repeat(300))])
+  var short = Desk.new(size: (80, 8)), tall = Desk.new()
+  expect form_text(short.press(keys))
+    .contains("Refused: l-hip-yaw is on {"x".repeat(23)}…, but no limb has that name.")
+  expect without(form_text(tall.press(keys)), " ")
+    .contains("Refused:l-hip-yawison{"x".repeat(300)},butnolimbhasthatname.")
 }
 
 test "a reason that makes the fields scroll leaves the cursor where it was" {

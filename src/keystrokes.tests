@@ -13,12 +13,13 @@ pub fn letters(directions: [Direction]) -> Text {
   directions.map(direction => ["k", "j", "h", "l"][Int(direction)]).join("")
 }
 
-// The sample's chains, and two of its rows on the Skeleton page.
+// The sample's chains, and some of its rows on the Skeleton page.
 pub const left_leg = 0
 pub const right_leg = 1
 pub const arms = 2
 pub const trunk = 3
 pub const torso = 1
+pub const l_thigh = 9
 pub const r_shin = 13
 
 // Selects one of the sample's controllers from anywhere on the Chains page.

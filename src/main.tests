@@ -1,9 +1,10 @@
 // These tests run the real main on a fake terminal. Time is simulated, so waiting takes no time.
 import sockets { FakeSignals }
 import system { FakeDisk, FakeEnv, FakeLog, FakeStdin, FakeStdout }
+import tasks
 import unix { FakeTerminal }
 import ./harness { Harness }
-import ./keystrokes { a_move, down, mend_knee }
+import ./keystrokes { a_move, delete_hip, down, mend_knee }
 import ./robots { with_knee_mended }
 import ./wiring_list
 
@@ -106,6 +107,11 @@ test "a list that's kept on the way out is named once the screen has gone" {
   expect Log.lines == ["wiring: the old list is in robot-wiring-kept-1.csv"]
 }
 
+test "a new file isn't made by quitting, even after a deletion that was refused" {
+  Env.arguments = ["new.json", "--bare"]
+  expect run_with_keys("\tdq\x03") == 0 and Fs.files.is_empty() and Log.lines.is_empty()
+}
+
 test "discarding writes nothing" {
   expect run_with_keys("{a_move}qd") == 0 and Fs.files.is_empty()
 }
@@ -130,6 +136,42 @@ test "Ctrl-C keeps unsaved changes in a file that's new" {
   expect run_with_keys("{a_move}\x03") == 130
   expect Design.from_json(Fs.files["robot-unsaved-2.json"]) == after_the_move()
   expect Fs.files["robot-unsaved-1.json"] == "earlier" and not Fs.files.has("robot.json")
+}
+
+// Runs on the sample as r.json. Between the two runs of keys, someone else changes a file.
+fn run_with_change(earlier: Str, change: fn(), later: Str) -> u8 {
+  run_as_written()
+  Env.arguments = ["r.json"]
+  io.save("r.json", Design.humanoid().to_json())
+  Stdin.after(1s, earlier)
+  Stdin.after(3s, later)
+  (_, exit_code) = tasks.all(
+    () => {
+      _ = tasks.sleep(2s)
+      change()
+    },
+    () => main(),
+  )
+
+  exit_code
+}
+
+test "only the copy that's made on the way out is named once the screen has gone" {
+  expect run_with_change(delete_hip, () => io.save("r.json", "theirs"), "qscqc\x03") == 0
+  expect Log.lines == ["wiring: your unsaved changes are in r-unsaved-2.json"]
+  expect Fs.files["r.json"] == "theirs"
+  expect Fs.files.keys().sorted() == ["r-unsaved-1.json", "r-unsaved-2.json", "r.json"]
+}
+
+test "Ctrl-C copies a robot that was saved without its list" {
+  noted = wiring_list.to_csv(Harness.new(Design.humanoid())) + "crimped\r\n"
+  expect run_with_change(
+    "s{delete_hip}",
+    () => io.append_lines("r-wiring.csv", "crimped\r\n"),
+    "s\x1b\x03",
+  ) == 130
+  expect not io.read_text("r.json").contains("l-hip-yaw")
+  expect Fs.files["r-unsaved-1.json"] == Fs.files["r.json"] and Fs.files["r-wiring.csv"] == noted
 }
 
 test "a hangup keeps unsaved changes too" {

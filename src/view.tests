@@ -4,7 +4,7 @@ import system { FakeDisk }
 import ./design { Design }
 import ./desks { Desk, large_screen, screen_after }
 import ./harness { Harness }
-import ./keystrokes { down, left, letters, right, up }
+import ./keystrokes { delete_hip, down, left, letters, right, up }
 import ./robots { Sketch, with_longer_names }
 import ./screens { corner, panel_text, without }
 
@@ -39,6 +39,14 @@ test "a notice lasts until the next key" {
 test "Tab goes on to all the warnings, and then back to the chains" {
   expect screen_after("\t\t").contains("! Joint r-knee has 12 wires, and room for 8")
   expect screen_after("\t\t\t") == screen_after("")
+}
+
+test "on the Warnings page, no key edits, but u undoes" {
+  var desk = Desk.new()
+  screen = desk.press("{delete_hip}\t\t")
+  expect screen.contains("(unsaved changes)")
+  for key in ["e", "\r", "a", "c", "d", " "] { expect desk.press(Text(key)) == screen }
+  expect not desk.press("u").contains("(unsaved changes)")
 }
 
 fn with_many_warnings() -> Design {

@@ -101,6 +101,10 @@ test "three spellings get one warning" {
 
 test "an accent makes a different name" { expect find(with_leg_groups("e", "\u{e9}")).is_empty() }
 
+test "a Turkish dotless i isn't a small I" {
+  expect find(with_leg_groups("IŞIK", "Işık")).is_empty()
+}
+
 test "a voltage that's just enough isn't a warning" {
   expect find(Harness.new(on_a_rod(18, 1, 4.95))).is_empty()
   expect find(Harness.new(on_a_rod(18, 10, 4.58))).is_empty()

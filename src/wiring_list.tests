@@ -17,6 +17,14 @@ test "a name can't run as a formula in a spreadsheet" {
   expect csv.rows(to_csv(Harness.new(robot)), ',')[1][3] == "'=1+1"
 }
 
+test "a name that only looks like a date or a number goes in as it is" {
+  var robot = Design.humanoid()
+  names: List<design.Name> = ["-x", "3-4", "007"]
+  for at, name in names { robot.chains[0].devices[at].name = name }
+  rows = csv.rows(to_csv(Harness.new(robot)), ',')
+  expect rows[..4].map(row => row[3]) == ["To", "'-x", "3-4", "007"]
+}
+
 test "a split group is named once, even if its device lists it twice" {
   var robot = Design.humanoid()
   robot.chains[0].devices[0].groups = ["grasp", "grasp"]
