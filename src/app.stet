@@ -23,6 +23,22 @@ pub type AfterSave = stay | quit
 
 pub type Dialog = quit | overwrite(AfterSave) | overwrite_list(AfterSave) | help | form(Draft)
 
+// How far a save got. It's `refused` if it wrote nothing, as someone else had changed the robot's
+// file. If it `failed`, it may have written that file all the same.
+pub type SaveOutcome = complete | robot_only | refused | failed
+
+// What the saves so far have left.
+type SaveState =
+  // This robot was opened, or saved with its list.
+  | saved(Frozen<Harness>)
+  // The last save wrote this robot but not its list. It had no changes, so it still counts as
+  // saved.
+  | unchanged_without_list(Frozen<Harness>)
+  // The last save wrote this changed robot but not its list. No robot counts as saved.
+  | changed_without_list(Frozen<Harness>)
+  // Changes may have reached the robot's file, so not even undoing them leaves it saved.
+  | unsaved
+
 // The state is copied for each key, so its large parts are Frozen.
 pub type App {
   pub readonly harness: Frozen<Harness>,
@@ -38,10 +54,7 @@ pub type App {
   // What the robot's file held when it was last read or written.
   pub on_disk: Frozen<Snapshot> = Frozen.of(Snapshot { bytes: none }),
   pub own_lists: OwnLists,
-  // What was last opened or saved, or none if a failed save may have replaced it.
-  saved: Frozen<Harness>?,
-  // What the last save put in the robot's file, if it then didn't write the list.
-  pub saved_without_list: Frozen<Harness>? = none,
+  save_state: SaveState,
   past: List<Version> = [],
   undone: List<Version> = [],
   // While a device is being carried, this is how things were when it was picked up.
@@ -92,7 +105,7 @@ pub fn App.new(take design: Design) -> App {
   App {
     harness,
     own_lists: OwnLists { opened: harness },
-    saved: harness,
+    save_state: :saved(harness),
     warnings: Frozen.of(warnings.find(harness.value)),
   }
 }
@@ -102,25 +115,34 @@ pub fn App.chain(self) -> read Chain { @harness.design.chains[@cursor.chain] }
 pub fn App.limb(self) -> read Limb { @harness.skeleton.bones[@bone].limb }
 
 pub fn App.has_unsaved_changes(self) -> Bool {
-  saved = @saved else return true
-  @harness.design != saved.design
-}
-
-pub fn App.mark_saved(edit self) { @saved = @harness }
-
-// The changes may have reached the robot's file, so undoing them no longer means that all is saved.
-pub fn App.mark_save_failed(edit self) {
-  if @has_unsaved_changes() { @saved = none }
-}
-
-pub fn App.mark_list_failed(edit self) {
-  @mark_save_failed()
-  @saved_without_list = @harness
+  match @save_state {
+    :saved(robot) | :unchanged_without_list(robot) => robot.design != @harness.design
+    :changed_without_list(_) | :unsaved => true
+  }
 }
 
 // Whether the last save wrote the current design, but not its list.
 pub fn App.lacks_only_list(self) -> Bool {
-  @saved_without_list is some(written) and written.design == @harness.design
+  match @save_state {
+    :unchanged_without_list(robot) | :changed_without_list(robot) => robot.design == @harness.design
+    :saved(_) | :unsaved => false
+  }
+}
+
+// Records how a save of the current design went.
+pub fn App.record_save(edit self, outcome: SaveOutcome) {
+  @save_state = match outcome {
+    :complete => :saved(@harness)
+    :robot_only if @has_unsaved_changes() => :changed_without_list(@harness)
+    :robot_only => :unchanged_without_list(@harness)
+    :failed if @has_unsaved_changes() => :unsaved
+
+    // What counts as saved is as it was, but the last save is no longer one that lacked its list.
+    :failed | :refused => match @save_state {
+      :saved(robot) | :unchanged_without_list(robot) => :saved(robot)
+      :changed_without_list(_) | :unsaved => :unsaved
+    }
+  }
 }
 
 pub fn App.go(edit self, direction: Direction) {

@@ -34,6 +34,7 @@ claim never uses files except [
 ]
 
 claim never uses Files.save except [saving.save]
+claim never uses App.record_save except [saving.save]
 
 // Reading the robot's file again would hide someone else's change from the next save, so after
 // the one opening, that's only done in answer to the question of whether to overwrite it.

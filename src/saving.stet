@@ -38,23 +38,25 @@ pub fn save(edit app: App, files: Files, after: AfterSave = :stay) -> Bool {
   claim app.lacks_only_list() == (not result and Snapshot.replace_if_unchanged returned _)
 
   app.dialog = none
-  app.saved_without_list = none
   var known = copy app.on_disk.value
   files.save(app.harness.value, edit known, edit app.own_lists) catch e {
     app.on_disk = Frozen.of(known)
     match e {
-      ChangedOnDisk(_) => app.dialog = :overwrite(after)
+      ChangedOnDisk(_) => {
+        app.dialog = :overwrite(after)
+        app.record_save(:refused)
+      }
       ListChanged(_) => {
         app.dialog = :overwrite_list(after)
-        app.mark_list_failed()
+        app.record_save(:robot_only)
       }
       ListFailed(failure) => {
         app.notice = failure.message
-        app.mark_list_failed()
+        app.record_save(:robot_only)
       }
       Problem(problem) => {
         app.notice = problem.message
-        app.mark_save_failed()
+        app.record_save(:failed)
       }
     }
 
@@ -62,7 +64,7 @@ pub fn save(edit app: App, files: Files, after: AfterSave = :stay) -> Bool {
   }
 
   app.on_disk = Frozen.of(known)
-  app.mark_saved()
+  app.record_save(:complete)
   warnings = app.warnings.value.size
   caveat = if warnings > 0 { ", despite {warnings.with_noun("warning", "warnings")}" } else { "" }
   app.notice = "Saved {files.robot.display()} and {files.list.display()}{caveat}."
