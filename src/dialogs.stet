@@ -5,6 +5,7 @@ import ./app { AfterSave, App }
 import ./design { Problem }
 import ./drafts { Draft }
 import ./form { BadField, Field }
+import ./list_trouble { ListTrouble }
 import ./saving
 import ./storage { Files }
 import ./styles
@@ -29,7 +30,7 @@ fn confirm_quit(edit app: App, files: Files) {
   }
 
   (situation, leaving) = if app.lacks_only_list() {
-    ("The robot is saved, but its list is out of date.", "quit anyway")
+    (ListTrouble.out_of_date.sentence(files.list), "quit anyway")
   } else {
     ("Your latest changes aren't saved.", "discard")
   }
@@ -73,9 +74,7 @@ fn confirm_overwrite_list(edit app: App, files: Files, after: AfterSave) {
   claim before ui.quit() { after is :quit and last saving.save returned true }
 
   ui.dialog("overwrite list", "Overwrite the wiring list?", width: :fixed(56), () => {
-    ui.text(
-      "The robot is saved, but {files.list.display()} isn't its list as you opened or saved it. It may hold notes, or be another robot's."
-    )
+    ui.text(ListTrouble.changed.sentence(files.list))
 
     var is_saved = false
     if ui.is_pressed(:char('k'), help: "keep a copy") {

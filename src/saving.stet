@@ -3,7 +3,8 @@ import file_changes { Snapshot }
 import io
 import ./app { AfterSave, App }
 import ./design { Design, Problem }
-import ./storage { ChangedOnDisk, Consent, Files, ListChanged, ListFailed }
+import ./list_trouble { ListTrouble }
+import ./storage { ChangedOnDisk, Consent, Files }
 
 // A file that doesn't exist yet starts as `if_new`, and is only made by the first save.
 pub fn open(files: Files, take if_new: Design) -> App {
@@ -46,12 +47,8 @@ pub fn save(edit app: App, files: Files, after: AfterSave = :stay) -> Bool {
         app.dialog = :overwrite(after)
         app.record_save(:refused)
       }
-      ListChanged(_) => {
-        app.dialog = :overwrite_list(after)
-        app.record_save(:robot_only)
-      }
-      ListFailed(failure) => {
-        app.notice = failure.message
+      ListTrouble(trouble) => {
+        report(edit app, files, trouble, after)
         app.record_save(:robot_only)
       }
       Problem(problem) => {
@@ -69,6 +66,15 @@ pub fn save(edit app: App, files: Files, after: AfterSave = :stay) -> Bool {
   caveat = if warnings > 0 { ", despite {warnings.with_noun("warning", "warnings")}" } else { "" }
   app.notice = "Saved {files.robot.display()} and {files.list.display()}{caveat}."
   true
+}
+
+// A list that may hold someone's notes brings a question, and any other trouble a notice.
+fn report(edit app: App, files: Files, trouble: ListTrouble, after: AfterSave) {
+  if trouble is :changed {
+    app.dialog = :overwrite_list(after)
+  } else {
+    app.notice = trouble.sentence(files.list)
+  }
 }
 
 // Saves over whatever the robot's file holds now.
@@ -91,8 +97,7 @@ pub fn keep_list(edit app: App, files: Files, after: AfterSave) -> Bool {
 
   app.dialog = none
   kept = files.copy_list() catch e {
-    app.notice =
-      "The robot is saved, but its list isn't, as the old one couldn't be kept: {e.unquoted()}"
+    report(edit app, files, :not_kept(e), after)
     return false
   }
 
@@ -108,14 +113,13 @@ pub fn overwrite_list(edit app: App, files: Files, after: AfterSave) -> Bool {
   replace_list(edit app, files, :overwrite, after)
 }
 
+// This only answers the question about the list. The save that asked it has already recorded that
+// it wrote just the robot, and no key can change the design in between, so a failure here leaves
+// nothing new to record.
 fn replace_list(edit app: App, files: Files, consent: Consent, after: AfterSave) -> Bool {
   app.dialog = none
-  files.save_list(app.harness.value, edit app.own_lists, consent) catch e {
-    match e {
-      ListChanged(_) => app.dialog = :overwrite_list(after)
-      ListFailed(failure) => app.notice = failure.message
-    }
-
+  files.save_list(app.harness.value, edit app.own_lists, consent) catch trouble {
+    report(edit app, files, trouble, after)
     return false
   }
 
@@ -125,7 +129,7 @@ fn replace_list(edit app: App, files: Files, consent: Consent, after: AfterSave)
 
 pub fn leave_list(edit app: App, files: Files) {
   app.dialog = none
-  app.notice = "The robot is saved, but {files.list.display()} is out of date."
+  app.notice = ListTrouble.left.sentence(files.list)
 }
 
 // Saves the design in a file of its own. Returns false if it couldn't, and then the screen says

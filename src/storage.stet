@@ -3,6 +3,7 @@ import file_changes { Snapshot }
 import io
 import ./design { Design, Problem }
 import ./harness { Harness }
+import ./list_trouble { ListTrouble }
 import ./wiring_list { without_mark }
 
 // `stem` is the robot file's name without its folder or `.json`. Copies are named after it.
@@ -10,12 +11,6 @@ pub data Files { robot: Path, list: Path, stem: Text }
 
 // The robot's file isn't as this program last read or wrote it.
 pub data ChangedOnDisk {}
-
-// The wiring list isn't one of this run's own, so it may hold someone's notes.
-pub data ListChanged {}
-
-// The robot is saved, but its list can't be. The message says both, and why.
-pub data ListFailed { message: Text }
 
 // The lists that hold nothing of anyone else's: that of the robot as it was opened, and the one
 // that this run last wrote.
@@ -99,18 +94,13 @@ pub fn Files.save_list(self, harness: Harness, edit own: OwnLists, consent: Cons
     }
 
     if before is some(there) and not is_expendable(there, list, own) {
-      if not wiring_list.is_wiring_list(there) {
-        fail ListFailed {
-          message: "The robot is saved, but {@list.display()} holds something other than a list.",
-        }
-      }
-
-      if not consent.covers(there) { fail ListChanged {} }
+      if not wiring_list.is_wiring_list(there) { fail ListTrouble.not_a_list }
+      if not consent.covers(there) { fail ListTrouble.changed }
     }
 
     copy list.bytes
   }) catch io.Error(e) {
-    fail ListFailed { message: "The robot is saved, but its list isn't: {e.unquoted()}" }
+    fail ListTrouble.not_written(e)
   }
 
   own.written = Frozen.of(list)

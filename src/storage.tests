@@ -50,7 +50,7 @@ test "a copy of the list doesn't allow for notes that were added after it" {
   io.save("list.csv", theirs)
   (_, copied) = files.copy_list() else panic("there's a list to copy")
   io.save("list.csv", "{theirs}crimped")
-  expect files.save_list(with_chains(1), edit own, :kept(copied)) fails ListChanged {}
+  expect files.save_list(with_chains(1), edit own, :kept(copied)) fails ListTrouble.changed
   expect io.read_text("list.csv") == "{theirs}crimped"
 }
 
@@ -58,7 +58,7 @@ test "of two robots that are saved to one list at the same time, one wins and th
   outcomes = simulate(only: [], () => tasks.map([1, 2], count => {
     files = Files { ..robot_files(), robot: "robot{count}.json" }
     var known = files.read(), own = OwnLists { opened: Frozen.of(with_chains(count)) }
-    files.save(with_chains(count), edit known, edit own) catch ListChanged(_) { return false }
+    files.save(with_chains(count), edit known, edit own) catch ListTrouble.changed { return false }
     true
   }))
 
