@@ -9,7 +9,7 @@ import terminal
 import extra/term_ui as ui
 import ./app { App }
 import ./design { Design }
-import ./dialogs
+import ./questions
 import ./saving
 import ./storage { Files }
 import ./view
@@ -42,19 +42,19 @@ claim never uses Files.read except [saving.open, saving.overwrite]
 claim before saving.open(_, _) { not saving.open called }
 
 claim before saving.overwrite(app, _) { app.dialog is some(:overwrite(_)) }
-claim never uses saving.overwrite except [dialogs.confirm_overwrite]
+claim never uses saving.overwrite except [questions.confirm_overwrite]
 
 // Beyond a save's own try, the list is written only in answer to the question about it.
 claim never uses Files.save_list except [Files.save, saving.keep_list, saving.overwrite_list]
-claim never uses saving.keep_list except [dialogs.confirm_overwrite_list]
-claim never uses saving.overwrite_list except [dialogs.confirm_overwrite_list]
+claim never uses saving.keep_list except [questions.confirm_overwrite_list]
+claim never uses saving.overwrite_list except [questions.confirm_overwrite_list]
 
 // Each of these says when it may quit.
 claim never uses ui.quit except [
   view.browsing_keys,
-  dialogs.confirm_quit,
-  dialogs.confirm_overwrite,
-  dialogs.confirm_overwrite_list,
+  questions.confirm_quit,
+  questions.confirm_overwrite,
+  questions.confirm_overwrite_list,
 ]
 
 // How long the program has to finish after a signal such as SIGTERM.

@@ -3,8 +3,10 @@ import extra/term_ui as ui
 import ./app { App, Page }
 import ./cursor { Direction }
 import ./details
-import ./dialogs
+import ./questions
 import ./drafts
+import ./form_screen
+import ./help
 import ./joints
 import ./lanes
 import ./outline
@@ -23,7 +25,14 @@ pub fn show(edit app: App, files: Files) {
 
   ui.with_size((columns, rows) => {
     current_page(edit app, files)
-    dialogs.show(edit app, files, (columns, rows))
+    match app.dialog {
+      none => {}
+      some(:quit) => questions.confirm_quit(edit app, files)
+      some(:overwrite(after)) => questions.confirm_overwrite(edit app, files, after)
+      some(:overwrite_list(after)) => questions.confirm_overwrite_list(edit app, files, after)
+      some(:help) => help.show(edit app)
+      some(:form(draft)) => form_screen.show(edit app, draft, columns, rows)
+    }
   })
 }
 

@@ -4,8 +4,6 @@ import io
 import system { FakeDisk }
 import ./design { Design }
 import ./desks { Desk, screen_after }
-import ./drafts { Draft }
-import ./form { Field }
 import ./keystrokes {
   down, fill_chain, fill_device, fill_limb, give_limits, give_step, give_supply, l_thigh, left,
   left_leg, page_down, page_up, r_shin, retype, right_leg, to_limb, up,
