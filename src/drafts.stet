@@ -1,5 +1,4 @@
 // Adding or editing a record: a form is opened on the selection, and its result goes in the design.
-import unicode
 import ./app { App }
 import ./cursor { Cursor }
 import ./design { Chain, Joint, Limb, Name, Place, Slot }
@@ -15,8 +14,11 @@ pub type Target =
   | limb(Name)
   | new_limb
 
-// `error` says why the form was last refused. `brief_error` is for a screen with no room for that.
-pub data Draft { title: Text, target: Target, form: Form, error: Text = "", brief_error: Text = "" }
+// Why a form was refused, and the long names that the reason has in it.
+pub data Refusal { reason: Text, long_names: List<Text> }
+
+// `refusal` is the last one, and stays while the form is corrected.
+pub data Draft { title: Text, target: Target, form: Form, refusal: Refusal? = none }
 
 // On a link, this edits the chain, whose cable it is.
 pub fn edit_selection(app: App) -> Draft {
@@ -126,29 +128,4 @@ pub fn submit(edit app: App, draft: Draft) {
   app.change(robot, cursor)
   bone = app.harness.skeleton.bones.find_where(each => each.limb.name == limb_name)
   app.select_bone(bone else panic("the limb is in the new design"))
-}
-
-const brief_name_columns = 24
-
-// Returns the draft's error with its long names shortened. They come from the form or the design.
-pub fn abridged_error(app: App, draft: Draft) -> Text {
-  var names = draft.form.values.values().map(typed => Text(unicode.trim(typed)))
-  for limb in app.harness.design.limbs {
-    names.push(limb.name)
-    if limb.joint is some(joint) { names.push(joint.name) }
-  }
-
-  for chain in app.harness.design.chains {
-    names.push(chain.name)
-    for device in chain.devices { names.push(device.name) }
-  }
-
-  // One name may be part of another, so the longest go first.
-  names.retain(name => name.size > brief_name_columns and draft.error.contains(name))
-  var brief = copy draft.error
-  for name in names.sorted_by(name => -name.size) {
-    brief = brief.replace(name, unicode.truncate(name, brief_name_columns))
-  }
-
-  brief
 }

@@ -1,10 +1,11 @@
 // How an open form is drawn, on a screen of any size, and what its keys do.
+import unicode
 import extra/term_ui as ui
 import extra/tui
 import ./app { App }
-import ./design { Problem }
-import ./drafts { Draft }
-import ./form { BadField, Field }
+import ./design { Design, Problem }
+import ./drafts { Draft, Refusal }
+import ./form { BadField, Field, Form }
 import ./styles
 
 const form_columns = 56
@@ -17,7 +18,7 @@ pub fn show(edit app: App, take opened: Draft, screen_columns: Size, screen_rows
   // This is the room inside the dialog's border and padding, less a row for one field.
   columns = max(min(screen_columns, form_columns) - 4, 1)
   rows = screen_rows - 3
-  reason = if rows_for(draft.error, columns) <= rows { draft.error } else { draft.brief_error }
+  reason = if draft.refusal is some(refusal) { fitted(refusal, columns, rows) } else { "" }
   spare = rows - rows_for(reason, columns)
 
   ui.dialog("form", copy draft.title, width: :fixed(form_columns), () => {
@@ -68,17 +69,53 @@ fn field_row(field: Field, edit value: Text) -> Bool {
 // Returns false if the form is refused, and then the draft says why.
 fn try_submit(edit app: App, edit draft: Draft) -> Bool {
   drafts.submit(edit app, draft) catch e {
-    match e {
+    reason = match e {
       BadField(bad) => {
-        draft.error = "{bad.field.label} {bad.reason}."
         ui.focus(bad.field.name)
+        "{bad.field.label} {bad.reason}."
       }
-      Problem(problem) => draft.error = "Refused: {problem.message}."
+      Problem(problem) => "Refused: {problem.message}."
     }
 
-    draft.brief_error = drafts.abridged_error(app, draft)
+    long_names = long_names_in(reason, draft.form, app.harness.design)
+    draft.refusal = Refusal { reason, long_names }
     return false
   }
 
   true
+}
+
+const brief_name_columns = 24
+
+// Only its names can make a reason long, and cutting off its end would lose its figures and its
+// point. So where there's no room for it, the names are shortened.
+fn fitted(refusal: Refusal, columns: Size, rows: Int) -> Text {
+  var reason = copy refusal.reason
+  if rows_for(reason, columns) <= rows { return reason }
+  for name in refusal.long_names {
+    reason = reason.replace(name, unicode.truncate(name, brief_name_columns))
+  }
+
+  reason
+}
+
+// A reason is a plain sentence, which doesn't mark its names, since the checks that write it serve
+// the robot's file too. So this looks in it for every name that it could have. That's done once, at
+// the refusal, since what was typed may then be corrected while the reason is still shown.
+fn long_names_in(reason: Str, form: Form, robot: Design) -> List<Text> {
+  var names = form.values.values().map(typed => Text(unicode.trim(typed)))
+  for limb in robot.limbs {
+    names.push(limb.name)
+    if limb.joint is some(joint) { names.push(joint.name) }
+  }
+
+  for chain in robot.chains {
+    names.push(chain.name)
+    for device in chain.devices { names.push(device.name) }
+  }
+
+  names.retain(name => name.size > brief_name_columns and reason.contains(name))
+
+  // One name may be part of another, so the longest have to be shortened first.
+  names.sorted_by(name => -name.size)
 }

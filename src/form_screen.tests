@@ -216,6 +216,8 @@ fn Desk.draft(self) -> Draft {
   draft
 }
 
+fn Desk.reason(self) -> Text { @draft().refusal?.reason else panic("the form was refused") }
+
 fn Desk.go_to(edit self, field: Field) {
   while @session.focused_name() != field.name { _ = @press(down) }
 }
@@ -327,9 +329,9 @@ test "from 80x8 up, any form shows a refusal's reason and the field that I'm in,
     screen = desk.press("\x15{values[field]}{detour.join("")}\r")
     if desk.app.dialog is none { return }
 
-    draft = desk.draft()
-    expect not draft.error.is_empty() and panel_rows(screen, :form).join(" ").contains(draft.error)
-    expect draft.form.values == values
+    reason = desk.reason()
+    expect not reason.is_empty() and form_text(screen).contains(reason)
+    expect desk.draft().form.values == values
     for each in values.keys() {
       if desk.session.focused_name() != each.name { continue }
       expect field_text(screen, each.label) is some(shown) and shown.contains(values[each])
@@ -355,7 +357,7 @@ test "however long the names in a reason, its figures and its last words are in 
 
   // The names are whole wherever there's room.
   if length == 40 or (rows == 24 and length < 5000) {
-    expect shown.replace(" ", "").contains(desk.draft().error.replace(" ", ""))
+    expect shown.replace(" ", "").contains(desk.reason().replace(" ", ""))
   }
 }
 
