@@ -109,6 +109,9 @@ fn count_passes(edit passes: [Int], joints: [Size]) {
 
 pub fn Cable.length_mm(self) -> Int { @links.sum(link => link.route.length_mm) }
 
+// The whole chain's current. The first link carries all of it, and no other carries more.
+pub fn Cable.draw(self) -> Amps { @links.first()?.amps else 0 }
+
 // The length that's really there. A cable to fit goes in whole, with its spare coiled.
 pub fn Link.fitted_mm(self) -> Int { @fit_mm else @route.length_mm }
 

@@ -50,7 +50,7 @@ fn about_chain(app: App) {
     "{chain.bus.bits_per_byte} bits a byte, and {chain.bus.overhead_bits} bits + {chain.bus.gap_us} µs more for each message"
   )
   rating = if chain.bus.max_amps is some(limit) { ", rated for {units.amps(limit)}" } else { "" }
-  ui.text("Draws {units.amps(cable.links.first()?.amps else 0)}{rating}")
+  ui.text("Draws {units.amps(cable.draw())}{rating}")
   ui.text("Starts {units.place(chain.controller)}")
 }
 

@@ -1,6 +1,6 @@
 // What's wrong with a harness that could be built, but wouldn't do what the engineer asked.
 import unicode
-import ./design { Amps, Bus, Chain, Device, Name }
+import ./design { Amps, Bus, Chain, Current, Device, Name, Quantity, Voltage }
 import ./bus { Timing }
 import ./cable { Cable }
 import ./groups
@@ -8,26 +8,43 @@ import ./harness { Harness }
 import ./power { Power }
 import ./units
 
-pub fn is_too_slow(bus: Bus, timing: Timing?) -> Bool {
-  bus.min_hz is some(wanted) and timing is some(pace) and pace.hz < wanted
+// Each of these four returns a limit if it's broken, for its warning to quote.
+fn broken_min_hz(bus: Bus, timing: Timing?) -> Quantity? {
+  wanted = try bus.min_hz
+  if (try timing).hz < wanted { wanted } else { none }
 }
 
-pub fn is_overloaded(bus: Bus, current: Amps) -> Bool {
-  bus.max_amps is some(limit) and current > limit
+fn broken_max_amps(bus: Bus, current: Amps) -> Current? {
+  limit = try bus.max_amps
+  if current > limit { limit } else { none }
 }
+
+fn broken_max_wires(harness: Harness, joint: Size) -> Quantity? {
+  limit = try harness.skeleton.bones[joint].limb.joint?.max_wires
+  if harness.wires_through(joint) > limit { limit } else { none }
+}
+
+// An idle chain drops nothing, so any device may get the whole supply.
+fn broken_max_volts(device: Device, fed: Power) -> Voltage? {
+  limit = try device.max_volts
+  if fed.supply > limit { limit } else { none }
+}
+
+// The screen puts its marks by these, so that they agree with the warnings.
+pub fn is_too_slow(bus: Bus, timing: Timing?) -> Bool { broken_min_hz(bus, timing) is not none }
+
+pub fn is_overloaded(bus: Bus, current: Amps) -> Bool { broken_max_amps(bus, current) is not none }
 
 pub fn is_crowded(harness: Harness, joint: Size) -> Bool {
-  harness.skeleton.bones[joint].limb.joint?.max_wires is some(limit)
-    and harness.wires_through(joint) > limit
+  broken_max_wires(harness, joint) is not none
+}
+
+pub fn gets_too_much(device: Device, fed: Power) -> Bool {
+  broken_max_volts(device, fed) is not none
 }
 
 pub fn gets_too_little(device: Device, fed: Power, at: Size) -> Bool {
   fed.reaching[at] < power.need(device, fed.supply)
-}
-
-// An idle chain drops nothing, so any device may get the whole supply.
-pub fn gets_too_much(device: Device, fed: Power) -> Bool {
-  device.max_volts is some(limit) and fed.supply > limit
 }
 
 // Whether the chain updates as often as it needs to, and no link carries more than its rating.
@@ -95,7 +112,10 @@ pub fn find(harness: Harness) -> List<Text> {
     every at, cable in harness.cables { is_well_supplied(harness.design.chains[at], cable) }
   }
 
-  about_groups(harness) + about_chains(harness) + about_joints(harness) + about_supplies(harness)
+  about_groups(harness)
+    + about_rates_and_currents(harness)
+    + about_joints(harness)
+    + about_supplies(harness)
 }
 
 fn about_groups(harness: Harness) -> List<Text> {
@@ -164,22 +184,20 @@ fn about_spellings(members_of: Map<Name, List<Name>>) -> List<Text> {
   found
 }
 
-fn about_chains(harness: Harness) -> List<Text> {
+fn about_rates_and_currents(harness: Harness) -> List<Text> {
   claim result.is_empty()
     == every at, cable in harness.cables { is_within_limits(harness.design.chains[at].bus, cable) }
 
   var found = List<Text>()
   for at, chain in harness.design.chains {
     cable = harness.cables[at]
-    if is_too_slow(chain.bus, cable.timing) and chain.bus.min_hz is some(wanted) {
+    if broken_min_hz(chain.bus, cable.timing) is some(wanted) {
       found.push("Chain {chain.name} updates at {units.rate(cable.timing)}, and needs {wanted} Hz")
     }
 
-    // No link carries more than the first.
-    first = cable.links.first() else continue
-    if is_overloaded(chain.bus, first.amps) and chain.bus.max_amps is some(limit) {
+    if broken_max_amps(chain.bus, cable.draw()) is some(limit) {
       found.push(
-        "Chain {chain.name} draws {units.amps(first.amps)}, and is rated for {units.amps(limit)}"
+        "Chain {chain.name} draws {units.amps(cable.draw())}, and is rated for {units.amps(limit)}"
       )
     }
   }
@@ -194,7 +212,7 @@ fn about_joints(harness: Harness) -> List<Text> {
   var found = List<Text>()
   for at, bone in harness.skeleton.bones {
     joint = bone.limb.joint else continue
-    if is_crowded(harness, at) and joint.max_wires is some(limit) {
+    if broken_max_wires(harness, at) is some(limit) {
       found.push(
         "Joint {joint.name} has {harness.wires_through(at).with_noun("wire", "wires")}, and room for {limit}"
       )
@@ -216,13 +234,14 @@ fn about_supplies(harness: Harness) -> List<Text> {
 fn about_supply(chain: Chain, cable: Cable) -> List<Text> {
   proved require cable.links.size == chain.devices.size
   proved require power.is_power_of(cable.power, chain, cable.links)
+  proved require every link in cable.links { link.amps <= cable.draw() }
   claim result.is_empty() == is_well_supplied(chain, cable)
 
   fed = cable.power else return about_unchecked_limits(chain)
   var found = List<Text>()
-  if cable.links.map(link => link.amps).max() is some(draw) and draw > fed.gauge.rating {
+  if cable.draw() > fed.gauge.rating {
     found.push(
-      "Chain {chain.name} draws {units.amps(draw)}, and its {units.gauge(fed.gauge.awg)} wire is rated for {units.amps(fed.gauge.rating)}"
+      "Chain {chain.name} draws {units.amps(cable.draw())}, and its {units.gauge(fed.gauge.awg)} wire is rated for {units.amps(fed.gauge.rating)}"
     )
   }
 
@@ -233,7 +252,7 @@ fn about_supply(chain: Chain, cable: Cable) -> List<Text> {
       )
     }
 
-    if gets_too_much(device, fed) and device.max_volts is some(limit) {
+    if broken_max_volts(device, fed) is some(limit) {
       found.push(
         "Device {device.name} takes at most {units.supply(limit)}, and its supply of {units.supply(fed.supply)} is too much"
       )
