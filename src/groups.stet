@@ -1,4 +1,5 @@
 // Devices that must update together.
+import unicode
 import ./design { Chain, Device, Name }
 
 pub spec fn has_member(devices: [Device], group: Name) -> Bool {
@@ -62,4 +63,25 @@ pub fn homes(chains: [Chain]) -> Map<Name, List<Name>> {
   }
 
   names
+}
+
+// What names that differ only in case, spacing, invisible characters or encoding have in common.
+pub fn likeness(name: Str) -> Text {
+  // These go first, since one could stand between a letter and its accent.
+  var visible = ""
+  for char in name.chars {
+    if not char.is_space() and not unicode.is_default_ignorable(char) { visible.push_char(char) }
+  }
+
+  unicode.name_key(visible)
+}
+
+pub spec fn has_no_look_alikes(chains: [Chain]) -> Bool {
+  every one: Name, other: Name {
+    if chains.any(chain => has_member(chain.devices, one))
+        and chains.any(chain => has_member(chain.devices, other))
+        and likeness(one) == likeness(other) {
+      one == other
+    }
+  }
 }

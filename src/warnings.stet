@@ -72,27 +72,6 @@ spec fn has_room(harness: Harness, joint: Size) -> Bool {
   harness.wires_through(joint) <= limit
 }
 
-// What names that differ only in case, spacing, invisible characters or encoding have in common.
-fn likeness(name: Str) -> Text {
-  // These go first, since one could stand between a letter and its accent.
-  var visible = ""
-  for char in name.chars {
-    if not char.is_space() and not unicode.is_default_ignorable(char) { visible.push_char(char) }
-  }
-
-  unicode.name_key(visible)
-}
-
-spec fn has_no_look_alikes(chains: [Chain]) -> Bool {
-  every one: Name, other: Name {
-    if chains.any(chain => groups.has_member(chain.devices, one))
-        and chains.any(chain => groups.has_member(chain.devices, other))
-        and likeness(one) == likeness(other) {
-      one == other
-    }
-  }
-}
-
 // Returns a sentence for each thing that's wrong.
 pub fn find(harness: Harness) -> List<Text> {
   // The engineer is never told that all is well when it isn't.
@@ -105,7 +84,7 @@ pub fn find(harness: Harness) -> List<Text> {
   }
 
   // Nor while two groups' names differ only in case, spacing, invisible characters or encoding.
-  claim if result.is_empty() { has_no_look_alikes(harness.design.chains) }
+  claim if result.is_empty() { groups.has_no_look_alikes(harness.design.chains) }
 
   // Nor while a device gets too little or too much, or a wire is over its rating.
   claim if result.is_empty() {
@@ -123,7 +102,7 @@ fn about_groups(harness: Harness) -> List<Text> {
     every group: Name { not harness.split_groups.has(group) }
   }
 
-  claim if result.is_empty() { has_no_look_alikes(harness.design.chains) }
+  claim if result.is_empty() { groups.has_no_look_alikes(harness.design.chains) }
 
   members_of = groups.members(harness.design.chains)
   homes = groups.homes(harness.design.chains)
@@ -149,7 +128,9 @@ fn about_groups(harness: Harness) -> List<Text> {
 fn about_spellings(members_of: Map<Name, List<Name>>) -> List<Text> {
   claim if result.is_empty() {
     every one: Name, other: Name {
-      if members_of.has(one) and members_of.has(other) and likeness(one) == likeness(other) {
+      if members_of.has(one)
+          and members_of.has(other)
+          and groups.likeness(one) == groups.likeness(other) {
         one == other
       }
     }
@@ -159,11 +140,11 @@ fn about_spellings(members_of: Map<Name, List<Name>>) -> List<Text> {
   for group, _ in members_of {
     invariant every done: Name {
       if members_of.has(done) and not _rest.has(done) {
-        spellings.get(likeness(done)) is some(names) and names.has(done)
+        spellings.get(groups.likeness(done)) is some(names) and names.has(done)
       }
     }
 
-    spellings.get_or_insert(likeness(group), []).push(group)
+    spellings.get_or_insert(groups.likeness(group), []).push(group)
   }
 
   var found = List<Text>()
