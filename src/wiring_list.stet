@@ -1,8 +1,9 @@
 // The wiring list: a row of CSV for each link that has to be made.
 import csv
 import ./bus
+import ./cable { Cable }
+import ./design { Chain }
 import ./harness { Harness }
-import ./power { Power }
 
 const byte_order_mark = "\u{feff}"
 
@@ -20,21 +21,33 @@ const heading: List<Text> = [
   "Split groups",
 ]
 
-// These are added if any chain has a supply.
-const supply_heading: List<Text> = ["Wire (AWG)", "Voltage at device (V)"]
+// The columns that follow those, in this order, if any chain has a use for them.
+table Extra | title: Str {
+  gauge     | "Wire (AWG)"
+  voltage   | "Voltage at device (V)"
+  fit       | "Cable to fit (mm)"
+}
 
-// This comes last, if any chain has a step.
-const fit_heading = "Cable to fit (mm)"
+fn Extra.is_used_by(self, chain: Chain) -> Bool {
+  match self {
+    :gauge | :voltage => chain.bus.volts is not none
+    :fit => chain.bus.step_mm is not none
+  }
+}
+
+// Returns none on a chain that has no use for the column.
+fn Extra.cell(self, cable: Cable, link: Size) -> Text? {
+  match self {
+    :gauge => "{(try cable.power).gauge.awg}"
+    :voltage => (try cable.power).reaching[link].text()
+    :fit => "{try cable.links[link].fit_mm}"
+  }
+}
 
 pub fn to_csv(harness: Harness) -> Text {
-  has_supply = harness.cables.any(cable => cable.power is not none)
-  has_step = harness.design.chains.any(chain => chain.bus.step_mm is not none)
-  var columns = copy heading
-  if has_supply { columns.extend(supply_heading) }
-  if has_step { columns.push(fit_heading) }
-
+  extras = Extra.all.filter(extra => harness.design.chains.any(chain => extra.is_used_by(chain)))
   var out = csv.Writer.for_people(',')
-  out.write_row(columns)
+  out.write_row(heading + extras.map(extra => Text(extra.title)))
   for number, chain in harness.design.chains {
     cable = harness.cables[number]
     for at, link in cable.links {
@@ -53,11 +66,7 @@ pub fn to_csv(harness: Harness) -> Text {
         Set.of(device.groups).keys().filter(group => harness.split_groups.has(group)).join(", "),
       ]
 
-      if has_supply { row.append(supply_cells(cable.power, at)) }
-      if has_step {
-        row.push(if link.fit_mm is some(fit) { "{fit}" } else { "" })
-      }
-
+      for extra in extras { row.push(extra.cell(cable, at) else "") }
       out.write_row(row)
     }
   }
@@ -65,11 +74,6 @@ pub fn to_csv(harness: Harness) -> Text {
   // Without the mark, a spreadsheet may not read it as UTF-8.
   rows = out.take_text()
   if rows.is_ascii() { rows } else { "{byte_order_mark}{rows}" }
-}
-
-fn supply_cells(power: Power?, device: Size) -> List<Text> {
-  fed = power else return ["", ""]
-  ["{fed.gauge.awg}", fed.reaching[device].text()]
 }
 
 // A spreadsheet may add a byte-order mark or drop one, and that changes nothing in the list.
