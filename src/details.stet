@@ -36,7 +36,7 @@ fn about_chain(app: App) {
 
   if cable.power is some(fed) {
     lowest = if fed.reaching.min() is some(volts) { ", lowest {units.volts(volts)}" } else { "" }
-    ui.text("Supply {units.supply(fed.supply)}{lowest}")
+    ui.text("Supply {units.given_volts(fed.supply)}{lowest}")
     origin = if chain.bus.awg is none { "chosen by the program" } else { "as you gave it" }
     ui.text("Wire {units.gauge(fed.gauge.awg)}, {origin}")
   }
@@ -134,7 +134,7 @@ fn about_voltage(device: Device, chain_power: Power?, at: Size) {
   text_with_mark(figures, warnings.gets_too_little(device, fed, at))
   if device.max_volts is some(limit) {
     text_with_mark(
-      "At most {units.supply(limit)}, supply {units.supply(fed.supply)}",
+      "At most {units.given_volts(limit)}, supply {units.given_volts(fed.supply)}",
       warnings.gets_too_much(device, fed),
     )
   }

@@ -4,6 +4,7 @@ import ./design {
   Amps, Awg, Bus, Chain, Current, Device, Joint, Limb, Name, Place, Positive, Quantity, Voltage,
   Volts,
 }
+import ./units
 
 // `hint` shows while the field is empty.
 pub table Field | label: Str        | hint: Str {
@@ -42,12 +43,8 @@ fn optional_text<T: Shown>(value: T?) -> Text {
   if value is some(known) { "{known}" } else { "" }
 }
 
-fn amps_text(amps: Current?) -> Text {
-  if amps is some(known) { known.text().without_trailing_zeros() } else { "" }
-}
-
-fn volts_text(volts: Voltage?) -> Text {
-  if volts is some(known) { known.text().without_trailing_zeros() } else { "" }
+fn decimal_text<D: Decimal>(value: D?) -> Text {
+  if value is some(known) { units.number(known) } else { "" }
 }
 
 pub fn Form.of_device(device: Device) -> Form {
@@ -57,10 +54,10 @@ pub fn Form.of_device(device: Device) -> Form {
       (:limb, device.place.limb),
       (:mm, "{device.place.mm}"),
       (:bytes, "{device.bytes}"),
-      (:amps, amps_text(device.amps)),
+      (:amps, units.number(device.amps)),
       (:groups, device.groups.join(", ")),
-      (:min_volts, volts_text(device.min_volts)),
-      (:max_volts, volts_text(device.max_volts)),
+      (:min_volts, decimal_text(device.min_volts)),
+      (:max_volts, decimal_text(device.max_volts)),
     ]),
   }
 }
@@ -93,9 +90,9 @@ pub fn Form.of_chain(chain: Chain) -> Form {
       (:overhead_bits, "{chain.bus.overhead_bits}"),
       (:gap_us, "{chain.bus.gap_us}"),
       (:wires, "{chain.bus.wires}"),
-      (:max_amps, amps_text(chain.bus.max_amps)),
+      (:max_amps, decimal_text(chain.bus.max_amps)),
       (:min_hz, optional_text(chain.bus.min_hz)),
-      (:volts, volts_text(chain.bus.volts)),
+      (:volts, decimal_text(chain.bus.volts)),
       (:awg, optional_text(chain.bus.awg)),
       (:step, optional_text(chain.bus.step_mm)),
     ]),

@@ -101,7 +101,7 @@ pub fn Harness.wires_through(self, joint: Size) -> Int {
 }
 
 // Whether the device is apart from one that it must update together with.
-pub fn Harness.is_flagged(self, device: Device) -> Bool {
+pub fn Harness.is_apart_from_its_group(self, device: Device) -> Bool {
   claim result == device.groups.any(group => groups.is_split(@design.chains, group))
 
   device.groups.any(group => @split_groups.has(group))
@@ -119,7 +119,7 @@ pub proof fn partners_apart_are_flagged(
   require a != b, a < harness.design.chains.size, b < harness.design.chains.size
   require harness.design.chains[a].devices.has(one), harness.design.chains[b].devices.has(other)
   require one.groups.has(group), other.groups.has(group)
-  claim harness.is_flagged(one) and harness.is_flagged(other)
+  claim harness.is_apart_from_its_group(one) and harness.is_apart_from_its_group(other)
 }
 
 // The lane, which asks about each device, and the panel and the list, which take them all at once,

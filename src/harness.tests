@@ -90,7 +90,7 @@ test "a device is flagged just when a partner is on another chain" (sketch: Sket
   for number, chain in chains {
     for device in chain.devices {
       elsewhere = (chains[..number] + chains[number + 1..]).flat_map(other => other.devices)
-      expect harness.is_flagged(device)
+      expect harness.is_apart_from_its_group(device)
         == elsewhere.any(other => other.groups.any(group => device.groups.has(group)))
     }
   }

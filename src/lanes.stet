@@ -186,7 +186,7 @@ fn Lane.stop_runs(self, stop: Size) -> (Run, Run) {
 
   device = @chain.devices[at]
   is_selected = @selected == :device(at)
-  is_flagged = @app.harness.is_flagged(device) or @has_wrong_voltage(at)
+  is_flagged = @app.harness.is_apart_from_its_group(device) or @has_wrong_voltage(at)
   name = if is_flagged { "{device.name}!" } else { device.name }
   if @is_cut_off(at) {
     return (Run { text: "○", style: styles.broken }, Run { text: name, style: styles.silenced })

@@ -2,20 +2,23 @@
 import ./bus { Timing }
 import ./design { Amps, Device, Place, Voltage, Volts }
 
-pub fn amps(current: Amps) -> Text { "{current.text().without_trailing_zeros()} A" }
+// A current or a voltage with no more decimals than it needs, as the engineer would type it.
+pub fn number<D: Decimal>(value: D) -> Text { value.text().without_trailing_zeros() }
+
+pub fn amps(current: Amps) -> Text { "{number(current)} A" }
 
 // What a device gets or needs. Both decimals are shown, so that the two are easy to compare.
 pub fn volts(voltage: Volts) -> Text { "{voltage.text()} V" }
 
-// A supply, or a limit on one.
-pub fn supply(voltage: Voltage) -> Text { "{voltage.text().without_trailing_zeros()} V" }
+// A voltage that the engineer gave: a chain's supply, or a device's limit.
+pub fn given_volts(voltage: Voltage) -> Text { "{number<Volts>(voltage)} V" }
 
 // This is empty if the device has no limits of its own.
 pub fn limits(device: Device) -> Text {
   match (device.min_volts, device.max_volts) {
-    (some(low), some(high)) => "{supply(low)} to {supply(high)}"
-    (some(low), none) => "at least {supply(low)}"
-    (none, some(high)) => "at most {supply(high)}"
+    (some(low), some(high)) => "{given_volts(low)} to {given_volts(high)}"
+    (some(low), none) => "at least {given_volts(low)}"
+    (none, some(high)) => "at most {given_volts(high)}"
     (none, none) => ""
   }
 }
@@ -32,5 +35,5 @@ pub fn rate(timing: Timing?) -> Text {
 }
 
 expect amps(20) == "20 A" and amps(0.050) == "0.05 A" and amps(0) == "0 A"
-expect volts(11.4) == "11.40 V" and volts(0) == "0.00 V" and supply(20) == "20 V"
+expect volts(11.4) == "11.40 V" and volts(0) == "0.00 V" and given_volts(20) == "20 V"
 expect rate(none) == "idle" and rate(Timing { hz: 0, cycle_us: 2_000_000 }) == "under 1 Hz"

@@ -235,7 +235,7 @@ fn about_supply(chain: Chain, cable: Cable) -> List<Text> {
 
     if broken_max_volts(device, fed) is some(limit) {
       found.push(
-        "Device {device.name} takes at most {units.supply(limit)}, and its supply of {units.supply(fed.supply)} is too much"
+        "Device {device.name} takes at most {units.given_volts(limit)}, and its supply of {units.given_volts(fed.supply)} is too much"
       )
     }
   }

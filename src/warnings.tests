@@ -62,7 +62,7 @@ test "groups that only look alike get one warning, and stay different groups" {
     "Groups {left}, {right} differ only in case, spacing or encoding (see l-hip-yaw, r-hip-yaw)",
   ]
   expect harness.design.chains.all(
-    chain => chain.devices.all(device => not harness.is_flagged(device))
+    chain => chain.devices.all(device => not harness.is_apart_from_its_group(device))
   )
 }
 
@@ -80,7 +80,7 @@ test "a stray space or an invisible character doesn't hide a split group" {
     "Groups leg step, {right} differ only in case, spacing or encoding (see l-hip-yaw, r-hip-yaw)",
   ]
   expect harness.design.chains.all(
-    chain => chain.devices.all(device => not harness.is_flagged(device))
+    chain => chain.devices.all(device => not harness.is_apart_from_its_group(device))
   )
   expect Design.from_json(harness.design.to_json()) == harness.design
 }
