@@ -1,11 +1,10 @@
 // What's wrong with a harness that could be built, but wouldn't do what the engineer asked.
-import unicode
 import ./design { Amps, Bus, Chain, Current, Device, Name, Quantity, Voltage }
 import ./bus { Timing }
 import ./cable { Cable }
 import ./groups
 import ./harness { Harness }
-import ./power { Power }
+import ./power { Gauge, Power }
 import ./units
 
 // Each of these four returns a limit if it's broken, for its warning to quote.
@@ -219,14 +218,26 @@ fn about_supply(chain: Chain, cable: Cable) -> List<Text> {
   claim result.is_empty() == is_well_supplied(chain, cable)
 
   fed = cable.power else return about_unchecked_limits(chain)
-  var found = List<Text>()
-  if cable.draw() > fed.gauge.rating {
-    found.push(
-      "Chain {chain.name} draws {units.amps(cable.draw())}, and its {units.gauge(fed.gauge.awg)} wire is rated for {units.amps(fed.gauge.rating)}"
-    )
+  about_wire(chain, cable.draw(), fed.gauge) + about_voltages(chain.devices, fed)
+}
+
+fn about_wire(chain: Chain, draw: Amps, gauge: Gauge) -> List<Text> {
+  claim result.is_empty() == (draw <= gauge.rating)
+
+  if draw <= gauge.rating { return [] }
+  [
+    "Chain {chain.name} draws {units.amps(draw)}, and its {units.gauge(gauge.awg)} wire is rated for {units.amps(gauge.rating)}",
+  ]
+}
+
+fn about_voltages(devices: [Device], fed: Power) -> List<Text> {
+  proved require fed.reaching.size == devices.size
+  claim result.is_empty() == every at, device in devices {
+    not gets_too_little(device, fed, at) and not gets_too_much(device, fed)
   }
 
-  for at, device in chain.devices {
+  var found = List<Text>()
+  for at, device in devices {
     if gets_too_little(device, fed, at) {
       found.push(
         "Device {device.name} gets {units.volts(fed.reaching[at])}, and needs {units.volts(power.need(device, fed.supply))}"

@@ -1,3 +1,4 @@
+import unicode
 import ./design { Design }
 import ./model
 import ./robots { Sketch, on_a_rod }
