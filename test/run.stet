@@ -142,6 +142,7 @@ fn with_steps(take robot: Design, step_mm: Positive) -> Design {
   stepped
 }
 
+// This makes the moves of README.md's first run, and finds the row that it shows.
 fn mend_the_sample(program: exec.Command) {
   play("{program} robot.json", [
     ("lllll", "If it breaks, 3 of 5 go silent"),
