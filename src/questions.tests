@@ -318,6 +318,10 @@ type Tampering =
 type Answer = keep | overwrite | escape
 type Event = move | undo | reopen | tamper(Tampering) | save(Answer)
 
+fn list_file() -> Text? {
+  io.read_text("r-wiring.csv") catch io.Error { reason: :missing, .. } { none }
+}
+
 fn tamper(tampering: Tampering, versions: [Design]) {
   there = list_file() else ""
   contents: Text = match tampering {
@@ -331,10 +335,6 @@ fn tamper(tampering: Tampering, versions: [Design]) {
   }
 
   io.save("r-wiring.csv", contents)
-}
-
-fn list_file() -> Text? {
-  io.read_text("r-wiring.csv") catch io.Error { reason: :missing, .. } { none }
 }
 
 test "whatever is done to the list, a save replaces just what's its own or what it's told to" (
